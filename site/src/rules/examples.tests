@@ -1,0 +1,14 @@
+// Small plates for the tests of the rules.
+import ./plate { Blob, Dilution, Microliters, Plate }
+
+// The plate's first blobs are unjudged, and `unjudged` has the most that each of them could be.
+pub fn plate_of(
+  obvious: Size,
+  unjudged: [Size] = [],
+  dilution: Dilution = 4,
+  volume: Microliters = 100,
+) -> Plate {
+  doubtful = unjudged.map(most => Blob { most, status: :unjudged })
+  blobs = doubtful + List.filled(obvious, Blob { most: 2, status: :obvious })
+  Plate { name: "A", dilution, volume, blobs }
+}

@@ -1,0 +1,95 @@
+// A plate's count, which is the sum of what each of its blobs stands for.
+
+// Every whole number from `low` to `high`.
+pub data Span { low: Int, high: Int } where 0 <= low <= high
+
+pub fn Span.has(self, number: Int) -> Bool { @low <= number <= @high }
+pub fn Span.is_exact(self) -> Bool { @low == @high }
+
+// An obvious blob is one that the page has counted by itself, as one colony. A judged one has the
+// student's answer, where 0 is a bubble.
+pub type Status = obvious | unjudged | judged(Size)
+
+// The answers on offer for a blob run from a bubble to `most` colonies, so "several" is always
+// among them.
+pub data Blob { most: Size, status: Status }
+  where most >= 2 and (if status is :judged(colonies) { colonies <= most } else { true })
+
+// The fewest and the most colonies that a blob can add to its plate.
+pub fn Blob.low(self) -> Int {
+  match @status {
+    :obvious => 1
+    :unjudged => 0
+    :judged(colonies) => colonies
+  }
+}
+
+pub fn Blob.high(self) -> Int {
+  match @status {
+    :obvious => 1
+    :unjudged => @most
+    :judged(colonies) => colonies
+  }
+}
+
+// How many times the sample was diluted tenfold, so 4 is one part in 10,000.
+pub type Dilution = Int where 0 <= it <= 6
+pub type Microliters = Int where 1 <= it <= 1000
+
+pub data Plate { name: Text, dilution: Dilution, volume: Microliters, blobs: List<Blob> }
+
+// The colonies on the plate. It's a single number once no blob is unjudged.
+pub fn Plate.count(self) -> Span {
+  claim result.low == @blobs.sum(blob => blob.low())
+  claim result.high == @blobs.sum(blob => blob.high())
+  claim result.is_exact() == every blob in @blobs { blob.status != :unjudged }
+
+  var low = 0, high = 0
+  for blob in @blobs {
+    low += blob.low()
+    high += blob.high()
+  }
+
+  Span { low, high }
+}
+
+// Records an answer, in place of whatever the blob stood for before. It returns false, and changes
+// nothing, if the plate has no such blob or that answer isn't on offer.
+pub fn Plate.judge(edit self, index: Size, colonies: Size) -> Bool {
+  claim result == (index < old @blobs.size and colonies <= old @blobs[index].most)
+  claim if not result { identical(self, old self) }
+  claim if result { @blobs[index].status == :judged(colonies) }
+  claim identical(self, Plate { ..old self, blobs: @blobs }) and @blobs.size == old @blobs.size
+  claim every other in 0..@blobs.size { other == index or @blobs[other] == old @blobs[other] }
+
+  // A blob is never counted twice, however often it's judged.
+  claim if result {
+    @count().low == old @count().low - old @blobs[index].low() + colonies
+  }
+
+  claim if result {
+    @count().high == old @count().high - old @blobs[index].high() + colonies
+  }
+
+  if index >= @blobs.size or colonies > @blobs[index].most { return false }
+  @blobs[index] = Blob { most: @blobs[index].most, status: :judged(colonies) }
+  true
+}
+
+// How much of the undiluted sample is on the plate. A microliter is a million picoliters.
+pub fn Plate.picoliters(self) -> Int {
+  claim result * 10.pow(@dilution) == @volume * 1_000_000
+  claim result >= 1
+
+  @volume * picoliters_in_microliter(@dilution)
+}
+
+table picoliters_in_microliter(dilution: Dilution) -> Int {
+  0    => 1_000_000
+  1    => 100_000
+  2    => 10_000
+  3    => 1000
+  4    => 100
+  5    => 10
+  else => 1
+}
