@@ -38,10 +38,13 @@ pub type Microliters = Int where 1 <= it <= 1000
 
 pub data Plate { name: Text, dilution: Dilution, volume: Microliters, blobs: List<Blob> }
 
+// Each blob is in each of these sums exactly once.
+pub spec fn Plate.fewest(self) -> Int { @blobs.sum(blob => blob.low()) }
+pub spec fn Plate.most(self) -> Int { @blobs.sum(blob => blob.high()) }
+
 // The colonies on the plate. It's a single number once no blob is unjudged.
 pub fn Plate.count(self) -> Span {
-  claim result.low == @blobs.sum(blob => blob.low())
-  claim result.high == @blobs.sum(blob => blob.high())
+  claim result.low == @fewest() and result.high == @most()
   claim result.is_exact() == every blob in @blobs { blob.status != :unjudged }
 
   var low = 0, high = 0
@@ -64,12 +67,10 @@ pub fn Plate.judge(edit self, index: Size, colonies: Size) -> Bool {
 
   // A blob is never counted twice, however often it's judged.
   claim if result {
-    @count().low == old @count().low - old @blobs[index].low() + colonies
+    @fewest() == old @fewest() - old @blobs[index].low() + colonies
   }
 
-  claim if result {
-    @count().high == old @count().high - old @blobs[index].high() + colonies
-  }
+  claim if result { @most() == old @most() - old @blobs[index].high() + colonies }
 
   if index >= @blobs.size or colonies > @blobs[index].most { return false }
   @blobs[index] = Blob { most: @blobs[index].most, status: :judged(colonies) }

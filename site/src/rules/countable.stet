@@ -1,0 +1,44 @@
+// Which plates can be used. A sparse plate is too much a matter of chance, and on a crowded one the
+// colonies run together.
+import ./plate { Span }
+
+// The chosen countable range, with both ends included.
+pub data Countable { least: Size, most: Size } where 1 <= least <= most
+
+pub fn Countable.has(self, colonies: Int) -> Bool { @least <= colonies <= @most }
+
+// A borderline plate could end up inside the range or outside it, depending on its unjudged blobs.
+pub type Standing = usable | borderline | too_few | too_many
+
+pub fn Standing.is_left_out(self) -> Bool { self is :too_few | :too_many }
+
+pub fn Countable.standing(self, count: Span) -> Standing {
+  claim (result == :usable) == (@has(count.low) and @has(count.high))
+  claim (result == :too_few) == (count.high < @least)
+  claim (result == :too_many) == (count.low > @most)
+
+  // A plate is never used while it might be out of range, or left out while it might be in.
+  claim every colonies in count.low..=count.high {
+    if @has(colonies) { not result.is_left_out() } else { result != :usable }
+  }
+
+  claim if count.is_exact() { result != :borderline }
+
+  if count.high < @least {
+    :too_few
+  } else if count.low > @most {
+    :too_many
+  } else if @least <= count.low and count.high <= @most {
+    :usable
+  } else {
+    :borderline
+  }
+}
+
+test "both ends of the range are countable" {
+  countable = Countable { least: 30, most: 300 }
+  standings = [(29, 29), (29, 30), (30, 300), (300, 301), (301, 301), (0, 400)].map(
+    ((low, high)) => countable.standing(Span { low, high })
+  )
+  expect standings == [:too_few, :borderline, :usable, :borderline, :too_many, :borderline]
+}
