@@ -51,8 +51,16 @@ pub fn usable_pool(plates: [Plate], countable: Countable) -> Pool {
 pub fn estimate(plates: [Plate], countable: Countable) -> Span? {
   claim (result is none)
     == every plate in plates { countable.standing(plate.count()).is_left_out() }
+  claim if result is some(range) and are_settled(plates, countable) { range.is_exact() }
 
   estimate_with(empty_pool, plates, countable)
+}
+
+// Whether every plate that could be used is down to a single count.
+spec fn are_settled(plates: [Plate], countable: Countable) -> Bool {
+  every plate in plates {
+    plate.count().is_exact() or countable.standing(plate.count()).is_left_out()
+  }
 }
 
 // Adds `plates` to a pool. A borderline plate is tried both ways, so each doubles the work, which
@@ -61,6 +69,9 @@ fn estimate_with(pool: Pool, plates: [Plate], countable: Countable) -> Span? {
   claim (result is none)
     == (pool.picoliters == 0
       and every plate in plates { countable.standing(plate.count()).is_left_out() })
+  claim if result is some(range) and pool.colonies.is_exact() and are_settled(plates, countable) {
+    range.is_exact()
+  }
 
   plate = plates.first() else return pool.concentration()
   (count, rest) = (plate.count(), plates[1..])

@@ -42,10 +42,14 @@ pub data Plate { name: Text, dilution: Dilution, volume: Microliters, blobs: Lis
 pub spec fn Plate.fewest(self) -> Int { @blobs.sum(blob => blob.low()) }
 pub spec fn Plate.most(self) -> Int { @blobs.sum(blob => blob.high()) }
 
+pub spec fn Plate.is_all_judged(self) -> Bool {
+  every blob in @blobs { blob.status != :unjudged }
+}
+
 // The colonies on the plate. It's a single number once no blob is unjudged.
 pub fn Plate.count(self) -> Span {
   claim result.low == @fewest() and result.high == @most()
-  claim result.is_exact() == every blob in @blobs { blob.status != :unjudged }
+  claim result.is_exact() == @is_all_judged()
 
   var low = 0, high = 0
   for blob in @blobs {

@@ -1,0 +1,100 @@
+// Which blobs to ask about, and when to stop asking.
+import ./countable { Countable, Standing }
+import ./estimate { estimate }
+import ./plate { Plate, Span }
+
+// A blob's place in a sample.
+pub data Spot { plate: Size, blob: Size }
+
+// The most doubt that the student will accept, as a percentage either side of the range's middle.
+pub type Target = Int where 0 <= it <= 100
+
+// It's rounded up, so the page never shows less doubt than there is.
+pub fn doubt_percent(range: Span) -> Int {
+  claim result * (range.high + range.low) >= 100 * (range.high - range.low)
+  claim (result == 0) == range.is_exact()
+
+  if range.is_exact() { return 0 }
+  (100 * (range.high - range.low)).ceil_div(range.high + range.low)
+}
+
+// The estimate is firm once its range is narrow enough, and every plate is known to be in or out.
+pub fn is_firm(plates: [Plate], countable: Countable, target: Target) -> Bool {
+  estimate(plates, countable) is some(range)
+    and doubt_percent(range) <= target
+    and plates.all(plate => countable.standing(plate.count()) != :borderline)
+}
+
+spec fn is_unjudged(spot: Spot, plates: [Plate]) -> Bool {
+  spot.plate < plates.size
+    and spot.blob < plates[spot.plate].blobs.size
+    and plates[spot.plate].blobs[spot.blob].status == :unjudged
+}
+
+// The blob to ask about next. `skipped` has those that the student has put off, latest last.
+pub fn next_question(
+  plates: [Plate],
+  countable: Countable,
+  target: Target,
+  skipped: [Spot],
+) -> Spot? {
+  claim if result is some(spot) {
+    is_unjudged(spot, plates) and not countable.standing(plates[spot.plate].count()).is_left_out()
+  }
+
+  // The student is neither kept working after the estimate is firm, nor let go before it is.
+  claim (result is none)
+    == (is_firm(plates, countable, target) or estimate(plates, countable) is none)
+
+  range = try estimate(plates, countable)
+  standings = plates.map(plate => countable.standing(plate.count()))
+
+  // Borderline plates come first, and then the blobs that could be the most colonies.
+  waiting(plates, standings, doubt_percent(range) > target).min_by(
+    spot => (
+      skipped.find(spot) else -1,
+      standings[spot.plate] != :borderline,
+      -plates[spot.plate].blobs[spot.blob].most,
+    )
+  )
+}
+
+// Once the range is narrow enough, only the blobs on borderline plates are still waiting.
+fn is_asked_about(standing: Standing, is_too_wide: Bool) -> Bool {
+  standing == :borderline or (standing == :usable and is_too_wide)
+}
+
+fn waiting(plates: [Plate], standings: [Standing], is_too_wide: Bool) -> List<Spot> {
+  require standings.size == plates.size
+  claim every spot in result {
+    is_unjudged(spot, plates) and is_asked_about(standings[spot.plate], is_too_wide)
+  }
+
+  claim result.is_empty() == every place in 0..plates.size {
+    plates[place].is_all_judged() or not is_asked_about(standings[place], is_too_wide)
+  }
+
+  var spots = List<Spot>()
+  for place, plate in plates {
+    if is_asked_about(standings[place], is_too_wide) { spots.append(unjudged_spots(plate, place)) }
+  }
+
+  spots
+}
+
+// `place` is the plate's place in its sample.
+fn unjudged_spots(plate: Plate, place: Size) -> List<Spot> {
+  claim result.is_empty() == plate.is_all_judged()
+  claim every spot in result {
+    spot.plate == place
+      and spot.blob < plate.blobs.size
+      and plate.blobs[spot.blob].status == :unjudged
+  }
+
+  var spots = List<Spot>()
+  for index, blob in plate.blobs {
+    if blob.status == :unjudged { spots.push(Spot { plate: place, blob: index }) }
+  }
+
+  spots
+}
