@@ -1,8 +1,12 @@
 // A gray photo of a plate, lit from the side so that the agar is dark.
 import ./culture { Speck, dish_width }
 import ./point { Point }
+import ./regions { find_regions }
 
 const bubble_rim_width = 2.0
+
+// Anything dimmer than this is agar.
+const threshold = 60
 
 pub data Pixel { x: Int, y: Int }
 
@@ -21,28 +25,22 @@ pub fn pixel_at(point: Point) -> Pixel {
   Pixel { x: point.x.floor().to_int_clamped(), y: point.y.floor().to_int_clamped() }
 }
 
-pub type Photo { pub readonly width: Size, levels: List<u8> }
-
-// A square photo that's all dark.
-pub fn Photo.new(width: Size) -> Photo {
-  Photo { width, levels: List.filled(width * width, u8(0)) }
-}
+pub type Photo { levels: List<u8> }
 
 pub fn Photo.of(specks: [Speck]) -> Photo {
-  var photo = Photo(dish_width)
+  var photo = Photo { levels: List.filled(dish_width * dish_width, u8(0)) }
   for speck in specks { photo.expose(speck) }
   photo
 }
 
-fn Photo.has(self, pixel: Pixel) -> Bool { 0 <= pixel.x < @width and 0 <= pixel.y < @width }
+fn index_of(pixel: Pixel) -> Int { pixel.y * dish_width + pixel.x }
 
-// Whatever is beyond the photo's edge is dark.
-pub fn Photo.brightness(self, pixel: Pixel) -> u8 {
-  if @has(pixel) { @levels[pixel.y * @width + pixel.x] } else { 0 }
-}
+pub fn Photo.brightness(self, pixel: Pixel) -> u8 { @levels[index_of(pixel)] }
 
-pub fn Photo.set(edit self, pixel: Pixel, brightness: u8) {
-  if @has(pixel) { @levels[pixel.y * @width + pixel.x] = brightness }
+// The pixels of each patch that's brighter than the agar.
+pub fn Photo.patches(self) -> List<List<Pixel>> {
+  find_regions(@levels.map(level => level >= threshold), dish_width)
+    .map(region => region.map(index => Pixel { x: index % dish_width, y: index / dish_width }))
 }
 
 fn Photo.expose(edit self, speck: Speck) {
@@ -58,7 +56,7 @@ fn Photo.expose(edit self, speck: Speck) {
       (dx, dy) = (pixel.center().x - speck.center.x, pixel.center().y - speck.center.y)
       (along, across) = ((dx * cos + dy * sin) / speck.stretch, dy * cos - dx * sin)
       if hole <= (along * along + across * across).sqrt() <= speck.radius {
-        @set(pixel, max(@brightness(pixel), speck.brightness))
+        @levels[index_of(pixel)] = max(@brightness(pixel), speck.brightness)
       }
     }
   }
