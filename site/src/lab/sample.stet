@@ -1,0 +1,83 @@
+// A practice sample: a yeast culture of a hidden concentration, spread on six plates.
+import random
+import ../rules/plate { Blob, Dilution, Microliters, Plate }
+import ./culture { Speck, grow }
+import ./finder { Finding, find_blobs }
+import ./photo { Photo, pixel_at }
+import ./point { Point }
+
+// The same number always gives the same plates, so a class can work on one sample.
+pub type SampleNumber = Int where 1 <= it <= 9999, "Choose a number from 1 to 9999."
+
+// `dilution` is the one that gives a good plate, as someone who knew the source would choose.
+pub table Source | label: Str          | dilution: Dilution {
+  ale            | "Pale ale wort"     | 4
+  cider          | "Farmhouse cider"   | 3
+  dough          | "Sourdough starter" | 4
+  kombucha       | "Kombucha"          | 2
+  wine           | "Red wine must"     | 5
+}
+
+// The plates that are spread. `step` is how many tenfold dilutions each is from the source's own.
+table Spread | label: Str | step: Int | volume: Microliters {
+  a          | "A"        | -1        | 100
+  b          | "B"        | 0         | 200
+  c          | "C"        | 0         | 100
+  d          | "D"        | 0         | 50
+  e          | "E"        | 1         | 200
+  f          | "F"        | 1         | 100
+}
+
+// What grew on a plate, and what the finder made of it.
+pub data Dish { specks: List<Speck>, findings: List<Finding> }
+
+// Each of `plates` goes with the dish in the same place, and has a blob for each of its findings.
+// `concentration` is the truth, in CFU per milliliter.
+pub data Sample { source: Source, concentration: Int, dishes: List<Dish>, plates: List<Plate> }
+
+pub fn Sample.new(number: SampleNumber) -> Sample {
+  var rng = random.new(number)
+  source = Source.all[(number - 1) % Source.all.size]
+
+  // This puts 70 to 140 colonies on plate C, on average.
+  concentration = rng.between(700, 1400) * 10.pow(source.dilution)
+  var dishes = List<Dish>(), plates = List<Plate>()
+  for spread in Spread.all {
+    dilution = source.dilution + spread.step
+    expected = F64(concentration) * F64(spread.volume) / 1000.0 / 10.0.powi(dilution)
+    specks = grow(expected, edit rng)
+    findings = find_blobs(Photo.of(specks))
+    plates.push(Plate {
+      name: spread.label,
+      dilution,
+      volume: spread.volume,
+      blobs: blobs_for(findings),
+    })
+
+    dishes.push(Dish { specks, findings })
+  }
+
+  Sample { source, concentration, dishes, plates }
+}
+
+// Each finding becomes one blob, and the page counts only the round ones by itself.
+fn blobs_for(findings: [Finding]) -> List<Blob> {
+  claim result.size == findings.size
+  claim every i in 0..findings.size {
+    result[i].status == (if findings[i].look == :round { :obvious } else { :unjudged })
+  }
+
+  findings.map(finding => Blob {
+    most: finding.most,
+    status: if finding.look == :round { :obvious } else { :unjudged },
+  })
+}
+
+// The centers of the colonies that really are in a blob.
+pub fn Dish.true_colonies(self, blob: Size) -> List<Point> {
+  finding = @findings[blob]
+  @specks
+    .filter(speck => speck.is_colony() and speck.center.distance(finding.center) <= finding.reach)
+    .map(speck => speck.center)
+    .filter(center => finding.pixels.has(pixel_at(center)))
+}

@@ -1,0 +1,41 @@
+import ../rules/countable { Countable }
+import ../rules/estimate { estimate }
+import ../rules/queue { next_question }
+
+const usual = Countable { least: 30, most: 300 }
+
+test "a sample's number decides its plates" {
+  expect Sample(7) == Sample(7) and Sample(7).dishes != Sample(12).dishes
+}
+
+test "every colony is in one blob, and the right answer is always on offer" {
+  set_time_limit(120s)
+  sample = Sample(each(1..=12))
+  for place, dish in sample.dishes {
+    truths = List.filled_by(dish.findings.size, blob => dish.true_colonies(blob).size)
+    expect truths.sum() == dish.specks.count(speck => speck.is_colony())
+
+    // The finder makes a few mistakes on plate A, which is far too crowded to count.
+    if place == 0 { continue }
+    for index, blob in sample.plates[place].blobs {
+      expect blob.low() <= truths[index] <= blob.high()
+    }
+  }
+}
+
+test "a student who is always right gets near the truth, in a bearable number of questions" {
+  set_time_limit(120s)
+  sample = Sample(each(1..=12))
+  var plates = copy sample.plates, asked = 0
+  while next_question(plates, usual, 10, []) is some(spot) {
+    expect plates[spot.plate].judge(
+      spot.blob,
+      sample.dishes[spot.plate].true_colonies(spot.blob).size,
+    )
+    asked += 1
+  }
+
+  range = estimate(plates, usual) else panic("some plate is countable")
+  expect 5 <= asked <= 60
+  expect range.low < sample.concentration * 11 / 10 and range.high > sample.concentration * 9 / 10
+}
