@@ -7,6 +7,7 @@
   --panel-radius: 1rem;
   --paper: light-dark(#f5f1e8, #171614);
   --light-box: #101717;
+  --suggested: light-dark(#b81d64, #ff8fbd);
 
   /* The marks on a plate, which is dark in either theme. */
   --counted: #0b6b63;
@@ -26,3 +27,16 @@ h1, h2 { margin: 0; font-family: var(--font-heading); }
 .masthead p { margin: 0; color: var(--muted-foreground); }
 
 .bench { display: grid; grid-template-columns: minmax(0, 1.4fr) minmax(0, 1fr) minmax(0, 1fr); gap: 1rem; }
+
+.panel {
+  display: flex;
+  flex-direction: column;
+  gap: 0.625rem;
+  padding: 1rem 1.125rem;
+  border: 1px solid var(--border);
+  border-radius: var(--panel-radius);
+  background: var(--card);
+  outline: none;
+}
+
+.panel h2 { font-size: 1.3125rem; line-height: 1.25; }

@@ -1,5 +1,7 @@
 // One Colony or Two: a plate count that asks only about the blobs that matter.
+import ./bench
 import ./views/dish { Paints }
+import ./views/question { Question, UndoButton }
 import ./views/viewer { Viewer }
 
 view Page() {
@@ -14,7 +16,17 @@ view Page() {
       </hgroup>
     </header>
     <main>
-      <div class="bench"><Viewer/></div>
+      <div class="bench">
+        <Viewer/>
+        <section class="panel" id="question" aria-label="Question" tabindex="-1">
+          if bench.current is some(spot) {
+            <Question spot={spot}/>
+          } else {
+            <h2>"That's firm enough"</h2>
+            <UndoButton/>
+          }
+        </section>
+      </div>
     </main>
   </div>
 }

@@ -1,4 +1,5 @@
 import test_tabs { css, open_tab }
+import ./helpers { accept_suggestion, asked_about, counts }
 
 with test_tabs
 
@@ -7,4 +8,45 @@ test "each plate has a tab, and shows its label" {
   expect tab.count(css("[role=tab]")) == 6
   tab.click(css("[role=tab]:nth-child(4)"))
   expect tab.texts(css(".viewer .label > *")) == ["Plate D", "0.05 mL of 10⁻⁴"]
+}
+
+test "an answer lasts through a reload, and Undo asks about its blob again" {
+  tab = open_tab("/")
+  (first, before) = (asked_about(tab), counts(tab))
+  expect tab.is_disabled("Undo")
+  tab.click("One colony")
+  (second, after) = (asked_about(tab), counts(tab))
+  expect second != first and after != before
+
+  tab.reload()
+  expect asked_about(tab) == second and counts(tab) == after
+  tab.click("Undo")
+  expect asked_about(tab) == first and counts(tab) == before and tab.is_disabled("Undo")
+}
+
+test "a double click gives one answer" {
+  tab = open_tab("/")
+  tab.double_click("A bubble")
+  tab.click("Undo")
+  expect tab.is_disabled("Undo")
+}
+
+test "skipping moves on, and counts nothing" {
+  tab = open_tab("/")
+  (first, before) = (asked_about(tab), counts(tab))
+  tab.click("Skip for now")
+  expect asked_about(tab) != first and counts(tab) == before
+}
+
+test "two tabs work through one queue" {
+  (left, right) = (open_tab("/"), open_tab("/"))
+  var asked = Set<Text>()
+  for _ in 0..3 {
+    asked.add(asked_about(left))
+    accept_suggestion(left)
+    asked.add(asked_about(right))
+    accept_suggestion(right)
+  }
+
+  expect asked.size == 6 and counts(left) == counts(right)
 }

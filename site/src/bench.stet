@@ -1,9 +1,53 @@
 // The sample that's on the bench, and what the student is doing with it.
+import storage
 import ./lab/sample { Sample }
+import ./rules/countable { Countable }
+import ./rules/notebook { Answer, Notebook, answered }
+import ./rules/queue { Spot, next_question }
 
-pub live sample = Sample(1)
-pub live plates = @sample.plates
+live saved = storage.slot("notebook", Notebook {})
 
-pub var shown_plate: Size = 1
+// This is a value of its own so that the plates are only grown again when it changes.
+pub live number = @saved.value.sample
+pub live sample = Sample(@number)
+pub live answers = @saved.value.current_answers()
+pub live plates = answered(@sample.plates, @answers)
+pub live countable = Countable { least: 30, most: 300 }
+pub live target = 10
 
-pub fn show_plate(place: Size) { @shown_plate = place }
+var skipped: List<Spot> = []
+
+// A blob that the student has gone to, which is asked about ahead of the queue.
+var picked: Spot? = none
+
+// A plate that the student has turned to. Otherwise the light box follows the questions.
+var browsed: Size? = none
+
+pub live next_in_queue = next_question(@plates, @countable, @target, @skipped)
+pub live current: Spot? = if @picked is none { @next_in_queue } else { @picked }
+pub live shown_plate: Size = @browsed else @current?.plate else @answers.last()?.spot.plate else 1
+
+pub fn show_plate(place: Size) { @browsed = place }
+
+pub fn judge(colonies: Size) {
+  spot = @current else return
+  answer = Answer { sample: @number, spot, colonies }
+  @saved.change(notebook => notebook.answers.push(answer))
+  return_to_queue()
+}
+
+pub fn skip() {
+  spot = @current else return
+  @skipped.retain(other => other != spot)
+  @skipped.push(spot)
+  return_to_queue()
+}
+
+// Takes back the latest answer, and asks about its blob again.
+pub fn undo() {
+  sample_number = @number
+  undone = @saved.change(notebook => notebook.undo(sample_number)) else return
+  (@picked, @browsed) = (undone.spot, none)
+}
+
+fn return_to_queue() { (@picked, @browsed) = (none, none) }

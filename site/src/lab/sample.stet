@@ -1,13 +1,11 @@
 // A practice sample: a yeast culture of a hidden concentration, spread on six plates.
 import random
+import ../rules/notebook { SampleNumber }
 import ../rules/plate { Blob, Dilution, Microliters, Plate }
 import ./culture { Speck, grow }
 import ./finder { Finding, find_blobs }
 import ./photo { Photo, pixel_at }
 import ./point { Point }
-
-// The same number always gives the same plates, so a class can work on one sample.
-pub type SampleNumber = Int where 1 <= it <= 9999, "Choose a number from 1 to 9999."
 
 // `dilution` is the one that gives a good plate, as someone who knew the source would choose.
 pub table Source | label: Str          | dilution: Dilution {
@@ -73,11 +71,16 @@ fn blobs_for(findings: [Finding]) -> List<Blob> {
   })
 }
 
+// Whether a speck is part of a blob. A clear bubble's own center is dark, but it's the blob's too.
+pub fn is_part_of(speck: Speck, finding: Finding) -> Bool {
+  distance = speck.center.distance(finding.center)
+  if speck.kind == :bubble { return distance < 2.0 }
+  distance <= finding.reach and finding.pixels.has(pixel_at(speck.center))
+}
+
 // The centers of the colonies that really are in a blob.
 pub fn Dish.true_colonies(self, blob: Size) -> List<Point> {
-  finding = @findings[blob]
   @specks
-    .filter(speck => speck.is_colony() and speck.center.distance(finding.center) <= finding.reach)
+    .filter(speck => speck.is_colony() and is_part_of(speck, @findings[blob]))
     .map(speck => speck.center)
-    .filter(center => finding.pixels.has(pixel_at(center)))
 }

@@ -16,6 +16,14 @@ pub fn count_text(count: Span) -> Text {
   if count.is_exact() { "{count.low}" } else { "{count.low}–{count.high}" }
 }
 
+pub fn colonies_text(colonies: Int) -> Text {
+  match colonies {
+    0 => "a bubble"
+    1 => "one colony"
+    else => "{colonies} colonies"
+  }
+}
+
 test "labels are written as they would be on a plate" {
   expect dilution_text(4) == "10⁻⁴" and power_of_ten(10) == "10¹⁰"
   expect [50, 100, 1000].map(volume => volume_text(volume)) == ["0.05 mL", "0.1 mL", "1 mL"]

@@ -14,3 +14,19 @@
 
 .counted { fill: var(--counted); }
 .unjudged { fill: none; stroke: var(--unjudged); stroke-width: 2.5; }
+.judged circle { fill: none; stroke: var(--judged); stroke-width: 2; }
+
+.judged text {
+  font: 700 19px var(--font-sans);
+  fill: var(--judged);
+  text-anchor: middle;
+  dominant-baseline: central;
+}
+
+.sight { fill: none; stroke: #fff; stroke-width: 3.5; stroke-linecap: round; }
+
+@media (prefers-reduced-motion: no-preference) {
+  .sight > * { animation: close-in 0.35s ease-out; }
+}
+
+@keyframes close-in { from { scale: 3; opacity: 0; } }

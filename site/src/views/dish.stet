@@ -1,10 +1,11 @@
 // The drawing of a whole plate.
 import ../lab/culture { Speck, dish_center, dish_width }
 import ../lab/finder { Finding }
-import ../lab/point { Point }
 import ../lab/sample { Dish }
 import ../rules/plate { Blob, Plate }
 import ./paths
+
+const ring_gap = 5.0
 
 // The gradients that the drawings share. Draw this once.
 pub view Paints() {
@@ -14,6 +15,22 @@ pub view Paints() {
         <stop offset="0" stop-color="#65451a"/>
         <stop offset="0.8" stop-color="#452c0f"/>
         <stop offset="1" stop-color="#301d09"/>
+      </radialGradient>
+      <radialGradient id="dome" fx="42%" fy="38%">
+        <stop offset="0" stop-color="#fff8e4"/>
+        <stop offset="0.55" stop-color="#f1e0b6"/>
+        <stop offset="0.88" stop-color="#dcc38e"/>
+        <stop offset="1" stop-color="#b79a62"/>
+      </radialGradient>
+      <radialGradient id="young-dome" fx="42%" fy="38%">
+        <stop offset="0" stop-color="#cdb685"/>
+        <stop offset="0.8" stop-color="#a48855"/>
+        <stop offset="1" stop-color="#80632f"/>
+      </radialGradient>
+      <radialGradient id="film">
+        <stop offset="0.6" stop-color="#f4e8cc" stop-opacity="0"/>
+        <stop offset="0.9" stop-color="#f4e8cc" stop-opacity="0.3"/>
+        <stop offset="1" stop-color="#f4e8cc" stop-opacity="0.7"/>
       </radialGradient>
       <linearGradient id="glass" x1="0" y1="0" x2="1" y2="1">
         <stop offset="0" stop-color="#fff" stop-opacity="0.75"/>
@@ -37,7 +54,8 @@ pub view Thumbnail(dish: Dish) {
   </svg>
 }
 
-pub view PlateDrawing(dish: Dish, plate: Plate, shows_marks: Bool) {
+// `current` is the blob that's being asked about, if it's on this plate.
+pub view PlateDrawing(dish: Dish, plate: Plate, current: Size?, shows_marks: Bool) {
   <svg
     class="plate"
     viewBox="0 0 {dish_width} {dish_width}"
@@ -47,6 +65,7 @@ pub view PlateDrawing(dish: Dish, plate: Plate, shows_marks: Bool) {
     <Agar/>
     <Growth specks={dish.specks}/>
     if shows_marks { <Marks findings={dish.findings} blobs={plate.blobs}/> }
+    if current is some(blob) { <Sight finding={dish.findings[blob]} key={blob}/> }
   </svg>
 }
 
@@ -66,28 +85,46 @@ view Growth(specks: [Speck]) {
 
 // Every blob has one mark: a dot if the page counted it, and otherwise a ring.
 view Marks(findings: [Finding], blobs: [Blob]) {
-  live dots = findings_where(findings, blobs, blob => blob.status == :obvious)
-  live rings = findings_where(findings, blobs, blob => blob.status == :unjudged)
-
-  <path
-    class="counted"
-    d={@dots.map(((center, reach)) => paths.circle(center, 0.3 * reach)).join("")}
-  />
-  <path
-    class="unjudged"
-    d={@rings.map(((center, reach)) => paths.circle(center, reach + 5.0)).join("")}
-  />
+  <path class="counted" d={dots(findings, blobs)}/>
+  <path class="unjudged" d={rings(findings, blobs)}/>
+  for index, blob in blobs key index {
+    :judged(colonies) = blob.status else continue
+    (center, radius) = (findings[index].center, findings[index].reach + ring_gap)
+    corner = center.moved(-0.8, radius + 9.0)
+    <g class="judged">
+      <circle cx={center.x} cy={center.y} r={radius}/>
+      <text x={corner.x} y={corner.y}>"{colonies}"</text>
+    </g>
+  }
 }
 
-fn findings_where(
-  findings: [Finding],
-  blobs: [Blob],
-  is_wanted: fn(Blob) -> Bool,
-) -> List<(Point, F64)> {
-  var found = List<(Point, F64)>()
+fn dots(findings: [Finding], blobs: [Blob]) -> Text {
+  var path = ""
   for index, finding in findings {
-    if is_wanted(blobs[index]) { found.push((finding.center, finding.reach)) }
+    if blobs[index].status == :obvious {
+      path.add(paths.circle(finding.center, 0.28 * finding.reach))
+    }
   }
 
-  found
+  path
+}
+
+fn rings(findings: [Finding], blobs: [Blob]) -> Text {
+  var path = ""
+  for index, finding in findings {
+    if blobs[index].status == :unjudged {
+      path.add(paths.circle(finding.center, finding.reach + ring_gap))
+    }
+  }
+
+  path
+}
+
+view Sight(finding: Finding) {
+  live radius = finding.reach + 14.0
+
+  <g class="sight" transform="translate({finding.center.x} {finding.center.y})">
+    <circle r={@radius}/>
+    <path d="M {@radius} 0 h 18 M {-@radius} 0 h -18 M 0 {@radius} v 18 M 0 {-@radius} v -18"/>
+  </g>
 }

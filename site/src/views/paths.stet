@@ -2,12 +2,14 @@
 import ../lab/culture { Speck }
 import ../lab/point { Point }
 
-pub fn coordinates(point: Point) -> Text { "{point.x.to_fixed(1)} {point.y.to_fixed(1)}" }
+pub fn coordinates(point: Point) -> Text { "{point.x.to_fixed(2)} {point.y.to_fixed(2)}" }
 
 fn ellipse(center: Point, long: F64, short: F64, angle: F64) -> Text {
   start = coordinates(center.moved(angle, long))
   opposite = coordinates(center.moved(angle, -long))
-  arc = "A{long.to_fixed(1)} {short.to_fixed(1)} {angle.to_degrees().to_fixed(0)} 0 1"
+
+  // SVG enlarges radii that are too short, so these give exact halves however the ends are rounded.
+  arc = "A{(0.1 * long / short).to_fixed(3)} 0.1 {angle.to_degrees().to_fixed(0)} 0 1"
   "M{start}{arc} {opposite}{arc} {start}"
 }
 

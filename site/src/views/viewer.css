@@ -65,3 +65,4 @@ footer, footer label { font-size: 0.8125rem; }
 .legend li::before { content: ""; width: 0.8rem; height: 0.8rem; border-radius: 50%; }
 .legend .counted::before { background: radial-gradient(var(--counted) 30%, #eedcb2 36%); }
 .legend .unjudged::before { border: 2px solid var(--unjudged); }
+.legend .judged::before { border: 2px solid var(--judged); }

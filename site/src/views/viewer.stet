@@ -29,6 +29,13 @@ pub view Viewer() {
         <PlateDrawing
           dish={bench.sample.dishes[bench.shown_plate]}
           plate={@plate}
+          current={
+            if bench.current is some(spot) and spot.plate == bench.shown_plate {
+              spot.blob
+            } else {
+              none
+            }
+          }
           shows_marks={@shows_marks}
         />
       </Zoomable>
@@ -37,6 +44,7 @@ pub view Viewer() {
       <ul class="legend">
         <li class="counted">"Counted"</li>
         <li class="unjudged">"Doubtful"</li>
+        <li class="judged">"Judged"</li>
       </ul>
       <label><input type="checkbox" role="switch" checked={edit @shows_marks}/>"Marks"</label>
     </footer>

@@ -1,0 +1,10 @@
+// Steps and readings that the page's tests share.
+import test_tabs { BrowserTab, css }
+
+// Which blob the page is asking about, or "" if it has stopped.
+pub fn asked_about(tab: BrowserTab) -> Text { tab.texts(css(".where")).join("") }
+
+// The counts under the plates' thumbnails.
+pub fn counts(tab: BrowserTab) -> List<Text> { tab.texts(css(".plate-tab > span")) }
+
+pub fn accept_suggestion(tab: BrowserTab) { tab.click(css(".suggested")) }

@@ -1,0 +1,36 @@
+// What's saved in the browser. It has no counts, since those are worked out afresh from the
+// answers.
+import json { Json }
+import ./plate { Plate }
+import ./queue { Spot }
+
+// The same number always gives the same plates, so a class can work on one sample.
+pub type SampleNumber = Int where 1 <= it <= 9999, "Choose a number from 1 to 9999."
+
+pub data Answer { sample: SampleNumber, spot: Spot, colonies: Size }
+
+// `answers` has those for every sample, oldest first.
+pub data Notebook { sample: SampleNumber = 1, answers: List<Answer> = [] }
+pub Notebook is Json
+
+pub fn Notebook.current_answers(self) -> List<Answer> {
+  @answers.filter(answer => answer.sample == @sample)
+}
+
+// Removes the latest answer for a sample, and returns it.
+pub fn Notebook.undo(edit self, sample: SampleNumber) -> Answer? {
+  @answers.remove(try @answers.find_last_where(answer => answer.sample == sample))
+}
+
+// An answer that doesn't fit the plates is passed over. Only saved text that was changed by hand
+// could have one.
+pub fn apply(edit plates: [Plate], answer: Answer) {
+  if answer.spot.plate < plates.size {
+    _ = plates[answer.spot.plate].judge(answer.spot.blob, answer.colonies)
+  }
+}
+
+pub fn answered(take plates: List<Plate>, answers: [Answer]) -> List<Plate> {
+  for answer in answers { apply(edit plates, answer) }
+  plates
+}

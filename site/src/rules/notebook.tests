@@ -1,0 +1,21 @@
+import ./examples { plate_of }
+import ./plate { Span }
+
+fn answer(sample: SampleNumber, plate: Size, blob: Size, colonies: Size) -> Answer {
+  Answer { sample, spot: Spot { plate, blob }, colonies }
+}
+
+test "a blob's latest answer counts, and undoing it brings back the one before" {
+  var notebook = Notebook { answers: [answer(1, 0, 0, 3), answer(1, 0, 0, 1), answer(2, 0, 0, 0)] }
+  plates: List<Plate> = [plate_of(10, [3])]
+  expect answered(plates, notebook.current_answers())[0].count() == Span { low: 11, high: 11 }
+  expect notebook.undo(1) == answer(1, 0, 0, 1)
+  expect answered(plates, notebook.current_answers())[0].count() == Span { low: 13, high: 13 }
+  expect notebook.undo(1) is not none and notebook.undo(1) is none
+  expect notebook.answers == [answer(2, 0, 0, 0)]
+}
+
+test "answers that don't fit the plates change nothing" {
+  plates: List<Plate> = [plate_of(0, [3])]
+  expect answered(plates, [answer(1, 1, 0, 1), answer(1, 0, 1, 1), answer(1, 0, 0, 4)]) == plates
+}

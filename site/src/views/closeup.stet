@@ -1,0 +1,62 @@
+// One blob under the magnifier.
+import ../lab/culture { Speck }
+import ../lab/sample { Dish, is_part_of }
+import ../lab/split { Lobe, cuts }
+import ./paths
+
+// `children` is drawn over the blob, in the plate's coordinates.
+pub view Closeup(dish: Dish, blob: Size, label: Str, children: view()) {
+  live finding = dish.findings[blob]
+  live height = max(42.0, 2.9 * @finding.reach)
+  live width = 1.1 * @height
+  live left = @finding.center.x - @width / 2.0
+  live top = @finding.center.y - @height / 2.0
+  live nearby = dish.specks.filter(speck => speck.center.distance(@finding.center) < @width)
+
+  <svg class="closeup" viewBox="{@left} {@top} {@width} {@height}" role="img" aria-label={label}>
+    <g class="neighbors">
+      <Specks specks={@nearby.filter(speck => not is_part_of(speck, @finding))}/>
+    </g>
+    <g class="subject"><Specks specks={@nearby.filter(speck => is_part_of(speck, @finding))}/></g>
+    children()
+    <g class="scale" transform="translate({@left + 0.05 * @height} {@top + 0.95 * @height})">
+      <path d="M 0 0 h 10"/>
+      <text y={-0.02 * @height} font-size={0.042 * @height}>"1 mm"</text>
+    </g>
+  </svg>
+}
+
+view Specks(specks: [Speck]) {
+  <path class="shadow" d={paths.layer(specks.filter(speck => speck.kind == :colony), 1.0)}/>
+  for index, speck in specks key index {
+    if speck.is_colony() {
+      <path
+        class={if speck.kind == :colony { "colony" } else { "colony young" }}
+        d={paths.layer([speck], 1.0)}
+      />
+    } else {
+      <Bubble speck={speck}/>
+    }
+  }
+}
+
+view Bubble(speck: Speck) {
+  <g transform="translate({speck.center.x} {speck.center.y}) scale({speck.radius})">
+    if speck.kind == :misted_bubble { <circle class="mist" r="1"/> }
+    <circle r="1" fill="url(#film)"/>
+    <path class="glint" d="M -0.68 -0.25 A 0.72 0.72 0 0 1 -0.25 -0.68"/>
+  </g>
+}
+
+// A pin in each colony, numbered, with a cut between those that touch.
+pub view Split(lobes: [Lobe]) {
+  for index, (from, to) in cuts(lobes) key index {
+    <line class="cut" x1={from.x} y1={from.y} x2={to.x} y2={to.y}/>
+  }
+  for index, lobe in lobes key index {
+    <g class="pin" transform="translate({lobe.center.x} {lobe.center.y})">
+      <circle r="1.9"/>
+      <text>"{index + 1}"</text>
+    </g>
+  }
+}

@@ -1,0 +1,21 @@
+header, footer { display: flex; gap: 0.5rem; align-items: start; justify-content: space-between; }
+header label { padding-top: 0.25rem; font-size: 0.8125rem; }
+footer { margin-top: auto; }
+
+.where { margin: 0; font-size: 0.875rem; color: var(--muted-foreground); }
+
+/* There's room for two lines, so that the buttons stay where they are from one blob to the next. */
+.hint { min-height: 2lh; margin: 0; }
+
+.choices { display: flex; flex-wrap: wrap; gap: 0.5rem; align-items: center; }
+.choices > span { padding-inline: 0.25rem; font-weight: 600; }
+.choice { flex: 1 1 2.5rem; min-height: 2.875rem; font-size: 1rem; font-weight: 600; }
+
+.choice.suggested {
+  border-color: var(--suggested);
+  color: var(--suggested);
+  background: color-mix(in srgb, var(--suggested) 9%, transparent);
+  box-shadow: inset 0 0 0 1px var(--suggested);
+}
+
+.hint strong { color: var(--suggested); }

@@ -1,0 +1,75 @@
+// The card that asks about one blob.
+import icons { Icon }
+import ../bench
+import ../lab/finder { Finding, Look }
+import ../rules/figures { colonies_text }
+import ../rules/queue { Spot }
+import ./closeup { Closeup, Split }
+
+table describe(look: Look) -> Str {
+  :round    => "It's round and solid."
+  :lobed    => "It has more than one lobe."
+  :lopsided => "It's large or lopsided, with no clear neck."
+  :faint    => "It's faint, as young colonies and bubbles both are."
+  :hollow   => "It's a bright rim round a dark middle."
+}
+
+pub view Question(spot: Spot) {
+  var shows_split = true
+  live plate = bench.plates[spot.plate]
+  live dish = bench.sample.dishes[spot.plate]
+  live finding = @dish.findings[spot.blob]
+
+  <header>
+    <hgroup>
+      <h2>"How many colonies?"</h2>
+      <p class="where">"Plate {@plate.name}, blob {spot.blob + 1}"</p>
+    </hgroup>
+    <label><input type="checkbox" role="switch" checked={edit @shows_split}/>"Split"</label>
+  </header>
+  <Closeup dish={@dish} blob={spot.blob} label="Close-up of the blob" key={spot}>
+    if @shows_split { <Split lobes={@finding.lobes}/> }
+  </Closeup>
+  <p class="hint" aria-live="polite">
+    "{describe(@finding.look)} The page suggests "
+    <strong>{colonies_text(@finding.lobes.size)}</strong>"."
+  </p>
+  <Choices finding={@finding}/>
+  <footer>
+    <UndoButton/>
+    <button class="ghost" on.click={bench.skip()}>
+      "Skip for now"<Icon name={icons.skip_forward}/>
+    </button>
+  </footer>
+}
+
+pub view UndoButton() {
+  <button class="ghost" disabled={bench.answers.is_empty()} on.click={bench.undo()}>
+    <Icon name={icons.undo_2}/>"Undo"
+  </button>
+}
+
+view Choices(finding: Finding) {
+  <div class="choices">
+    <Choice colonies={0} finding={finding}>"A bubble"</Choice>
+    <Choice colonies={1} finding={finding}>"One colony"</Choice>
+  </div>
+  <div class="choices" role="group" aria-label="Several">
+    <span aria-hidden="true">"Several"</span>
+    for colonies in 2..=finding.most {
+      <Choice colonies={colonies} finding={finding}>"{colonies}"</Choice>
+    }
+  </div>
+}
+
+view Choice(colonies: Size, finding: Finding, children: view()) {
+  // The second half of a double click would answer for the next blob, unseen.
+  <button
+    class="choice"
+    class.suggested={colonies == finding.lobes.size}
+    aria-label={if colonies >= 2 { "{colonies} colonies" } else { none }}
+    on.click={if event.click_count <= 1 { bench.judge(colonies) }}
+  >
+    children()
+  </button>
+}
