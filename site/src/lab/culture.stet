@@ -10,7 +10,9 @@ pub const dish_center = Point { x: 450.0, y: 450.0 }
 const spread_radius = 405.0
 
 // Yeast cells bud and stick together, so some colonies start right beside another.
-const clumping_chance = 0.035
+const clumping_chance = 0.02
+const oval_chance = 0.035
+const young_chance = 0.012
 
 // A young colony and a misted bubble are about equally dim, so they're easily confused.
 pub type Kind = colony | young_colony | bubble | misted_bubble
@@ -38,14 +40,12 @@ pub fn grow(expected: F64, edit rng: Rng) -> List<Speck> {
   var specks = List<Speck>()
   while specks.size < count {
     colony = new_colony(usual_radius, specks, edit rng)
-    is_on_agar = colony.center.distance(dish_center) <= spread_radius
-    if is_on_agar and specks.all(other => can_be_told_apart(colony, other)) { specks.push(colony) }
+    if has_room(colony, specks) { specks.push(colony) }
   }
 
-  // A bubble is only kept where it's clear of everything else.
-  for _ in 0..rng.between(3, 6) {
-    bubble = new_bubble(usual_radius, edit rng)
-    if specks.all(other => are_clear(bubble, other)) { specks.push(bubble) }
+  for _ in 0..rng.between(2, 4) + count / 50 {
+    bubble = new_bubble(usual_radius, specks, edit rng)
+    if has_room(bubble, specks) { specks.push(bubble) }
   }
 
   specks
@@ -63,13 +63,13 @@ fn poisson(expected: F64, edit rng: Rng) -> Size {
 
 fn new_colony(usual_radius: F64, earlier: [Speck], edit rng: Rng) -> Speck {
   radius = usual_radius * between(0.85, 1.15, edit rng)
-  angle = tau * rng.float()
-  var center = anywhere(edit rng)
-  if rng.chance(clumping_chance) and rng.choice(earlier) is some(neighbor) {
-    center = neighbor.center.moved(angle, (neighbor.radius + radius) * between(0.35, 0.9, edit rng))
+  center = if rng.chance(clumping_chance) {
+    beside(earlier, radius, edit rng)
+  } else {
+    anywhere(edit rng)
   }
 
-  if rng.chance(0.012) {
+  if rng.chance(young_chance) {
     return Speck {
       kind: :young_colony,
       center,
@@ -78,36 +78,55 @@ fn new_colony(usual_radius: F64, earlier: [Speck], edit rng: Rng) -> Speck {
     }
   }
 
-  stretch = if rng.chance(0.025) {
-    between(1.3, 1.6, edit rng)
-  } else {
-    between(1.0, 1.06, edit rng)
+  (least, most) = if rng.chance(oval_chance) { (1.4, 1.75) } else { (1.0, 1.06) }
+  stretch = between(least, most, edit rng)
+  Speck {
+    kind: :colony,
+    center,
+    radius,
+    stretch,
+    angle: tau * rng.float(),
+    brightness: u8(rng.between(200, 235)),
   }
-
-  Speck { kind: :colony, center, radius, stretch, angle, brightness: u8(rng.between(200, 235)) }
 }
 
-fn new_bubble(usual_radius: F64, edit rng: Rng) -> Speck {
+// A misted bubble often clings to something, where it can pass for a second colony.
+fn new_bubble(usual_radius: F64, earlier: [Speck], edit rng: Rng) -> Speck {
+  radius = max(6.0, usual_radius * between(0.85, 1.3, edit rng))
+  is_misted = rng.chance(0.65)
   Speck {
-    kind: if rng.chance(0.5) { :misted_bubble } else { :bubble },
-    center: anywhere(edit rng),
-    radius: max(6.0, usual_radius * between(0.85, 1.3, edit rng)),
+    kind: if is_misted { :misted_bubble } else { :bubble },
+    center: if is_misted and rng.chance(0.6) {
+      beside(earlier, radius, edit rng)
+    } else {
+      anywhere(edit rng)
+    },
+    radius,
     brightness: u8(rng.between(100, 135)),
   }
 }
 
-// No colony hides under another, so a careful student can always be right.
-fn can_be_told_apart(colony: Speck, other: Speck) -> Bool {
-  gap = 0.4 * (colony.long_radius() + other.long_radius())
-  colony.center.squared_distance(other.center) >= gap * gap
+fn has_room(speck: Speck, others: [Speck]) -> Bool {
+  speck.center.distance(dish_center) <= spread_radius
+    and others.all(other => are_apart(speck, other))
 }
 
-fn are_clear(bubble: Speck, other: Speck) -> Bool {
-  bubble.center.distance(other.center) > bubble.radius + other.long_radius() + 4.0
+// Nothing hides under anything else, so a careful student can always be right. A clear bubble
+// touches nothing at all.
+fn are_apart(a: Speck, b: Speck) -> Bool {
+  touching = a.long_radius() + b.long_radius()
+  gap = if a.kind == :bubble or b.kind == :bubble { touching + 4.0 } else { 0.4 * touching }
+  a.center.squared_distance(b.center) >= gap * gap
 }
 
 fn anywhere(edit rng: Rng) -> Point {
   dish_center.moved(tau * rng.float(), spread_radius * rng.float().sqrt())
+}
+
+// A place where a speck of this radius would overlap one of the others.
+fn beside(others: [Speck], radius: F64, edit rng: Rng) -> Point {
+  neighbor = rng.choice(others) else return anywhere(edit rng)
+  neighbor.center.moved(tau * rng.float(), (neighbor.radius + radius) * between(0.5, 0.9, edit rng))
 }
 
 fn between(low: F64, high: F64, edit rng: Rng) -> F64 { low + (high - low) * rng.float() }

@@ -37,8 +37,8 @@ pub fn Sample.new(number: SampleNumber) -> Sample {
   var rng = random.new(number)
   source = Source.all[(number - 1) % Source.all.size]
 
-  // This puts 70 to 140 colonies on plate C, on average.
-  concentration = rng.between(700, 1400) * 10.pow(source.dilution)
+  // This puts 60 to 110 colonies on plate C, on average.
+  concentration = rng.between(600, 1100) * 10.pow(source.dilution)
   var dishes = List<Dish>(), plates = List<Plate>()
   for spread in Spread.all {
     dilution = source.dilution + spread.step

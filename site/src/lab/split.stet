@@ -6,7 +6,7 @@ import ./point { Point }
 // A disc counts as another colony if it's at least this large beside the largest one, and sticks
 // out past each of the others by this share of its own radius.
 const smallest_share = 0.55
-const least_overhang = 0.62
+const least_overhang = 0.68
 
 pub data Lobe { center: Point, radius: F64 }
 
