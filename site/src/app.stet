@@ -2,6 +2,7 @@
 import ./bench
 import ./views/dish { Paints }
 import ./views/question { Question, UndoButton }
+import ./views/result { Result }
 import ./views/viewer { Viewer }
 
 view Page() {
@@ -26,6 +27,7 @@ view Page() {
             <UndoButton/>
           }
         </section>
+        <Result/>
       </div>
     </main>
   </div>

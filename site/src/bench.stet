@@ -2,8 +2,9 @@
 import storage
 import ./lab/sample { Sample }
 import ./rules/countable { Countable }
+import ./rules/estimate { estimate }
 import ./rules/notebook { Answer, Notebook, answered }
-import ./rules/queue { Spot, next_question }
+import ./rules/queue { Spot, Target, next_question }
 
 live saved = storage.slot("notebook", Notebook {})
 
@@ -13,7 +14,9 @@ pub live sample = Sample(@number)
 pub live answers = @saved.value.current_answers()
 pub live plates = answered(@sample.plates, @answers)
 pub live countable = Countable { least: 30, most: 300 }
-pub live target = 10
+pub live target = @saved.value.target
+pub live range = estimate(@plates, @countable)
+pub live is_firm = queue.is_firm(@plates, @countable, @target)
 
 var skipped: List<Spot> = []
 
@@ -28,6 +31,11 @@ pub live current: Spot? = if @picked is none { @next_in_queue } else { @picked }
 pub live shown_plate: Size = @browsed else @current?.plate else @answers.last()?.spot.plate else 1
 
 pub fn show_plate(place: Size) { @browsed = place }
+
+pub fn set_target(percent: Target) {
+  @saved.change(notebook => notebook.target = percent)
+  return_to_queue()
+}
 
 pub fn judge(colonies: Size) {
   spot = @current else return

@@ -8,3 +8,18 @@ pub fn asked_about(tab: BrowserTab) -> Text { tab.texts(css(".where")).join("") 
 pub fn counts(tab: BrowserTab) -> List<Text> { tab.texts(css(".plate-tab > span")) }
 
 pub fn accept_suggestion(tab: BrowserTab) { tab.click(css(".suggested")) }
+
+pub fn figure(tab: BrowserTab) -> Text { tab.texts(css(".figure strong")).join("") }
+pub fn doubt(tab: BrowserTab) -> Text { tab.texts(css(".doubt > span")).join(": ") }
+pub fn standings(tab: BrowserTab) -> List<Text> { tab.texts(css(".standings :is(dt, dd)")) }
+
+// Returns how many questions there were.
+pub fn accept_all(tab: BrowserTab) -> Int {
+  var asked = 0
+  while asked_about(tab) != "" {
+    accept_suggestion(tab)
+    asked += 1
+  }
+
+  asked
+}

@@ -1,6 +1,6 @@
 // Which plates can be used. A sparse plate is too much a matter of chance, and on a crowded one the
 // colonies run together.
-import ./plate { Span }
+import ./plate { Plate, Span }
 
 // The chosen countable range, with both ends included.
 pub data Countable { least: Size, most: Size } where 1 <= least <= most
@@ -8,7 +8,12 @@ pub data Countable { least: Size, most: Size } where 1 <= least <= most
 pub fn Countable.has(self, colonies: Int) -> Bool { @least <= colonies <= @most }
 
 // A borderline plate could end up inside the range or outside it, depending on its unjudged blobs.
-pub type Standing = usable | borderline | too_few | too_many
+pub table Standing | label: Str {
+  usable           | "Used"
+  borderline       | "Borderline"
+  too_few          | "Left out, too few"
+  too_many         | "Left out, too many"
+}
 
 pub fn Standing.is_left_out(self) -> Bool { self is :too_few | :too_many }
 
@@ -33,6 +38,11 @@ pub fn Countable.standing(self, count: Span) -> Standing {
   } else {
     :borderline
   }
+}
+
+// The names of the plates that have this standing.
+pub fn Countable.names(self, plates: [Plate], standing: Standing) -> List<Text> {
+  plates.filter(plate => @standing(plate.count()) == standing).map(plate => plate.name)
 }
 
 test "both ends of the range are countable" {

@@ -24,9 +24,41 @@ pub fn colonies_text(colonies: Int) -> Text {
   }
 }
 
-test "labels are written as they would be on a plate" {
-  expect dilution_text(4) == "10⁻⁴" and power_of_ten(10) == "10¹⁰"
-  expect [50, 100, 1000].map(volume => volume_text(volume)) == ["0.05 mL", "0.1 mL", "1 mL"]
-  expect count_text(Span { low: 7, high: 7 }) == "7"
-    and count_text(Span { low: 7, high: 9 }) == "7–9"
+// A range in whole units, which are chosen to give its low end three figures. It's rounded outward,
+// so that what's shown never looks surer than it is.
+fn in_units(range: Span, unit: Int) -> (Int, Int) {
+  require unit >= 1
+  claim result.0 * unit <= range.low and range.high <= result.1 * unit
+  claim range.low - result.0 * unit < unit and result.1 * unit - range.high < unit
+
+  (range.low / unit, range.high.ceil_div(unit))
+}
+
+// As in "8.42–10.13 × 10⁶". An exact concentration is rounded to the nearest three figures.
+pub fn concentration_text(range: Span) -> Text {
+  exponent = max(2, "{range.low}".size - 1)
+  unit = 10.pow(exponent - 2)
+  (low, high) = in_units(range, unit)
+  digits = if range.is_exact() {
+    hundredths((range.low + unit / 2) / unit)
+  } else {
+    "{hundredths(low)}–{hundredths(high)}"
+  }
+
+  "{digits} × {power_of_ten(exponent)}"
+}
+
+pub fn exact_text(concentration: Size) -> Text {
+  concentration_text(Span { low: concentration, high: concentration })
+}
+
+fn hundredths(number: Int) -> Text { "{number / 100}.{(number % 100).zero_pad(2)}" }
+
+// As in "plate A" or "plates A, B and C".
+pub fn plates_text(names: [Text]) -> Text {
+  match names {
+    [] => "no plates"
+    [only] => "plate {only}"
+    else => "plates {names[..names.size - 1].join(", ")} and {names[names.size - 1]}"
+  }
 }

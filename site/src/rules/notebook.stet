@@ -2,7 +2,7 @@
 // answers.
 import json { Json }
 import ./plate { Plate }
-import ./queue { Spot }
+import ./queue { Spot, Target }
 
 // The same number always gives the same plates, so a class can work on one sample.
 pub type SampleNumber = Int where 1 <= it <= 9999, "Choose a number from 1 to 9999."
@@ -10,7 +10,7 @@ pub type SampleNumber = Int where 1 <= it <= 9999, "Choose a number from 1 to 99
 pub data Answer { sample: SampleNumber, spot: Spot, colonies: Size }
 
 // `answers` has those for every sample, oldest first.
-pub data Notebook { sample: SampleNumber = 1, answers: List<Answer> = [] }
+pub data Notebook { sample: SampleNumber = 1, answers: List<Answer> = [], target: Target = 10 }
 pub Notebook is Json
 
 pub fn Notebook.current_answers(self) -> List<Answer> {

@@ -25,6 +25,13 @@ pub fn is_firm(plates: [Plate], countable: Countable, target: Target) -> Bool {
     and plates.all(plate => countable.standing(plate.count()) != :borderline)
 }
 
+// How many blobs the range comes from. Those on plates that are left out make no difference to it.
+pub fn blobs_in_doubt(plates: [Plate], countable: Countable) -> Int {
+  plates
+    .filter(plate => not countable.standing(plate.count()).is_left_out())
+    .sum(plate => plate.blobs.count(blob => blob.status == :unjudged))
+}
+
 spec fn is_unjudged(spot: Spot, plates: [Plate]) -> Bool {
   spot.plate < plates.size
     and spot.blob < plates[spot.plate].blobs.size

@@ -19,7 +19,7 @@
 .cut, .scale path { vector-effect: non-scaling-stroke; stroke-linecap: round; }
 .cut { stroke: #e0357f; stroke-width: 2.5; stroke-dasharray: 6 6; }
 .pin circle { fill: #c2206a; }
-.pin text { font: 700 2.4px var(--font-sans); fill: #fff; text-anchor: middle; dominant-baseline: central; }
+.pin text { font: 700 4.8px var(--font-sans); fill: #fff; text-anchor: middle; dominant-baseline: central; }
 
 .scale path { stroke: #f3e7cb; stroke-width: 2; }
 .scale text { fill: #f3e7cb; }

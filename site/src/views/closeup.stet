@@ -1,13 +1,16 @@
 // One blob under the magnifier.
 import ../lab/culture { Speck }
+import ../lab/finder { Finding }
 import ../lab/sample { Dish, is_part_of }
-import ../lab/split { Lobe, cuts }
+import ../lab/split { cuts }
 import ./paths
+
+fn view_height(finding: Finding) -> F64 { max(42.0, 2.6 * finding.reach) }
 
 // `children` is drawn over the blob, in the plate's coordinates.
 pub view Closeup(dish: Dish, blob: Size, label: Str, children: view()) {
   live finding = dish.findings[blob]
-  live height = max(42.0, 2.9 * @finding.reach)
+  live height = view_height(@finding)
   live width = 1.1 * @height
   live left = @finding.center.x - @width / 2.0
   live top = @finding.center.y - @height / 2.0
@@ -49,13 +52,15 @@ view Bubble(speck: Speck) {
 }
 
 // A pin in each colony, numbered, with a cut between those that touch.
-pub view Split(lobes: [Lobe]) {
-  for index, (from, to) in cuts(lobes) key index {
+pub view Split(finding: Finding) {
+  live pin_scale = view_height(finding) / 100.0
+
+  for index, (from, to) in cuts(finding.lobes) key index {
     <line class="cut" x1={from.x} y1={from.y} x2={to.x} y2={to.y}/>
   }
-  for index, lobe in lobes key index {
-    <g class="pin" transform="translate({lobe.center.x} {lobe.center.y})">
-      <circle r="1.9"/>
+  for index, lobe in finding.lobes key index {
+    <g class="pin" transform="translate({lobe.center.x} {lobe.center.y}) scale({@pin_scale})">
+      <circle r="3.8"/>
       <text>"{index + 1}"</text>
     </g>
   }

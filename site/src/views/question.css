@@ -7,9 +7,9 @@ footer { margin-top: auto; }
 /* There's room for two lines, so that the buttons stay where they are from one blob to the next. */
 .hint { min-height: 2lh; margin: 0; }
 
-.choices { display: flex; flex-wrap: wrap; gap: 0.5rem; align-items: center; }
+.choices { display: flex; flex-wrap: wrap; gap: 0.375rem; align-items: center; }
 .choices > span { padding-inline: 0.25rem; font-weight: 600; }
-.choice { flex: 1 1 2.5rem; min-height: 2.875rem; font-size: 1rem; font-weight: 600; }
+.choice { flex: 1 1 1.75rem; min-height: 2.875rem; padding-inline: 0; font-size: 1rem; font-weight: 600; }
 
 .choice.suggested {
   border-color: var(--suggested);

@@ -8,7 +8,7 @@ import ./closeup { Closeup, Split }
 
 table describe(look: Look) -> Str {
   :round    => "It's round and solid."
-  :lobed    => "It has more than one lobe."
+  :lobed    => "It has several lobes, but a glassy one is only a bubble."
   :lopsided => "It's large or lopsided, with no clear neck."
   :faint    => "It's faint, as young colonies and bubbles both are."
   :hollow   => "It's a bright rim round a dark middle."
@@ -28,7 +28,7 @@ pub view Question(spot: Spot) {
     <label><input type="checkbox" role="switch" checked={edit @shows_split}/>"Split"</label>
   </header>
   <Closeup dish={@dish} blob={spot.blob} label="Close-up of the blob" key={spot}>
-    if @shows_split { <Split lobes={@finding.lobes}/> }
+    if @shows_split { <Split finding={@finding}/> }
   </Closeup>
   <p class="hint" aria-live="polite">
     "{describe(@finding.look)} The page suggests "

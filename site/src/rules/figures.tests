@@ -1,0 +1,18 @@
+test "labels are written as they would be on a plate" {
+  expect dilution_text(4) == "10⁻⁴" and power_of_ten(10) == "10¹⁰"
+  expect [50, 100, 1000].map(volume => volume_text(volume)) == ["0.05 mL", "0.1 mL", "1 mL"]
+  expect count_text(Span { low: 7, high: 7 }) == "7"
+  expect count_text(Span { low: 7, high: 9 }) == "7–9"
+}
+
+test "a range is rounded outward, and an exact figure to the nearest" {
+  expect concentration_text(Span { low: 8_429_999, high: 10_120_001 }) == "8.42–10.13 × 10⁶"
+  expect concentration_text(Span { low: 100_000, high: 105_000 }) == "1.00–1.05 × 10⁵"
+  expect exact_text(8_425_000) == "8.43 × 10⁶" and exact_text(8_424_999) == "8.42 × 10⁶"
+  expect exact_text(50) == "0.50 × 10²"
+}
+
+test "plates are listed as in a sentence" {
+  expect plates_text(["A"]) == "plate A" and plates_text(["A", "B"]) == "plates A and B"
+  expect plates_text(["A", "E", "F"]) == "plates A, E and F"
+}

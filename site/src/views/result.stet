@@ -1,0 +1,67 @@
+// The concentration as it stands, and how much doubt is left in it.
+import ../bench
+import ../rules/countable { Standing }
+import ../rules/figures { concentration_text, plates_text }
+import ../rules/plate { Span }
+import ../rules/queue { Target, blobs_in_doubt, doubt_percent }
+
+const targets: List<Target> = [15, 10, 5, 0]
+
+pub view Result() {
+  <section class="panel result" aria-labelledby="result-title">
+    <h2 id="result-title">"Yeast in the sample"</h2>
+    <div role="status">
+      if bench.range is some(range) {
+        <Figure range={range}/>
+      } else {
+        <p class="figure">
+          <strong>"No estimate"</strong><small>"Every plate is left out."</small>
+        </p>
+      }
+    </div>
+    <Standings/>
+    <TargetChoice/>
+  </section>
+}
+
+view Figure(range: Span) {
+  live in_doubt = blobs_in_doubt(bench.plates, bench.countable)
+
+  <p class="figure">
+    <strong>{concentration_text(range)}</strong>
+    <small>"colony-forming units (CFU) per mL"</small>
+  </p>
+  <p class="doubt">
+    if bench.is_firm {
+      <span class="badge success">"Firm"</span>
+    } else {
+      <span class="badge warning">"Not firm yet"</span>
+    }
+    <span>
+      "±{doubt_percent(range)}% from {@in_doubt.with_noun("unjudged blob", "unjudged blobs")}"
+    </span>
+  </p>
+}
+
+view Standings() {
+  <dl class="standings">
+    for standing in Standing.all {
+      names = bench.countable.names(bench.plates, standing)
+      if names.is_empty() { continue }
+      <div><dt>{standing.label}</dt><dd>{plates_text(names)}</dd></div>
+    }
+  </dl>
+}
+
+view TargetChoice() {
+  <div class="target">
+    <span id="target-label">"Stop asking at"</span>
+    <div class="segmented" role="group" aria-labelledby="target-label">
+      for percent in targets {
+        <button aria-pressed={percent == bench.target} on.click={bench.set_target(percent)}>
+          "±{percent}%"
+        </button>
+      }
+    </div>
+  </div>
+}

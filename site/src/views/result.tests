@@ -1,0 +1,38 @@
+import test_tabs { open_tab }
+import ../helpers { accept_all, accept_suggestion, asked_about, counts, doubt, figure, standings }
+
+with test_tabs
+
+test "the first sample's range comes from its usable plates, and narrows with an answer" {
+  tab = open_tab("/")
+  expect counts(tab) == ["A 586–1206", "B 145–226", "C 71–101", "D 46–64", "E 8–16", "F 7–16"]
+  expect standings(tab) == [
+    "Used", "plates B, C and D", "Left out, too few", "plates E and F", "Left out, too many",
+    "plate A",
+  ]
+
+  // 262 to 391 colonies, in 0.35 mL of the 10⁻⁴ dilution
+  expect figure(tab) == "7.48–11.18 × 10⁶"
+    and doubt(tab) == "Not firm yet: ±20% from 42 unjudged blobs"
+
+  // That blob was 0 to 7, so now there are 266 to 388.
+  tab.click("4 colonies")
+  expect counts(tab)[3] == "D 50–61"
+  expect figure(tab) == "7.60–11.09 × 10⁶"
+    and doubt(tab) == "Not firm yet: ±19% from 41 unjudged blobs"
+}
+
+test "the questions stop as soon as the target is met, and go on if it's tightened" {
+  tab = open_tab("/")
+  while asked_about(tab) != "" {
+    expect doubt(tab).starts_with("Not firm yet")
+    accept_suggestion(tab)
+  }
+
+  expect doubt(tab).starts_with("Firm: ±10% from") and tab.is_visible("That's firm enough")
+  tab.click("Undo")
+  expect doubt(tab).starts_with("Not firm yet: ±11%")
+  tab.click("±0%")
+  expect accept_all(tab) > 10
+  expect doubt(tab) == "Firm: ±0% from 0 unjudged blobs" and not figure(tab).contains("–")
+}
