@@ -40,3 +40,5 @@ h1, h2 { margin: 0; font-family: var(--font-heading); }
 }
 
 .panel h2 { font-size: 1.3125rem; line-height: 1.25; }
+
+.books { display: grid; grid-template-columns: minmax(0, 1.5fr) minmax(0, 1fr); gap: 1rem; }

@@ -1,6 +1,7 @@
 // One Colony or Two: a plate count that asks only about the blobs that matter.
 import ./bench
 import ./views/dish { Paints }
+import ./views/ledger { Ledger }
 import ./views/question { Question, UndoButton }
 import ./views/result { Result }
 import ./views/viewer { Viewer }
@@ -22,13 +23,19 @@ view Page() {
         <section class="panel" id="question" aria-label="Question" tabindex="-1">
           if bench.current is some(spot) {
             <Question spot={spot}/>
-          } else {
+          } else if bench.is_firm {
             <h2>"That's firm enough"</h2>
             <UndoButton/>
+          } else {
+            <h2>"No plate is countable"</h2>
+            <p>
+              "Every plate is outside {bench.countable.least}–{bench.countable.most} colonies, whatever its doubtful blobs are. Widen the countable range below."
+            </p>
           }
         </section>
         <Result/>
       </div>
+      <div class="books"><Ledger/></div>
     </main>
   </div>
 }

@@ -13,7 +13,7 @@ pub live number = @saved.value.sample
 pub live sample = Sample(@number)
 pub live answers = @saved.value.current_answers()
 pub live plates = answered(@sample.plates, @answers)
-pub live countable = Countable { least: 30, most: 300 }
+pub live countable = @saved.value.countable
 pub live target = @saved.value.target
 pub live range = estimate(@plates, @countable)
 pub live is_firm = queue.is_firm(@plates, @countable, @target)
@@ -34,6 +34,11 @@ pub fn show_plate(place: Size) { @browsed = place }
 
 pub fn set_target(percent: Target) {
   @saved.change(notebook => notebook.target = percent)
+  return_to_queue()
+}
+
+pub fn set_countable(chosen: Countable) {
+  @saved.change(notebook => notebook.countable = chosen)
   return_to_queue()
 }
 

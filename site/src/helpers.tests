@@ -23,3 +23,10 @@ pub fn accept_all(tab: BrowserTab) -> Int {
 
   asked
 }
+
+// Either thumb stops at the other, so the range is opened out before it's narrowed.
+pub fn choose_countable(tab: BrowserTab, least: Int, most: Int) {
+  tab.type("Fewest countable", "5")
+  tab.type("Most countable", "{most}")
+  tab.type("Fewest countable", "{least}")
+}

@@ -1,6 +1,7 @@
 // What's saved in the browser. It has no counts, since those are worked out afresh from the
 // answers.
 import json { Json }
+import ./countable { Countable }
 import ./plate { Plate }
 import ./queue { Spot, Target }
 
@@ -10,7 +11,13 @@ pub type SampleNumber = Int where 1 <= it <= 9999, "Choose a number from 1 to 99
 pub data Answer { sample: SampleNumber, spot: Spot, colonies: Size }
 
 // `answers` has those for every sample, oldest first.
-pub data Notebook { sample: SampleNumber = 1, answers: List<Answer> = [], target: Target = 10 }
+pub data Notebook {
+  sample: SampleNumber = 1,
+  answers: List<Answer> = [],
+  target: Target = 10,
+  countable: Countable = Countable { least: 30, most: 300 },
+}
+
 pub Notebook is Json
 
 pub fn Notebook.current_answers(self) -> List<Answer> {

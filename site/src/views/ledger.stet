@@ -1,0 +1,101 @@
+// The table of plates, and the countable range that decides which of them are used.
+import fields
+import extra/data_table
+import widgets/range_slider { Range, Slider }
+import ../bench
+import ../rules/countable { Countable, Standing }
+import ../rules/figures { count_text, dilution_text, volume_text }
+import ../rules/plate { Plate }
+
+// `by_you` counts colonies, and `unjudged` counts blobs.
+data Entry {
+  name: Text,
+  dilution: Text,
+  volume: Text,
+  by_page: Int,
+  by_you: Int,
+  unjudged: Int,
+  colonies: Text,
+  standing: Standing,
+}
+
+Entry is fields.Fields
+
+fn entry_for(plate: Plate, countable: Countable) -> Entry {
+  Entry {
+    name: plate.name,
+    dilution: dilution_text(plate.dilution),
+    volume: volume_text(plate.volume),
+    by_page: plate.blobs.count(blob => blob.status == :obvious),
+    by_you: plate.blobs.sum(blob => if blob.status is :judged(colonies) { colonies } else { 0 }),
+    unjudged: plate.blobs.count(blob => blob.status == :unjudged),
+    colonies: count_text(plate.count()),
+    standing: countable.standing(plate.count()),
+  }
+}
+
+// The rows stay in the order of the dilution series, so no column can be sorted.
+fn column(field: Str, label: Str, numeric: Bool = true) -> data_table.Column {
+  data_table.column(field, label, sortable: false, numeric: numeric)
+}
+
+table tone(standing: Standing) -> Literal {
+  :usable               => "badge success"
+  :borderline           => "badge warning"
+  :too_few or :too_many => "badge"
+}
+
+pub view Ledger() {
+  live entries = bench.plates.map(plate => entry_for(plate, bench.countable))
+  live columns = [
+    column("name", "Plate", numeric: false),
+    column("dilution", "Dilution"),
+    column("volume", "Plated"),
+    column("by_page", "Obvious"),
+    column("by_you", "Yours"),
+    column("unjudged", "Unjudged blobs"),
+    column("colonies", "Colonies"),
+    column("standing", "Standing", numeric: false),
+  ]
+  live table = data_table.table(@entries, entry => entry.name, @columns)
+
+  <section class="panel ledger" aria-labelledby="ledger-title">
+    <header>
+      <h2 id="ledger-title">"The plates"</h2>
+      <RangeChoice/>
+    </header>
+    <data_table.Table table={@table} label="Counts by plate">
+      view cell(entry, field) {
+        match field {
+          "standing" => <span class={tone(entry.standing)}>{entry.standing.label}</span>
+          "colonies" => <strong>{entry.colonies}</strong>
+          else => "{@table.cell_text(entry, field)}"
+        }
+      }
+    </data_table.Table>
+  </section>
+}
+
+view RangeChoice() {
+  var range = Range { low: bench.countable.least, high: bench.countable.most }
+
+  // The range can also be changed in another tab.
+  task follow_saved {
+    restart on bench.countable
+    @range = Range { low: bench.countable.least, high: bench.countable.most }
+  }
+
+  <div class="range">
+    <span>"Countable: "<strong>"{@range.low}–{@range.high} colonies"</strong></span>
+    <Slider
+      aria-label="Countable range"
+      low_label="Fewest countable"
+      high_label="Most countable"
+      min={5}
+      max={350}
+      step={5}
+      value={edit @range}
+      on.input={bench.set_countable(Countable { least: @range.low, most: @range.high })}
+    />
+  </div>
+}

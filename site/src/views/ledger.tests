@@ -1,0 +1,56 @@
+import test_tabs { BrowserTab, css, open_tab }
+import ../helpers { asked_about, choose_countable, doubt, figure, standings }
+
+with test_tabs
+
+fn rows(tab: BrowserTab) -> List<Text> {
+  tab.texts(css(".ledger tbody :is(th, td)")).chunks(8).map(cells => cells.join(" | "))
+}
+
+test "the table accounts for every colony" {
+  tab = open_tab("/")
+  tab.click("4 colonies")
+  expect rows(tab)[1..] == [
+    "B | 10⁻⁴ | 0.2 mL | 145 | 0 | 27 | 145–226 | Used",
+    "C | 10⁻⁴ | 0.1 mL | 71 | 0 | 10 | 71–101 | Used",
+    "D | 10⁻⁴ | 0.05 mL | 46 | 4 | 4 | 50–61 | Used",
+    "E | 10⁻⁵ | 0.2 mL | 8 | 0 | 3 | 8–16 | Left out, too few",
+    "F | 10⁻⁵ | 0.1 mL | 7 | 0 | 4 | 7–16 | Left out, too few",
+  ]
+  expect rows(tab)[0].starts_with("A | 10⁻³ | 0.1 mL | 586 |")
+    and rows(tab)[0].ends_with("too many")
+}
+
+test "another countable range uses other plates, each at its own dilution, and is remembered" {
+  tab = open_tab("/")
+  choose_countable(tab, 5, 70)
+  tab.reload()
+  expect standings(tab) == ["Used", "plates D, E and F", "Left out, too many", "plates A, B and C"]
+
+  // 61 to 96 colonies, in 0.05 × 10⁻⁴ + 0.3 × 10⁻⁵ mL
+  expect figure(tab) == "7.62–12.00 × 10⁶" and tab.is_visible("5–70 colonies")
+}
+
+test "a borderline plate is asked about first, until it's in or out" {
+  tab = open_tab("/")
+  choose_countable(tab, 100, 300)
+  expect standings(tab)[..4] == ["Used", "plate B", "Borderline", "plate C"]
+  expect asked_about(tab).starts_with("Plate C") and doubt(tab).ends_with("from 37 unjudged blobs")
+  tab.click("One colony")
+  expect standings(tab)[..4] == ["Used", "plate B", "Left out, too few", "plates C, D, E and F"]
+  expect asked_about(tab).starts_with("Plate B")
+}
+
+test "the page says so when no plate is countable" {
+  tab = open_tab("/")
+  choose_countable(tab, 250, 300)
+  expect figure(tab) == "No estimate" and asked_about(tab) == ""
+  expect tab.is_visible("No plate is countable")
+}
+
+test "the slider follows another tab" {
+  (left, right) = (open_tab("/"), open_tab("/"))
+  left.type("Most countable", "250")
+  right.type("Fewest countable", "25")
+  expect left.is_visible("25–250 colonies") and right.is_visible("25–250 colonies")
+}
