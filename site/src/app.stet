@@ -1,10 +1,12 @@
 // One Colony or Two: a plate count that asks only about the blobs that matter.
+import widgets/toasts
 import ./bench
 import ./views/dish { Paints }
 import ./views/ledger { Ledger }
 import ./views/question { Question, UndoButton }
 import ./views/result { Result }
 import ./views/viewer { Viewer }
+import ./views/workings { Workings }
 
 view Page() {
   <div class="page">
@@ -35,7 +37,8 @@ view Page() {
         </section>
         <Result/>
       </div>
-      <div class="books"><Ledger/></div>
+      <div class="books"><Ledger/><Workings/></div>
     </main>
+    <toasts.ToastList/>
   </div>
 }

@@ -11,6 +11,7 @@ live saved = storage.slot("notebook", Notebook {})
 // This is a value of its own so that the plates are only grown again when it changes.
 pub live number = @saved.value.sample
 pub live sample = Sample(@number)
+pub live title = "Sample {@number}: {@sample.source.label}"
 pub live answers = @saved.value.current_answers()
 pub live plates = answered(@sample.plates, @answers)
 pub live countable = @saved.value.countable

@@ -1,0 +1,102 @@
+// The working, as a student would write it out.
+import ./countable { Countable }
+import ./estimate { Pool, estimate, usable_pool }
+import ./figures { concentration_text, count_text, dilution_text, plates_text, volume_text }
+import ./plate { Plate, Span }
+import ./queue { blobs_in_doubt, doubt_percent }
+
+pub data Step { title: Text, sum: Text, outcome: Text }
+
+// The last step's outcome is the estimate. There are no steps if every plate is left out.
+pub fn steps(plates: [Plate], countable: Countable) -> List<Step> {
+  range = estimate(plates, countable) else return []
+  usable = plates.filter(plate => countable.standing(plate.count()) == :usable)
+  var found = pooling_steps(usable, usable_pool(plates, countable))
+  borderline = countable.names(plates, :borderline)
+  if not borderline.is_empty() {
+    found.push(Step {
+      title: "Allow for {plates_text(borderline)}, which may end up in range or out",
+      sum: "lowest to highest, either way",
+      outcome: "{concentration_text(range)} CFU/mL",
+    })
+  }
+
+  found
+}
+
+fn pooling_steps(usable: [Plate], pool: Pool) -> List<Step> {
+  concentration = pool.concentration() else return []
+  milliliters = "{(F64(pool.picoliters) / 1e9).without_exponent()} mL"
+  [
+    Step {
+      title: "Add up the colonies on {plates_text(usable.map(plate => plate.name))}",
+      sum: usable.map(plate => term(plate.count())).join(" + "),
+      outcome: count_text(pool.colonies),
+    },
+    Step {
+      title: "Add up the undiluted sample that was plated",
+      sum: usable
+        .map(plate => "{volume_text(plate.volume)} × {dilution_text(plate.dilution)}")
+        .join(" + "),
+      outcome: milliliters,
+    },
+    Step {
+      title: "Divide",
+      sum: "{term(pool.colonies)} ÷ {milliliters}",
+      outcome: "{concentration_text(concentration)} CFU/mL",
+    },
+  ]
+}
+
+// A range is bracketed so that its dash isn't read as a minus.
+fn term(count: Span) -> Text {
+  if count.is_exact() { count_text(count) } else { "({count_text(count)})" }
+}
+
+// What has to be said beside the result: which plates were left out, and what doubt remains.
+pub fn caveats(plates: [Plate], countable: Countable) -> List<Text> {
+  var notes = List<Text>()
+  (crowded, sparse) = (countable.names(plates, :too_many), countable.names(plates, :too_few))
+  if not crowded.is_empty() {
+    notes.push("Left out for having over {countable.most} colonies: {plates_text(crowded)}.")
+  }
+
+  if not sparse.is_empty() {
+    notes.push("Left out for having under {countable.least} colonies: {plates_text(sparse)}.")
+  }
+
+  range = estimate(plates, countable) else return notes
+  unjudged = blobs_in_doubt(plates, countable)
+  if unjudged > 0 {
+    notes.push(
+      "The range of ±{doubt_percent(range)}% covers every answer on offer for {unjudged.with_noun("unjudged blob", "unjudged blobs")}."
+    )
+  }
+
+  colonies = usable_pool(plates, countable).colonies
+  if colonies.low > 0 {
+    notes.push(
+      "Which cells land on a plate is luck. That adds about ±{chance_percent(colonies)}% (19 times in 20), which no judging removes."
+    )
+  }
+
+  notes
+}
+
+// A count of n varies by about √n, and 95% of counts are within 1.96 times that.
+fn chance_percent(colonies: Span) -> Int {
+  middle = F64(colonies.low + colonies.high) / 2.0
+  (196.0 / middle.sqrt()).round().to_int_clamped()
+}
+
+// The whole of the working as plain text, for a lab notebook.
+pub fn report(title: Str, plates: [Plate], countable: Countable) -> Text {
+  counts = plates.map(
+    plate => "Plate {plate.name}: {volume_text(plate.volume)} of {dilution_text(plate.dilution)}, {count_text(plate.count())} colonies"
+  )
+  sums = steps(plates, countable).map(step => "{step.title}: {step.sum} = {step.outcome}")
+  heading = "{title}\nCountable range: {countable.least}–{countable.most} colonies"
+  [heading, counts.join("\n"), sums.join("\n"), caveats(plates, countable).join("\n")]
+    .filter(part => not part.is_empty())
+    .join("\n\n")
+}

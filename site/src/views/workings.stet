@@ -1,0 +1,37 @@
+// The working behind the result.
+import icons { Icon }
+import widgets/toasts
+import ../bench
+import ../rules/working { caveats, report, steps }
+
+action copy_report() {
+  skip if running
+
+  if await Clipboard.write(report(bench.title, bench.plates, bench.countable)) {
+    toasts.show("The working is copied.", kind: :success)
+  } else {
+    toasts.show("This browser wouldn't copy it.", kind: :error)
+  }
+}
+
+pub view Workings() {
+  <section class="panel workings" aria-labelledby="working-title">
+    <header>
+      <h2 id="working-title">"The working"</h2>
+      <button class="ghost" on.click={copy_report()}>
+        <Icon name={icons.clipboard_copy}/>"Copy"
+      </button>
+    </header>
+    <ol>
+      for index, step in steps(bench.plates, bench.countable) key index {
+        <li>
+          <span class="title">{step.title}</span>
+          <span class="sum">"{step.sum} "<strong>"= {step.outcome}"</strong></span>
+        </li>
+      }
+    </ol>
+    <ul>
+      for note in caveats(bench.plates, bench.countable) { <li>{note}</li> }
+    </ul>
+  </section>
+}

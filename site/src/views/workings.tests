@@ -1,0 +1,30 @@
+import test_tabs { css, open_tab }
+
+with test_tabs
+
+test "the working shows each sum, and names the plates that are left out" {
+  tab = open_tab("/")
+  expect tab.texts(css(".workings .sum")) == [
+    "(145–226) + (71–101) + (46–64) = 262–391",
+    "0.2 mL × 10⁻⁴ + 0.1 mL × 10⁻⁴ + 0.05 mL × 10⁻⁴ = 0.000035 mL",
+    "(262–391) ÷ 0.000035 mL = 7.48–11.18 × 10⁶ CFU/mL",
+  ]
+  expect tab.texts(css(".workings ul li")) == [
+    "Left out for having over 300 colonies: plate A.",
+    "Left out for having under 30 colonies: plates E and F.",
+    "The range of ±20% covers every answer on offer for 42 unjudged blobs.",
+    "Which cells land on a plate is luck. That adds about ±11% (19 times in 20), which no judging removes.",
+  ]
+}
+
+test "Copy gives the working as it stands" {
+  tab = open_tab("/")
+  tab.click("4 colonies")
+  tab.click("Copy")
+  lines = (tab.copied() else "").lines().map(line => "{line}")
+  expect lines[..2] == ["Sample 1: Pale ale wort", "Countable range: 30–300 colonies"]
+  expect lines.has("Plate D: 0.05 mL of 10⁻⁴, 50–61 colonies")
+  expect lines.has("Divide: (266–388) ÷ 0.000035 mL = 7.60–11.09 × 10⁶ CFU/mL")
+  expect lines.has("Left out for having over 300 colonies: plate A.")
+  expect tab.is_visible("The working is copied.")
+}
