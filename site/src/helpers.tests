@@ -30,3 +30,7 @@ pub fn choose_countable(tab: BrowserTab, least: Int, most: Int) {
   tab.type("Most countable", "{most}")
   tab.type("Fewest countable", "{least}")
 }
+
+pub fn number_in(tab: BrowserTab, selector: Str, attribute: Str) -> F64 {
+  tab.attribute(css(selector), attribute)?.to_float() else panic("that isn't a number")
+}

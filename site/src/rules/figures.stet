@@ -34,18 +34,19 @@ fn in_units(range: Span, unit: Int) -> (Int, Int) {
   (range.low / unit, range.high.ceil_div(unit))
 }
 
-// As in "8.42–10.13 × 10⁶". An exact concentration is rounded to the nearest three figures.
-pub fn concentration_text(range: Span) -> Text {
+// The figures for each end of a range, and the power of ten that they share.
+pub fn scientific(range: Span) -> (Text, Text, Text) {
   exponent = max(2, "{range.low}".size - 1)
   unit = 10.pow(exponent - 2)
-  (low, high) = in_units(range, unit)
-  digits = if range.is_exact() {
-    hundredths((range.low + unit / 2) / unit)
-  } else {
-    "{hundredths(low)}–{hundredths(high)}"
-  }
+  nearest = (range.low + unit / 2) / unit
+  (low, high) = if range.is_exact() { (nearest, nearest) } else { in_units(range, unit) }
+  (hundredths(low), hundredths(high), power_of_ten(exponent))
+}
 
-  "{digits} × {power_of_ten(exponent)}"
+// As in "8.42–10.13 × 10⁶", or "8.43 × 10⁶" if it's exact.
+pub fn concentration_text(range: Span) -> Text {
+  (low, high, power) = scientific(range)
+  if range.is_exact() { "{low} × {power}" } else { "{low}–{high} × {power}" }
 }
 
 pub fn exact_text(concentration: Size) -> Text {

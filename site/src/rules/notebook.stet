@@ -2,7 +2,8 @@
 // answers.
 import json { Json }
 import ./countable { Countable }
-import ./plate { Plate }
+import ./estimate { estimate }
+import ./plate { Plate, Span }
 import ./queue { Spot, Target }
 
 // The same number always gives the same plates, so a class can work on one sample.
@@ -31,7 +32,7 @@ pub fn Notebook.undo(edit self, sample: SampleNumber) -> Answer? {
 
 // An answer that doesn't fit the plates is passed over. Only saved text that was changed by hand
 // could have one.
-pub fn apply(edit plates: [Plate], answer: Answer) {
+fn apply(edit plates: [Plate], answer: Answer) {
   if answer.spot.plate < plates.size {
     _ = plates[answer.spot.plate].judge(answer.spot.blob, answer.colonies)
   }
@@ -40,4 +41,15 @@ pub fn apply(edit plates: [Plate], answer: Answer) {
 pub fn answered(take plates: List<Plate>, answers: [Answer]) -> List<Plate> {
   for answer in answers { apply(edit plates, answer) }
   plates
+}
+
+// The estimate before any answer, and after each one.
+pub fn history(take plates: List<Plate>, answers: [Answer], countable: Countable) -> List<Span?> {
+  var ranges: List<Span?> = [estimate(plates, countable)]
+  for answer in answers {
+    apply(edit plates, answer)
+    ranges.push(estimate(plates, countable))
+  }
+
+  ranges
 }

@@ -4,6 +4,7 @@ import ../rules/countable { Standing }
 import ../rules/figures { concentration_text, plates_text }
 import ../rules/plate { Span }
 import ../rules/queue { Target, blobs_in_doubt, doubt_percent }
+import ./funnel { Funnel }
 
 const targets: List<Target> = [15, 10, 5, 0]
 
@@ -19,6 +20,7 @@ pub view Result() {
         </p>
       }
     </div>
+    <Funnel/>
     <Standings/>
     <TargetChoice/>
   </section>
