@@ -6,13 +6,16 @@ import ./rules/estimate { estimate }
 import ./rules/notebook { Answer, Notebook, answered }
 import ./rules/queue { Spot, Target, next_question }
 
-live saved = storage.slot("notebook", Notebook {})
+live saved = storage.slot("notebook", Notebook {}, on.outside_change: return_to_queue())
 
 // This is a value of its own so that the plates are only grown again when it changes.
 pub live number = @saved.value.sample
 pub live sample = Sample(@number)
 pub live title = "Sample {@number}: {@sample.source.label}"
-pub live answers = @saved.value.current_answers()
+
+pub live answers =
+  @saved.value.current_answers().filter(answer => answer.spot.is_in(@sample.plates))
+
 pub live plates = answered(@sample.plates, @answers)
 pub live countable = @saved.value.countable
 pub live target = @saved.value.target
@@ -28,10 +31,17 @@ var picked: Spot? = none
 var browsed: Size? = none
 
 pub live next_in_queue = next_question(@plates, @countable, @target, @skipped)
-pub live current: Spot? = if @picked is none { @next_in_queue } else { @picked }
+
+pub live current: Spot? = if @picked is some(spot) and spot.is_in(@plates) {
+  spot
+} else {
+  @next_in_queue
+}
+
 pub live shown_plate: Size = @browsed else @current?.plate else @answers.last()?.spot.plate else 1
 
 pub fn show_plate(place: Size) { @browsed = place }
+pub fn pick(spot: Spot) { (@picked, @browsed) = (spot, none) }
 
 pub fn set_target(percent: Target) {
   @saved.change(notebook => notebook.target = percent)
@@ -46,7 +56,10 @@ pub fn set_countable(chosen: Countable) {
 pub fn judge(colonies: Size) {
   spot = @current else return
   answer = Answer { sample: @number, spot, colonies }
-  @saved.change(notebook => notebook.answers.push(answer))
+  if @plates[spot.plate].blobs[spot.blob].status != :judged(colonies) {
+    @saved.change(notebook => notebook.answers.push(answer))
+  }
+
   return_to_queue()
 }
 
@@ -61,7 +74,7 @@ pub fn skip() {
 pub fn undo() {
   sample_number = @number
   undone = @saved.change(notebook => notebook.undo(sample_number)) else return
-  (@picked, @browsed) = (undone.spot, none)
+  pick(undone.spot)
 }
 
-fn return_to_queue() { (@picked, @browsed) = (none, none) }
+pub fn return_to_queue() { (@picked, @browsed) = (none, none) }

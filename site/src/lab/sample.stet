@@ -84,3 +84,10 @@ pub fn Dish.true_colonies(self, blob: Size) -> List<Point> {
     .filter(speck => speck.is_colony() and is_part_of(speck, @findings[blob]))
     .map(speck => speck.center)
 }
+
+// The blob whose edge is nearest a point, unless that's more than `slack` away.
+pub fn Dish.blob_near(self, point: Point, slack: F64) -> Size? {
+  gaps = @findings.map(finding => finding.center.distance(point) - finding.reach)
+  nearest = try gaps.min()
+  if nearest <= slack { gaps.find(nearest) } else { none }
+}

@@ -6,6 +6,10 @@ import ./plate { Plate, Span }
 // A blob's place in a sample.
 pub data Spot { plate: Size, blob: Size }
 
+pub fn Spot.is_in(self, plates: [Plate]) -> Bool {
+  @plate < plates.size and @blob < plates[@plate].blobs.size
+}
+
 // The most doubt that the student will accept, as a percentage either side of the range's middle.
 pub type Target = Int where 0 <= it <= 100
 
@@ -33,9 +37,7 @@ pub fn blobs_in_doubt(plates: [Plate], countable: Countable) -> Int {
 }
 
 spec fn is_unjudged(spot: Spot, plates: [Plate]) -> Bool {
-  spot.plate < plates.size
-    and spot.blob < plates[spot.plate].blobs.size
-    and plates[spot.plate].blobs[spot.blob].status == :unjudged
+  spot.is_in(plates) and plates[spot.plate].blobs[spot.blob].status == :unjudged
 }
 
 // The blob to ask about next. `skipped` has those that the student has put off, latest last.

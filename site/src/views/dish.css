@@ -1,6 +1,8 @@
 .paints { position: absolute; width: 0; height: 0; }
 .plate, .thumbnail { display: block; width: 100%; height: auto; }
 
+.plate { cursor: crosshair; }
+
 .wall { fill: none; stroke-width: 8; opacity: 0.35; }
 .lid { fill: none; stroke-width: 4; }
 .thumbnail .lid { stroke-width: 14; }

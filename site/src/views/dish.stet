@@ -55,12 +55,13 @@ pub view Thumbnail(dish: Dish) {
 }
 
 // `current` is the blob that's being asked about, if it's on this plate.
-pub view PlateDrawing(dish: Dish, plate: Plate, current: Size?, shows_marks: Bool) {
+pub view PlateDrawing(dish: Dish, plate: Plate, current: Size?, shows_marks: Bool, ...svg) {
   <svg
     class="plate"
     viewBox="0 0 {dish_width} {dish_width}"
     role="img"
     aria-label="Plate {plate.name}"
+    ...
   >
     <Agar/>
     <Growth specks={dish.specks}/>

@@ -2,7 +2,8 @@ header, footer { display: flex; gap: 0.5rem; align-items: start; justify-content
 header label { padding-top: 0.25rem; font-size: 0.8125rem; }
 footer { margin-top: auto; }
 
-.where { margin: 0; font-size: 0.875rem; color: var(--muted-foreground); }
+hgroup p { display: flex; gap: 0.5rem; align-items: center; min-height: 1.5rem; margin: 0; }
+.where { color: var(--muted-foreground); white-space: nowrap; }
 
 /* There's room for two lines, so that the buttons stay where they are from one blob to the next. */
 .hint { min-height: 2lh; margin: 0; }

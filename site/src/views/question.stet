@@ -19,11 +19,17 @@ pub view Question(spot: Spot) {
   live plate = bench.plates[spot.plate]
   live dish = bench.sample.dishes[spot.plate]
   live finding = @dish.findings[spot.blob]
+  live status = @plate.blobs[spot.blob].status
+  live standing = bench.countable.standing(@plate.count())
 
   <header>
     <hgroup>
       <h2>"How many colonies?"</h2>
-      <p class="where">"Plate {@plate.name}, blob {spot.blob + 1}"</p>
+      <p>
+        <span class="where">"Plate {@plate.name}, blob {spot.blob + 1}"</span>
+        if @standing == :borderline { <span class="badge warning">"Borderline plate"</span> }
+        if @standing.is_left_out() { <span class="badge">"Plate left out"</span> }
+      </p>
     </hgroup>
     <label><input type="checkbox" role="switch" checked={edit @shows_split}/>"Split"</label>
   </header>
@@ -31,15 +37,27 @@ pub view Question(spot: Spot) {
     if @shows_split { <Split finding={@finding}/> }
   </Closeup>
   <p class="hint" aria-live="polite">
-    "{describe(@finding.look)} The page suggests "
-    <strong>{colonies_text(@finding.lobes.size)}</strong>"."
+    "{describe(@finding.look)} "
+    match @status {
+      :unjudged => {
+        "The page suggests "<strong>{colonies_text(@finding.lobes.size)}</strong>"."
+      }
+      :obvious => "The page counted it as one colony, but you can overrule that."
+      :judged(colonies) => { "You judged it to be "<b>{colonies_text(colonies)}</b>"." }
+    }
   </p>
   <Choices finding={@finding}/>
   <footer>
     <UndoButton/>
-    <button class="ghost" on.click={bench.skip()}>
-      "Skip for now"<Icon name={icons.skip_forward}/>
-    </button>
+    if bench.next_in_queue == spot {
+      <button class="ghost" on.click={bench.skip()}>
+        "Skip for now"<Icon name={icons.skip_forward}/>
+      </button>
+    } else {
+      <button class="ghost" on.click={bench.return_to_queue()}>
+        "Leave it as it is"<Icon name={icons.x}/>
+      </button>
+    }
   </footer>
 }
 

@@ -1,9 +1,9 @@
 // The light box, which shows one plate at a time.
-import extra/zoomable { Zoomable }
 import widgets/tabs
 import ../bench
 import ../rules/figures { count_text, dilution_text, volume_text }
-import ./dish { PlateDrawing, Thumbnail }
+import ./dish { Thumbnail }
+import ./stage { Stage }
 
 pub view Viewer() {
   var shows_marks = true
@@ -25,20 +25,11 @@ pub view Viewer() {
         <strong>"Plate {@plate.name}"</strong>
         <span>"{volume_text(@plate.volume)} of {dilution_text(@plate.dilution)}"</span>
       </p>
-      <Zoomable label="Zoom plate {@plate.name}" most={6.0} key={bench.shown_plate}>
-        <PlateDrawing
-          dish={bench.sample.dishes[bench.shown_plate]}
-          plate={@plate}
-          current={
-            if bench.current is some(spot) and spot.plate == bench.shown_plate {
-              spot.blob
-            } else {
-              none
-            }
-          }
-          shows_marks={@shows_marks}
-        />
-      </Zoomable>
+      <Stage
+        place={bench.shown_plate}
+        shows_marks={@shows_marks}
+        key={(bench.number, bench.shown_plate)}
+      />
     </tabs.Panel>
     <footer>
       <ul class="legend">

@@ -1,0 +1,85 @@
+import test_tabs { BrowserTab, css, open_tab, wait }
+import ../helpers { asked_about, counts, figure, number_in }
+import ../lab/point { Point }
+import ../lab/sample { Sample }
+
+with test_tabs
+
+fn click_plate(tab: BrowserTab, point: Point) {
+  tab.point_at(css(".plate"), point.x, point.y)
+  tab.pointer_down()
+  tab.pointer_up()
+}
+
+fn shapes_in(tab: BrowserTab, selector: Str) -> Int {
+  (tab.attribute(css(selector), "d") else "").bytes.count(byte => byte == 'M')
+}
+
+test "each of a plate's blobs has one mark, and the marks can be hidden" {
+  tab = open_tab("/")
+  expect shapes_in(tab, ".plate .counted") == 46 and shapes_in(tab, ".plate .unjudged") == 5
+  tab.click("4 colonies")
+  tab.click(css("[role=tab]:nth-child(4)"))
+  expect shapes_in(tab, ".plate .counted") == 46 and shapes_in(tab, ".plate .unjudged") == 4
+  expect tab.texts(css(".plate .judged text")) == ["4"]
+  expect number_in(tab, ".plate .judged circle", "cx") == Sample(1).dishes[3].findings[2].center.x
+  tab.click("Marks")
+  expect tab.count(css(".plate :is(.counted, .unjudged, .judged)")) == 0
+}
+
+test "a click on a counted colony lets the student overrule it, any number of times" {
+  tab = open_tab("/")
+  colony = Sample(1).dishes[3].findings[0].center
+  click_plate(tab, colony)
+  expect asked_about(tab) == "Plate D, blob 1" and tab.has_text(css(".hint"), "counted it as one")
+  tab.click("2 colonies")
+  expect counts(tab)[3] == "D 47–65" and asked_about(tab) == "Plate D, blob 3"
+  click_plate(tab, colony)
+  expect tab.has_text(css(".hint"), "You judged it to be 2 colonies.")
+  tab.click("A bubble")
+  expect counts(tab)[3] == "D 45–63"
+  click_plate(tab, colony)
+  tab.click("Leave it as it is")
+  expect counts(tab)[3] == "D 45–63" and asked_about(tab) == "Plate D, blob 3"
+}
+
+test "judging a blob on a plate that's left out doesn't move the result" {
+  tab = open_tab("/")
+  before = figure(tab)
+  tab.click(css("[role=tab]:nth-child(6)"))
+  click_plate(tab, Sample(1).dishes[5].findings[0].center)
+  expect tab.is_visible("Plate left out")
+  tab.click("2 colonies")
+  expect figure(tab) == before and counts(tab)[5] != "F 7–16"
+}
+
+test "a click on bare agar picks nothing, and one on a zoomed plate finds its blob" {
+  tab = open_tab("/")
+  click_plate(tab, Point { x: 450.0, y: 350.0 })
+  expect asked_about(tab) == "Plate D, blob 3"
+  dish = Sample(1).dishes[3]
+  central = dish.blob_near(Point { x: 450.0, y: 450.0 }, 100.0) else panic("there's a blob there")
+  tab.click("Zoom in")
+  wait(1s)
+  click_plate(tab, dish.findings[central].center)
+  expect asked_about(tab) == "Plate D, blob {central + 1}"
+}
+
+test "dragging or pinching from a colony doesn't pick it, and a tap afterward does" {
+  tab = open_tab("/")
+  colony = Sample(1).dishes[3].findings[0].center
+  (x, y) = (colony.x, colony.y)
+  tab.point_at(css(".plate"), x, y)
+  tab.pointer_down()
+  tab.point_at(css(".plate"), x + 40.0, y + 40.0)
+  tab.pointer_up()
+  tab.finger_down(css(".plate"), x, y)
+  tab.finger_down(css(".plate"), x, y + 90.0, finger: 2)
+  tab.finger_up()
+  tab.finger_up(finger: 2)
+  expect asked_about(tab) == "Plate D, blob 3"
+  wait(1s)
+  tab.finger_down(css(".plate"), x, y)
+  tab.finger_up()
+  expect asked_about(tab) == "Plate D, blob 1"
+}
