@@ -7,6 +7,7 @@
   --panel-radius: 1rem;
   --paper: light-dark(#f5f1e8, #171614);
   --light-box: #101717;
+  --agar: radial-gradient(circle at 45% 40%, #65451a, #38230b);
   --suggested: light-dark(#b81d64, #ff8fbd);
 
   /* The marks on a plate, which is dark in either theme. */
@@ -42,3 +43,7 @@ h1, h2 { margin: 0; font-family: var(--font-heading); }
 .panel h2 { font-size: 1.3125rem; line-height: 1.25; }
 
 .books { display: grid; grid-template-columns: minmax(0, 1.5fr) minmax(0, 1fr); gap: 1rem; }
+
+dialog.wide-dialog { width: min(46rem, 100vw - 1.5rem); max-width: none; }
+dialog > header { display: flex; align-items: center; justify-content: space-between; margin-bottom: 0.5rem; }
+dialog h2 { font-size: 1.5rem; }

@@ -1,7 +1,9 @@
 // One Colony or Two: a plate count that asks only about the blobs that matter.
 import widgets/toasts
 import ./bench
+import ./keys
 import ./views/dish { Paints }
+import ./views/guide { GuideButton }
 import ./views/ledger { Ledger }
 import ./views/question { Question, UndoButton }
 import ./views/result { Result }
@@ -9,7 +11,7 @@ import ./views/viewer { Viewer }
 import ./views/workings { Workings }
 
 view Page() {
-  <div class="page">
+  <div class="page" on.keydown={keys.press(event)}>
     <Paints/>
     <header class="masthead">
       <hgroup>
@@ -18,6 +20,7 @@ view Page() {
           "How much yeast is in the sample? The obvious colonies are counted. You judge the rest."
         </p>
       </hgroup>
+      <div class="row"><GuideButton/></div>
     </header>
     <main>
       <div class="bench">

@@ -3,7 +3,7 @@
   width: 100%;
   height: auto;
   border-radius: 0.75rem;
-  background: radial-gradient(circle at 45% 40%, #65451a, #38230b);
+  background: var(--agar);
 }
 
 .neighbors { opacity: 0.25; }

@@ -29,7 +29,7 @@ pub view Closeup(dish: Dish, blob: Size, label: Str, children: view()) {
   </svg>
 }
 
-view Specks(specks: [Speck]) {
+pub view Specks(specks: [Speck]) {
   <path class="shadow" d={paths.layer(specks.filter(speck => speck.kind == :colony), 1.0)}/>
   for index, speck in specks key index {
     if speck.is_colony() {

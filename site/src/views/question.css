@@ -20,3 +20,9 @@ hgroup p { display: flex; gap: 0.5rem; align-items: center; min-height: 1.5rem; 
 }
 
 .hint strong { color: var(--suggested); }
+
+.keys { margin: 0; font-size: 0.75rem; color: var(--muted-foreground); text-align: center; }
+
+@media (hover: none) and (pointer: coarse) {
+  .keys { display: none; }
+}

@@ -47,6 +47,19 @@ pub view Question(spot: Spot) {
     }
   </p>
   <Choices finding={@finding}/>
+  <p class="keys">
+    "Keys: "
+    <kbd>"B"</kbd>
+    " bubble, "
+    <kbd>"1"</kbd>
+    " to "
+    <kbd>"{min(@finding.most, 9)}"</kbd>
+    " colonies, "
+    <kbd>"S"</kbd>
+    " skip, "
+    <kbd>"U"</kbd>
+    " undo"
+  </p>
   <footer>
     <UndoButton/>
     if bench.next_in_queue == spot {

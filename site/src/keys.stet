@@ -1,0 +1,38 @@
+// The keyboard's shortcuts.
+import widgets/shortcuts { Command }
+import ./bench
+
+type Action = judge(Size) | skip | undo
+
+// Only the answers that are on offer for the current blob have keys.
+live commands =
+  commands_for(bench.current.map(spot => bench.plates[spot.plate].blobs[spot.blob].most))
+
+fn commands_for(most: Size?) -> List<Command<Action>> {
+  var listed: List<Command<Action>> = [Command { id: :undo, label: "Undo", keys: "u" }]
+  highest = most else return listed
+  listed.push(Command { id: :skip, label: "Skip for now", keys: "s" })
+  listed.push(Command { id: :judge(0), label: "A bubble", keys: "b" })
+  for colonies in 1..=min(highest, 9) {
+    listed.push(Command {
+      id: :judge(colonies),
+      label: colonies.with_noun("colony", "colonies"),
+      keys: "{colonies}",
+    })
+  }
+
+  listed
+}
+
+var listener = shortcuts.Listener()
+
+pub fn press(event: KeyEvent) {
+  // A key that's held down would answer for blobs that nobody has looked at.
+  if event.repeat { return }
+  chosen = @listener.press(event, @commands) else return
+  match chosen {
+    :judge(colonies) => bench.judge(colonies)
+    :skip => bench.skip()
+    :undo => bench.undo()
+  }
+}
