@@ -3,9 +3,10 @@ import widgets/toasts
 import ./bench
 import ./keys
 import ./views/dish { Paints }
+import ./views/finished { Finished, NothingCountable }
 import ./views/guide { GuideButton }
 import ./views/ledger { Ledger }
-import ./views/question { Question, UndoButton }
+import ./views/question { Question }
 import ./views/result { Result }
 import ./views/viewer { Viewer }
 import ./views/workings { Workings }
@@ -29,13 +30,9 @@ view Page() {
           if bench.current is some(spot) {
             <Question spot={spot}/>
           } else if bench.is_firm {
-            <h2>"That's firm enough"</h2>
-            <UndoButton/>
+            <Finished/>
           } else {
-            <h2>"No plate is countable"</h2>
-            <p>
-              "Every plate is outside {bench.countable.least}–{bench.countable.most} colonies, whatever its doubtful blobs are. Widen the countable range below."
-            </p>
+            <NothingCountable/>
           }
         </section>
         <Result/>

@@ -1,4 +1,4 @@
-import test_tabs { css, open_tab, wait }
+import test_tabs { css, open_tab }
 import ./helpers { asked_about, counts }
 
 with test_tabs
@@ -24,7 +24,7 @@ test "a number that isn't on offer does nothing" {
 test "a key that's held down answers once" {
   tab = open_tab("/")
   tab.key_down("1")
-  wait(2s)
+  tab.key_repeat("1")
   tab.key_up("1")
   expect tab.is_visible("1 answer so far")
 }

@@ -83,6 +83,7 @@ pub fn Dish.true_colonies(self, blob: Size) -> List<Point> {
   @specks
     .filter(speck => speck.is_colony() and is_part_of(speck, @findings[blob]))
     .map(speck => speck.center)
+    .sorted_by(center => center.x)
 }
 
 // The blob whose edge is nearest a point, unless that's more than `slack` away.

@@ -34,12 +34,14 @@ fn in_units(range: Span, unit: Int) -> (Int, Int) {
   (range.low / unit, range.high.ceil_div(unit))
 }
 
+fn exponent_for(range: Span) -> Int { max(2, "{range.low}".size - 1) }
+
 // The figures for each end of a range, and the power of ten that they share.
 pub fn scientific(range: Span) -> (Text, Text, Text) {
-  exponent = max(2, "{range.low}".size - 1)
+  exponent = exponent_for(range)
   unit = 10.pow(exponent - 2)
-  nearest = (range.low + unit / 2) / unit
-  (low, high) = if range.is_exact() { (nearest, nearest) } else { in_units(range, unit) }
+  exact = nearest(range.low, unit)
+  (low, high) = if range.is_exact() { (exact, exact) } else { in_units(range, unit) }
   (hundredths(low), hundredths(high), power_of_ten(exponent))
 }
 
@@ -49,9 +51,13 @@ pub fn concentration_text(range: Span) -> Text {
   if range.is_exact() { "{low} × {power}" } else { "{low}–{high} × {power}" }
 }
 
-pub fn exact_text(concentration: Size) -> Text {
-  concentration_text(Span { low: concentration, high: concentration })
+// A concentration in the same power of ten as a range, so that the two are easy to compare.
+pub fn text_beside(concentration: Size, range: Span) -> Text {
+  exponent = exponent_for(range)
+  "{hundredths(nearest(concentration, 10.pow(exponent - 2)))} × {power_of_ten(exponent)}"
 }
+
+fn nearest(number: Int, unit: Int) -> Int { (number + unit / 2) / unit }
 
 fn hundredths(number: Int) -> Text { "{number / 100}.{(number % 100).zero_pad(2)}" }
 

@@ -5,11 +5,17 @@ test "labels are written as they would be on a plate" {
   expect count_text(Span { low: 7, high: 9 }) == "7–9"
 }
 
+fn exact_text(number: Size) -> Text { concentration_text(Span { low: number, high: number }) }
+
 test "a range is rounded outward, and an exact figure to the nearest" {
   expect concentration_text(Span { low: 8_429_999, high: 10_120_001 }) == "8.42–10.13 × 10⁶"
   expect concentration_text(Span { low: 100_000, high: 105_000 }) == "1.00–1.05 × 10⁵"
   expect exact_text(8_425_000) == "8.43 × 10⁶" and exact_text(8_424_999) == "8.42 × 10⁶"
   expect exact_text(50) == "0.50 × 10²"
+}
+
+test "a figure beside a range has its power of ten" {
+  expect text_beside(10_455_000, Span { low: 8_000_000, high: 11_000_000 }) == "10.46 × 10⁶"
 }
 
 test "plates are listed as in a sentence" {

@@ -1,6 +1,7 @@
 // One blob under the magnifier.
 import ../lab/culture { Speck }
 import ../lab/finder { Finding }
+import ../lab/point { Point }
 import ../lab/sample { Dish, is_part_of }
 import ../lab/split { cuts }
 import ./paths
@@ -32,15 +33,18 @@ pub view Closeup(dish: Dish, blob: Size, label: Str, children: view()) {
 pub view Specks(specks: [Speck]) {
   <path class="shadow" d={paths.layer(specks.filter(speck => speck.kind == :colony), 1.0)}/>
   for index, speck in specks key index {
-    if speck.is_colony() {
-      <path
-        class={if speck.kind == :colony { "colony" } else { "colony young" }}
-        d={paths.layer([speck], 1.0)}
-      />
-    } else {
-      <Bubble speck={speck}/>
-    }
+    if speck.is_colony() { <Colony speck={speck}/> } else { <Bubble speck={speck}/> }
   }
+}
+
+view Colony(speck: Speck) {
+  <ellipse
+    class="colony"
+    class.young={speck.kind == :young_colony}
+    transform="translate({speck.center.x} {speck.center.y}) rotate({speck.angle.to_degrees()})"
+    rx={speck.long_radius()}
+    ry={speck.radius}
+  />
 }
 
 view Bubble(speck: Speck) {
@@ -51,15 +55,18 @@ view Bubble(speck: Speck) {
   </g>
 }
 
-// A pin in each colony, numbered, with a cut between those that touch.
+// The suggested split: a pin in each colony, and a cut between those that touch.
 pub view Split(finding: Finding) {
-  live pin_scale = view_height(finding) / 100.0
-
   for index, (from, to) in cuts(finding.lobes) key index {
     <line class="cut" x1={from.x} y1={from.y} x2={to.x} y2={to.y}/>
   }
-  for index, lobe in finding.lobes key index {
-    <g class="pin" transform="translate({lobe.center.x} {lobe.center.y}) scale({@pin_scale})">
+  <Pins points={finding.lobes.map(lobe => lobe.center)} finding={finding}/>
+}
+
+// The pins are the same size on the screen, however large the blob is.
+pub view Pins(points: [Point], finding: Finding) {
+  for index, point in points key index {
+    <g class="pin" transform="translate({point.x} {point.y}) scale({view_height(finding) / 100.0})">
       <circle r="3.8"/>
       <text>"{index + 1}"</text>
     </g>

@@ -1,7 +1,6 @@
 .paints { position: absolute; width: 0; height: 0; }
-.plate, .thumbnail { display: block; width: 100%; height: auto; }
-
-.plate { cursor: crosshair; }
+.plate, .thumbnail { display: block; height: auto; }
+.plate { width: 900px; max-width: 100%; }
 
 .wall { fill: none; stroke-width: 8; opacity: 0.35; }
 .lid { fill: none; stroke-width: 4; }

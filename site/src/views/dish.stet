@@ -16,13 +16,13 @@ pub view Paints() {
         <stop offset="0.8" stop-color="#452c0f"/>
         <stop offset="1" stop-color="#301d09"/>
       </radialGradient>
-      <radialGradient id="dome" fx="42%" fy="38%">
+      <radialGradient id="dome">
         <stop offset="0" stop-color="#fff8e4"/>
         <stop offset="0.55" stop-color="#f1e0b6"/>
         <stop offset="0.88" stop-color="#dcc38e"/>
         <stop offset="1" stop-color="#b79a62"/>
       </radialGradient>
-      <radialGradient id="young-dome" fx="42%" fy="38%">
+      <radialGradient id="young-dome">
         <stop offset="0" stop-color="#cdb685"/>
         <stop offset="0.8" stop-color="#a48855"/>
         <stop offset="1" stop-color="#80632f"/>
@@ -55,13 +55,12 @@ pub view Thumbnail(dish: Dish) {
 }
 
 // `current` is the blob that's being asked about, if it's on this plate.
-pub view PlateDrawing(dish: Dish, plate: Plate, current: Size?, shows_marks: Bool, ...svg) {
+pub view PlateDrawing(dish: Dish, plate: Plate, current: Size?, shows_marks: Bool) {
   <svg
     class="plate"
     viewBox="0 0 {dish_width} {dish_width}"
     role="img"
     aria-label="Plate {plate.name}"
-    ...
   >
     <Agar/>
     <Growth specks={dish.specks}/>

@@ -8,7 +8,7 @@ import ./closeup { Closeup, Split }
 
 table describe(look: Look) -> Str {
   :round    => "It's round and solid."
-  :lobed    => "It has several lobes, but a glassy one is only a bubble."
+  :lobed    => "It may be a clump, an oval, or have a bubble on it."
   :lopsided => "It's large or lopsided, with no clear neck."
   :faint    => "It's faint, as young colonies and bubbles both are."
   :hollow   => "It's a bright rim round a dark middle."

@@ -36,12 +36,14 @@ pub view Stage(place: Size, shows_marks: Bool) {
   }
 
   <Zoomable label="Zoom plate {bench.plates[place].name}" zoom={edit @zoom} most={6.0}>
-    <PlateDrawing
-      dish={@dish}
-      plate={bench.plates[place]}
-      current={@current}
-      shows_marks={shows_marks}
-      on.click={pick_at(event)}
-    />
+    // The queue and the list of answers reach the doubtful blobs without a pointer.
+    <div class="clickable" role="presentation" on.click={pick_at(event)}>
+      <PlateDrawing
+        dish={@dish}
+        plate={bench.plates[place]}
+        current={@current}
+        shows_marks={shows_marks}
+      />
+    </div>
   </Zoomable>
 }

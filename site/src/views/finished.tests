@@ -1,0 +1,65 @@
+import test_tabs { BrowserTab, css, open_tab }
+import ../helpers { accept_all, asked_about, counts, figure }
+import ../lab/sample { Sample }
+
+with test_tabs
+
+// Gives the true answer to each of the first sample's questions, until they stop.
+fn answer_truly(tab: BrowserTab) {
+  sample = Sample(1)
+  loop {
+    question = asked_about(tab)
+    ["Plate", letter, "blob", number] = question.words().list() else return
+    blob = number.to_int() else panic("a blob has a number")
+    colonies = sample.dishes[letter[0] - 'A'].true_colonies(blob - 1).size
+    tab.press(if colonies == 0 { "b" } else { "{colonies}" })
+  }
+}
+
+test "taking every suggestion makes mistakes, which the truth shows" {
+  tab = open_tab("/")
+  expect accept_all(tab) == 18 and tab.count(css(".tile")) == 18
+  expect tab.is_visible(
+    "You judged 18 blobs. The range allows for any answer to the 24 doubtful ones left."
+  )
+  tab.click("Check against the truth")
+  expect tab.texts(css(".comparison dd")) == [
+    "8.71–10.58 × 10⁶ CFU/mL",
+    "You counted 305–370 colonies on the usable plates.",
+    "9.52 × 10⁶ CFU/mL",
+    "331 really grew there.",
+  ]
+  expect tab.is_visible("Your range holds the truth.")
+    and tab.is_visible("You got 11 of 18 blobs right")
+  expect tab.count(css(".mistakes figure")) == 7
+    and tab.count(css(".mistakes figure:last-child .pin")) == 4
+  expect tab.texts(css(".mistakes figcaption"))[6] == "It's 4 colonies. You said 5 colonies."
+}
+
+test "judging every blob rightly gives the true count" {
+  tab = open_tab("/")
+  tab.click("±0%")
+  answer_truly(tab)
+
+  // 331 ÷ 0.000035 mL
+  expect figure(tab) == "9.46 × 10⁶"
+  tab.click("Check against the truth")
+  expect tab.is_visible("You got 42 of 42 blobs right") and tab.count(css(".mistakes figure")) == 0
+  expect tab.texts(css(".verdict"))[0].starts_with("Your count was sound")
+}
+
+test "calling everything a bubble is told that its count is off" {
+  tab = open_tab("/")
+  while asked_about(tab) != "" { tab.press("b") }
+  tab.click("Check against the truth")
+  expect tab.is_visible("Your range misses the truth, and your count is off.")
+}
+
+test "an answer can be changed from the album" {
+  tab = open_tab("/")
+  _ = accept_all(tab)
+  expect counts(tab)[3] == "D 51–62"
+  tab.click("Plate D, blob 3: 5 colonies")
+  tab.click("4 colonies")
+  expect counts(tab)[3] == "D 50–61" and tab.count(css(".tile")) == 18
+}

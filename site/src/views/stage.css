@@ -1,0 +1,1 @@
+.clickable { cursor: crosshair; }

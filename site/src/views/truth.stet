@@ -1,0 +1,74 @@
+// The answers: what the concentration really is, and which blobs were misjudged.
+import icons { Icon }
+import widgets/dialog { Dialog }
+import ../bench
+import ../lab/review { Marked, true_count }
+import ../rules/estimate { usable_pool }
+import ../rules/figures { colonies_text, concentration_text, count_text, text_beside }
+import ../rules/plate { Span }
+import ./closeup { Closeup, Pins }
+
+// A count that's right can still miss, since the plates hold only a random sample of the cells.
+table verdict(is_truth_in_range: Bool, is_count_right: Bool) -> Str {
+  true  | true  => "Your range holds the truth."
+  true  | false => "Your range holds the truth, though your count is off."
+  false | true  => "Your count was sound, but by chance these plates weren't typical of the sample."
+  false | false => "Your range misses the truth, and your count is off."
+}
+
+pub view Truth(marked: [Marked], on.close) {
+  live mistakes = marked.filter(it => not it.is_right())
+
+  <Dialog class="wide-dialog" aria-labelledby="truth-title" on.close={on.close()}>
+    <header>
+      <h2 id="truth-title">"The truth"</h2>
+      <button class="ghost icon" aria-label="Close" on.click={on.close()}>
+        <Icon name={icons.x}/>
+      </button>
+    </header>
+    if bench.range is some(range) { <Comparison range={range}/> }
+    if not marked.is_empty() {
+      <h3>
+        "You got {marked.size - @mistakes.size} of {marked.size.with_noun("blob", "blobs")} right"
+      </h3>
+    }
+    <div class="mistakes">
+      for mistake in @mistakes { <Mistake marked={mistake}/> }
+    </div>
+  </Dialog>
+}
+
+view Comparison(range: Span) {
+  live truth = bench.sample.concentration
+  live counted = usable_pool(bench.plates, bench.countable).colonies
+  live grown = true_count(bench.sample, bench.plates, bench.countable)
+
+  <p class="verdict">{verdict(range.has(@truth), @counted.has(@grown))}</p>
+  <dl class="comparison">
+    <div>
+      <dt>"Your estimate"</dt>
+      <dd>{concentration_text(range)}<small>" CFU/mL"</small></dd>
+      <dd class="count">"You counted {count_text(@counted)} colonies on the usable plates."</dd>
+    </div>
+    <div class="real">
+      <dt>"The sample"</dt>
+      <dd>{text_beside(@truth, range)}<small>" CFU/mL"</small></dd>
+      <dd class="count">"{@grown} really grew there."</dd>
+    </div>
+  </dl>
+}
+
+view Mistake(marked: Marked) {
+  live dish = bench.sample.dishes[marked.spot.plate]
+  live name = "Plate {bench.plates[marked.spot.plate].name}, blob {marked.spot.blob + 1}"
+
+  <figure>
+    <Closeup dish={@dish} blob={marked.spot.blob} label={@name}>
+      <Pins points={marked.colonies} finding={@dish.findings[marked.spot.blob]}/>
+    </Closeup>
+    <figcaption>
+      <strong>"It's {colonies_text(marked.colonies.size)}. "</strong>
+      "You said {colonies_text(marked.said)}."
+    </figcaption>
+  </figure>
+}
