@@ -1,4 +1,5 @@
 // One Colony or Two: a plate count that asks only about the blobs that matter.
+import widgets/dialog
 import widgets/toasts
 import ./bench
 import ./keys
@@ -8,6 +9,7 @@ import ./views/guide { GuideButton }
 import ./views/ledger { Ledger }
 import ./views/question { Question }
 import ./views/result { Result }
+import ./views/samples { SampleButtons }
 import ./views/viewer { Viewer }
 import ./views/workings { Workings }
 
@@ -21,7 +23,7 @@ view Page() {
           "How much yeast is in the sample? The obvious colonies are counted. You judge the rest."
         </p>
       </hgroup>
-      <div class="row"><GuideButton/></div>
+      <div class="row"><SampleButtons/><GuideButton/></div>
     </header>
     <main>
       <div class="bench">
@@ -39,6 +41,7 @@ view Page() {
       </div>
       <div class="books"><Ledger/><Workings/></div>
     </main>
+    <dialog.ConfirmDialog/>
     <toasts.ToastList/>
   </div>
 }

@@ -50,3 +50,24 @@ test "two tabs work through one queue" {
 
   expect asked.size == 6 and counts(left) == counts(right)
 }
+
+test "saved answers that don't fit the plates are passed over" {
+  tab = open_tab("/")
+  before = counts(tab)
+  tab.store(
+    :local,
+    "notebook",
+    `{"answers":[{"sample":1,"spot":{"plate":9,"blob":0},"colonies":1},{"sample":1,"spot":{"plate":3,"blob":2},"colonies":4},{"sample":1,"spot":{"plate":1,"blob":9000},"colonies":1}]}`,
+  )
+  expect counts(tab)[3] == "D 50–61"
+  tab.click("Undo")
+  expect counts(tab) == before and asked_about(tab) == "Plate D, blob 3"
+}
+
+test "the queue still moves when the browser can't save" {
+  tab = open_tab("/")
+  tab.set_storage_full(true)
+  tab.click("4 colonies")
+  tab.click("2 colonies")
+  expect counts(tab)[3] == "D 50–61" and tab.is_visible("2 answers so far")
+}

@@ -3,10 +3,10 @@ import storage
 import ./lab/sample { Sample }
 import ./rules/countable { Countable }
 import ./rules/estimate { estimate }
-import ./rules/notebook { Answer, Notebook, answered }
+import ./rules/notebook { Answer, Notebook, SampleNumber, answered, last_sample }
 import ./rules/queue { Spot, Target, next_question }
 
-live saved = storage.slot("notebook", Notebook {}, on.outside_change: return_to_queue())
+live saved = storage.slot("notebook", Notebook {}, on.outside_change: start_queue())
 
 // This is a value of its own so that the plates are only grown again when it changes.
 pub live number = @saved.value.sample
@@ -43,6 +43,24 @@ pub live shown_plate: Size = @browsed else @current?.plate else @answers.last()?
 pub fn show_plate(place: Size) { @browsed = place }
 pub fn pick(spot: Spot) { (@picked, @browsed) = (spot, none) }
 
+// Each sample keeps its own answers, so nothing is lost by leaving one.
+pub fn open_sample(chosen: SampleNumber) {
+  @saved.change(notebook => notebook.sample = chosen)
+  start_queue()
+}
+
+pub fn open_next_sample() { open_sample(@number % last_sample + 1) }
+
+pub fn clear_answers(cleared: SampleNumber) {
+  @saved.change(notebook => notebook.answers.retain(answer => answer.sample != cleared))
+  start_queue()
+}
+
+fn start_queue() {
+  @skipped = []
+  return_to_queue()
+}
+
 pub fn set_target(percent: Target) {
   @saved.change(notebook => notebook.target = percent)
   return_to_queue()
@@ -72,9 +90,9 @@ pub fn skip() {
 
 // Takes back the latest answer, and asks about its blob again.
 pub fn undo() {
-  sample_number = @number
-  undone = @saved.change(notebook => notebook.undo(sample_number)) else return
-  pick(undone.spot)
+  latest = copy (@answers.last() else return)
+  @saved.change(notebook => notebook.take_back(latest))
+  pick(latest.spot)
 }
 
 pub fn return_to_queue() { (@picked, @browsed) = (none, none) }

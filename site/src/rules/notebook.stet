@@ -6,8 +6,10 @@ import ./estimate { estimate }
 import ./plate { Plate, Span }
 import ./queue { Spot, Target }
 
+pub const last_sample = 9999
+
 // The same number always gives the same plates, so a class can work on one sample.
-pub type SampleNumber = Int where 1 <= it <= 9999, "Choose a number from 1 to 9999."
+pub type SampleNumber = Int where 1 <= it <= last_sample, "Choose a number from 1 to 9999."
 
 pub data Answer { sample: SampleNumber, spot: Spot, colonies: Size }
 
@@ -25,9 +27,11 @@ pub fn Notebook.current_answers(self) -> List<Answer> {
   @answers.filter(answer => answer.sample == @sample)
 }
 
-// Removes the latest answer for a sample, and returns it.
-pub fn Notebook.undo(edit self, sample: SampleNumber) -> Answer? {
-  @answers.remove(try @answers.find_last_where(answer => answer.sample == sample))
+// Removes an answer. If it was given more than once, the latest goes.
+pub fn Notebook.take_back(edit self, answer: Answer) {
+  if @answers.find_last_where(other => other == answer) is some(index) {
+    _ = @answers.remove(index)
+  }
 }
 
 // An answer that doesn't fit the plates is passed over. Only saved text that was changed by hand

@@ -9,9 +9,9 @@ test "a blob's latest answer counts, and undoing it brings back the one before" 
   var notebook = Notebook { answers: [answer(1, 0, 0, 3), answer(1, 0, 0, 1), answer(2, 0, 0, 0)] }
   plates: List<Plate> = [plate_of(10, [3])]
   expect answered(plates, notebook.current_answers())[0].count() == Span { low: 11, high: 11 }
-  expect notebook.undo(1) == answer(1, 0, 0, 1)
+  notebook.take_back(answer(1, 0, 0, 1))
   expect answered(plates, notebook.current_answers())[0].count() == Span { low: 13, high: 13 }
-  expect notebook.undo(1) is not none and notebook.undo(1) is none
+  for _ in 0..2 { notebook.take_back(answer(1, 0, 0, 3)) }
   expect notebook.answers == [answer(2, 0, 0, 0)]
 }
 

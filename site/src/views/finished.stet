@@ -26,7 +26,12 @@ pub view Finished() {
     for it in @marked { <Tile marked={it}/> }
   </div>
   <button class="primary" on.click={@shows_truth = true}>"Check against the truth"</button>
-  <footer><UndoButton/></footer>
+  <footer>
+    <UndoButton/>
+    <button class="ghost" on.click={bench.open_next_sample()}>
+      "Next sample"<Icon name={icons.arrow_right}/>
+    </button>
+  </footer>
   if @shows_truth {
     <Truth marked={@marked} on.close={@shows_truth = false}/>
   }

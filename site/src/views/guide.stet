@@ -13,7 +13,7 @@ pub view GuideButton() {
   var is_open = false
 
   <button class="ghost" on.click={@is_open = true}>
-    <Icon name={icons.book_open}/>"How it works"
+    <Icon name={icons.book_open}/><span class="word">"How it works"</span>
   </button>
   if @is_open {
     <Dialog class="wide-dialog" aria-labelledby="guide-title" on.close={@is_open = false}>

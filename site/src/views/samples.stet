@@ -1,0 +1,59 @@
+// Choosing a sample, and starting one over.
+import icons { Icon }
+import widgets/dialog { Dialog }
+import ../bench
+import ../rules/notebook { SampleNumber, last_sample }
+
+action start_over() {
+  skip if running
+
+  number = bench.number
+  detail = "This clears your {bench.answers.size.with_noun("answer", "answers")} for it."
+  if await dialog.confirm(
+    "Start sample {number} over?",
+    detail: detail,
+    accept: "Clear answers",
+    is_destructive: true,
+  ) {
+    bench.clear_answers(number)
+  }
+}
+
+pub view SampleButtons() {
+  var is_choosing = false
+
+  <button class="sample" on.click={@is_choosing = true}>
+    <Icon name={icons.flask_conical}/>{bench.title}<Icon name={icons.chevron_down}/>
+  </button>
+  <button class="ghost" disabled={bench.answers.is_empty()} on.click={start_over()}>
+    <Icon name={icons.rotate_ccw}/><span class="word">"Start over"</span>
+  </button>
+  if @is_choosing { <Chooser on.close={@is_choosing = false}/> }
+}
+
+view Chooser(on.close) {
+  var typed: SampleNumber? = bench.number
+
+  fn open(number: SampleNumber) {
+    bench.open_sample(number)
+    on.close()
+  }
+
+  <Dialog aria-labelledby="chooser-title" on.close={on.close()}>
+    <header><h2 id="chooser-title">"Choose a sample"</h2></header>
+    <form on.submit={open(@typed else return)}>
+      <label>
+        "Sample number"
+        <input inputmode="numeric" required autofocus value={edit @typed}/>
+        <small>
+          "From 1 to {last_sample}. A number always gives the same plates, so a class can share one. Your answers to each are kept."
+        </small>
+      </label>
+      <footer>
+        <button type="button" class="ghost" on.click={on.close()}>"Cancel"</button>
+        <button type="button" on.click={open(1 + Random.below(last_sample))}>"Surprise me"</button>
+        <button class="primary">"Open"</button>
+      </footer>
+    </form>
+  </Dialog>
+}
