@@ -26,22 +26,26 @@ view Page() {
       <div class="row"><SampleButtons/><GuideButton/></div>
     </header>
     <main>
-      <div class="bench">
-        <Viewer/>
-        <section class="panel" id="question" aria-label="Question" tabindex="-1">
-          if bench.current is some(spot) {
-            <Question spot={spot}/>
-          } else if bench.is_firm {
-            <Finished/>
-          } else {
-            <NothingCountable/>
-          }
-        </section>
-        <Result/>
-      </div>
-      <div class="books"><Ledger/><Workings/></div>
+      <Viewer/>
+      <Queue/>
+      <Result/>
+      <Ledger/>
+      <Workings/>
     </main>
     <dialog.ConfirmDialog/>
     <toasts.ToastList/>
   </div>
+}
+
+// The panel takes the focus when the button that had it goes.
+view Queue() {
+  <section class="panel queue" id="question" aria-label="Question" tabindex="-1">
+    if bench.current is some(spot) {
+      <Question spot={spot}/>
+    } else if bench.is_firm {
+      <Finished/>
+    } else {
+      <NothingCountable/>
+    }
+  </section>
 }

@@ -71,3 +71,18 @@ test "the queue still moves when the browser can't save" {
   tab.click("2 colonies")
   expect counts(tab)[3] == "D 50–61" and tab.is_visible("2 answers so far")
 }
+
+test "the page fits a phone, a tablet and a laptop, and the plate fills its frame" {
+  tab = open_tab("/")
+  tab.resize(each(340, 768, 1100), 800)
+  expect not tab.overflows_horizontally(css("html"))
+  expect not tab.overflows_horizontally(css(".queue"))
+    and not tab.overflows_horizontally(css(".result"))
+  frame = tab.bounding_box(css(".zoomable-frame"))
+  expect tab.bounding_box(css(".plate")).width.is_near(frame.width, 1.0)
+}
+
+test "random use never breaks the page" {
+  set_time_limit(120s)
+  open_tab("/").run_random_steps(60)
+}

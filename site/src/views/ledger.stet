@@ -35,8 +35,13 @@ fn entry_for(plate: Plate, countable: Countable) -> Entry {
 }
 
 // The rows stay in the order of the dilution series, so no column can be sorted.
-fn column(field: Str, label: Str, numeric: Bool = true) -> data_table.Column {
-  data_table.column(field, label, sortable: false, numeric: numeric)
+fn column(
+  field: Str,
+  label: Str,
+  numeric: Bool = true,
+  cell_class: HtmlName? = none,
+) -> data_table.Column {
+  data_table.column(field, label, sortable: false, numeric: numeric, cell_class: cell_class)
 }
 
 table tone(standing: Standing) -> Literal {
@@ -51,11 +56,11 @@ pub view Ledger() {
     column("name", "Plate", numeric: false),
     column("dilution", "Dilution"),
     column("volume", "Plated"),
-    column("by_page", "Obvious"),
-    column("by_you", "Yours"),
-    column("unjudged", "Unjudged blobs"),
+    column("by_page", "Obvious", cell_class: "wide-only"),
+    column("by_you", "By you", cell_class: "wide-only"),
+    column("unjudged", "Unjudged blobs", cell_class: "wide-only"),
     column("colonies", "Colonies"),
-    column("standing", "Standing", numeric: false),
+    column("standing", "Standing", numeric: false, cell_class: "card-top"),
   ]
   live table = data_table.table(@entries, entry => entry.name, @columns)
 

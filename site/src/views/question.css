@@ -26,3 +26,10 @@ hgroup p { display: flex; gap: 0.5rem; align-items: center; min-height: 1.5rem; 
 @media (hover: none) and (pointer: coarse) {
   .keys { display: none; }
 }
+
+/* This stands in for the result wherever that isn't beside the question. */
+.doubt-left { align-self: center; font-weight: 600; color: var(--primary-text); white-space: nowrap; }
+
+@media (min-width: 68rem) {
+  .doubt-left { display: none; }
+}

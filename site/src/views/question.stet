@@ -3,12 +3,12 @@ import icons { Icon }
 import ../bench
 import ../lab/finder { Finding, Look }
 import ../rules/figures { colonies_text }
-import ../rules/queue { Spot }
+import ../rules/queue { Spot, doubt_percent }
 import ./closeup { Closeup, Split }
 
 table describe(look: Look) -> Str {
   :round    => "It's round and solid."
-  :lobed    => "It may be a clump, an oval, or have a bubble on it."
+  :lobed    => "It looks like a clump, but ovals and bubbles can too."
   :lopsided => "It's large or lopsided, with no clear neck."
   :faint    => "It's faint, as young colonies and bubbles both are."
   :hollow   => "It's a bright rim round a dark middle."
@@ -62,6 +62,9 @@ pub view Question(spot: Spot) {
   </p>
   <footer>
     <UndoButton/>
+    if bench.range is some(range) {
+      <span class="doubt-left">"±{doubt_percent(range)}% doubt"</span>
+    }
     if bench.next_in_queue == spot {
       <button class="ghost" on.click={bench.skip()}>
         "Skip for now"<Icon name={icons.skip_forward}/>

@@ -1,4 +1,5 @@
 .viewer {
+  container-type: inline-size;
   display: grid;
   gap: 0.5rem;
   align-content: space-between;
@@ -66,3 +67,10 @@ footer, footer label { font-size: 0.8125rem; }
 .legend .counted::before { background: radial-gradient(var(--counted) 30%, #eedcb2 36%); }
 .legend .unjudged::before { border: 2px solid var(--unjudged); }
 .legend .judged::before { border: 2px solid var(--judged); }
+
+/* A small plate has no room for its label in the corner. */
+@container (max-width: 28rem) {
+  .plate-tab b { display: block; text-align: center; }
+  .plate-tab { font-size: 0.6875rem; }
+  .label { position: static; display: flex; gap: 0.5rem; align-items: baseline; margin-bottom: 0.25rem; }
+}
