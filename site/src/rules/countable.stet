@@ -40,6 +40,13 @@ pub fn Countable.standing(self, count: Span) -> Standing {
   }
 }
 
+// What a plate's count has to come to, if the plate is to be used.
+pub fn Countable.part_in_range(self, count: Span) -> Span {
+  require count.high >= @least and count.low <= @most
+
+  Span { low: max(count.low, @least), high: min(count.high, @most) }
+}
+
 // The names of the plates that have this standing.
 pub fn Countable.names(self, plates: [Plate], standing: Standing) -> List<Text> {
   plates.filter(plate => @standing(plate.count()) == standing).map(plate => plate.name)

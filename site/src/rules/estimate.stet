@@ -78,8 +78,7 @@ fn estimate_with(pool: Pool, plates: [Plate], countable: Countable) -> Span? {
   standing = countable.standing(count)
   if standing.is_left_out() { return estimate_with(pool, rest, countable) }
 
-  // If the plate is used, its count has turned out to be in the countable range.
-  in_range = Span { low: max(count.low, countable.least), high: min(count.high, countable.most) }
+  in_range = countable.part_in_range(count)
   if_used = estimate_with(pool.plus(in_range, plate.picoliters()), rest, countable)
   if standing == :usable {
     if_used
@@ -147,7 +146,7 @@ proof fn covers_with(
   if plates.is_empty() { return }
   count = plates[0].count()
   if countable.has(counts[0]) {
-    in_range = Span { low: max(count.low, countable.least), high: min(count.high, countable.most) }
+    in_range = countable.part_in_range(count)
     covers_with(
       pool.plus(in_range, plates[0].picoliters()),
       pooled + counts[0],

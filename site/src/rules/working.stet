@@ -12,16 +12,19 @@ pub fn steps(plates: [Plate], countable: Countable) -> List<Step> {
   range = estimate(plates, countable) else return []
   usable = plates.filter(plate => countable.standing(plate.count()) == :usable)
   var found = pooling_steps(usable, usable_pool(plates, countable))
-  borderline = countable.names(plates, :borderline)
-  if not borderline.is_empty() {
-    found.push(Step {
-      title: "Allow for {plates_text(borderline)}, which may end up in range or out",
-      sum: "lowest to highest, either way",
-      outcome: "{concentration_text(range)} CFU/mL",
-    })
-  }
-
+  borderline = plates.filter(plate => countable.standing(plate.count()) == :borderline)
+  if not borderline.is_empty() { found.push(borderline_step(borderline, countable, range)) }
   found
+}
+
+fn borderline_step(borderline: [Plate], countable: Countable, range: Span) -> Step {
+  shares =
+    borderline.map(plate => "{term(countable.part_in_range(plate.count()))} in {plated(plate)}")
+  Step {
+    title: "Allow for {plates_text(borderline.map(plate => plate.name))}, which may be used or left out",
+    sum: "with or without {shares.join(", and ")}",
+    outcome: "{concentration_text(range)} CFU/mL",
+  }
 }
 
 fn pooling_steps(usable: [Plate], pool: Pool) -> List<Step> {
@@ -35,9 +38,7 @@ fn pooling_steps(usable: [Plate], pool: Pool) -> List<Step> {
     },
     Step {
       title: "Add up the undiluted sample that was plated",
-      sum: usable
-        .map(plate => "{volume_text(plate.volume)} × {dilution_text(plate.dilution)}")
-        .join(" + "),
+      sum: usable.map(plated).join(" + "),
       outcome: milliliters,
     },
     Step {
@@ -46,6 +47,10 @@ fn pooling_steps(usable: [Plate], pool: Pool) -> List<Step> {
       outcome: "{concentration_text(concentration)} CFU/mL",
     },
   ]
+}
+
+fn plated(plate: Plate) -> Text {
+  "{volume_text(plate.volume)} × {dilution_text(plate.dilution)}"
 }
 
 // A range is bracketed so that its dash isn't read as a minus.

@@ -7,6 +7,7 @@ test "a borderline plate gets a step of its own, which ends in the estimate" {
   expect steps(plates, usual).map(step => step.outcome)
     == ["100", "0.00001 mL", "1.00 × 10⁷ CFU/mL", "1.00–1.20 × 10⁷ CFU/mL"]
   expect steps(plates, usual)[3].title.starts_with("Allow for plate B,")
+  expect steps(plates, usual)[3].sum == "with or without (30–32) in 0.1 mL × 10⁻⁵"
 }
 
 test "a borderline plate by itself has only that step" {
