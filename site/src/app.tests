@@ -1,5 +1,5 @@
 import test_tabs { css, open_tab }
-import ./helpers { accept_suggestion, asked_about, counts }
+import ./helpers { accept_all, accept_suggestion, asked_about, counts }
 
 with test_tabs
 
@@ -36,6 +36,17 @@ test "skipping moves on, and counts nothing" {
   (first, before) = (asked_about(tab), counts(tab))
   tab.click("Skip for now")
   expect asked_about(tab) != first and counts(tab) == before
+}
+
+test "skipping the only blob that's left says why it stays" {
+  tab = open_tab("/")
+  tab.click("±0%")
+  _ = accept_all(tab)
+  tab.click("Undo")
+  last = asked_about(tab)
+  tab.click("Skip for now")
+  expect asked_about(tab) == last
+  expect tab.is_visible("It's the only blob left that can make the estimate firm.")
 }
 
 test "two tabs work through one queue" {

@@ -1,5 +1,6 @@
 // The sample that's on the bench, and what the student is doing with it.
 import storage
+import widgets/toasts
 import ./lab/sample { Sample }
 import ./rules/countable { Countable }
 import ./rules/estimate { estimate }
@@ -86,6 +87,9 @@ pub fn skip() {
   @skipped.retain(other => other != spot)
   @skipped.push(spot)
   return_to_queue()
+  if @current == spot {
+    toasts.show("It's the only blob left that can make the estimate firm.")
+  }
 }
 
 // Takes back the latest answer, and asks about its blob again.

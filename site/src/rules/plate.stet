@@ -76,6 +76,11 @@ pub fn Plate.judge(edit self, index: Size, colonies: Size) -> Bool {
 
   claim if result { @most() == old @most() - old @blobs[index].high() + colonies }
 
+  // No answer to an unjudged blob can take the count outside the range that was shown.
+  claim if result and old @blobs[index].status == :unjudged {
+    old @fewest() <= @fewest() and @most() <= old @most()
+  }
+
   if index >= @blobs.size or colonies > @blobs[index].most { return false }
   @blobs[index] = Blob { most: @blobs[index].most, status: :judged(colonies) }
   true

@@ -52,7 +52,7 @@
   margin: 0;
   font-size: 0.8125rem;
   line-height: 1.3;
-  text-shadow: 0 0 4px #000;
+  text-shadow: 0 0 3px #000, 0 0 6px #000, 0 0 10px #000;
   pointer-events: none;
 }
 

@@ -83,3 +83,17 @@ test "dragging or pinching from a colony doesn't pick it, and a tap afterward do
   tab.finger_up()
   expect asked_about(tab) == "Plate D, blob 1"
 }
+
+test "a zoomed plate keeps each question in sight" {
+  tab = open_tab("/")
+  tab.press("4")
+  for _ in 0..2 { tab.click("Zoom in") }
+  for _ in 0..4 {
+    tab.press("2")
+    wait(1s)
+    (frame, sight) = (tab.bounding_box(css(".zoomable-frame")), tab.bounding_box(css(".sight")))
+    expect tab.bounding_box(css(".plate")).width > 3.0 * frame.width
+    expect 0.0 < sight.x + sight.width / 2.0 - frame.x < frame.width
+    expect 0.0 < sight.y + sight.height / 2.0 - frame.y < frame.height
+  }
+}
