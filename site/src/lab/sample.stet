@@ -29,6 +29,20 @@ table Spread | label: Str | step: Int | volume: Microliters {
 // What grew on a plate, and what the finder made of it.
 pub data Dish { specks: List<Speck>, findings: List<Finding> }
 
+fn Dish.new(expected: F64, edit rng: random.Rng) -> Dish {
+  specks = grow(expected, edit rng)
+  Dish { findings: find_blobs(Photo.of(specks)), specks }
+}
+
+// Whether each obvious blob is one colony, and each doubtful one has the right answer on offer.
+fn Dish.is_fair(self) -> Bool {
+  for index, blob in blobs_for(@findings) {
+    if not blob.low() <= @true_colonies(index).size <= blob.high() { return false }
+  }
+
+  true
+}
+
 // Each of `plates` goes with the dish in the same place, and has a blob for each of its findings.
 // `concentration` is the truth, in CFU per milliliter.
 pub data Sample { source: Source, concentration: Int, dishes: List<Dish>, plates: List<Plate> }
@@ -43,16 +57,19 @@ pub fn Sample.new(number: SampleNumber) -> Sample {
   for spread in Spread.all {
     dilution = source.dilution + spread.step
     expected = F64(concentration) * F64(spread.volume) / 1000.0 / 10.0.powi(dilution)
-    specks = grow(expected, edit rng)
-    findings = find_blobs(Photo.of(specks))
+    var dish = Dish(expected, edit rng)
+
+    // About one sample in 500 has a clump that fools the finder, and that plate is grown again.
+    // Plate A is let off, since it's always too crowded to count.
+    while spread != :a and not dish.is_fair() { dish = Dish(expected, edit rng) }
     plates.push(Plate {
       name: spread.label,
       dilution,
       volume: spread.volume,
-      blobs: blobs_for(findings),
+      blobs: blobs_for(dish.findings),
     })
 
-    dishes.push(Dish { specks, findings })
+    dishes.push(dish)
   }
 
   Sample { source, concentration, dishes, plates }

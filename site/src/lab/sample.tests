@@ -10,7 +10,9 @@ test "a sample's number decides its plates" {
 
 test "every colony is in one blob, and the right answer is always on offer" {
   set_time_limit(120s)
-  sample = Sample(each(1..=12))
+
+  // The last three once had a clump that fooled the finder.
+  sample = Sample(each(1, 2, 3, 4, 5, 6, 7, 8, 9, 10, 11, 12, 1073, 1131, 1388))
   for place, dish in sample.dishes {
     truths = List.filled_by(dish.findings.size, blob => dish.true_colonies(blob).size)
     expect truths.sum() == dish.specks.count(speck => speck.is_colony())
