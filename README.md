@@ -27,7 +27,7 @@ It's written in Stet, whose pages are experimental. It has only been tried in Ch
 
 ## What's proved
 These hold for every input, unless a number overflows.
-- Every lit pixel of a plate's photo goes into exactly one blob. Each blob that's found gets one entry on its plate.
+- When a photo's lit pixels are grouped into patches, each goes into exactly one. Each blob that's found gets one entry on its plate.
 - A plate's count adds up each of its blobs once. An answer changes only its own blob, and an answer to an unjudged blob keeps the count inside its earlier range.
 - A plate is never called usable while it might be out of range, or left out while it might be in.
 - Whatever the plates' counts turn out to be, if any is countable, the textbook concentration (rounded down to a whole CFU per mL) is inside the range. Each plate's dilution and volume are applied in that. Once the plates that aren't left out have no unjudged blobs, the range is a single number.
@@ -35,7 +35,7 @@ These hold for every input, unless a number overflows.
 - The doubt is rounded up, and a range's ends are rounded outward.
 
 ## What's only tested
-- Growing the plates, which pixels belong together, which blobs are obvious, and the suggested splits.
+- Growing the plates, which pixels belong together, making a blob of each patch, which blobs are obvious, and the suggested splits.
 - What one blob adds to a count, that the range is no wider than it has to be, the order of the queue, and the test for "firm".
 - Replaying saved answers, naming the plates, the words and figures of the working, and all that the page draws and does.
 

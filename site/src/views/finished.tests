@@ -63,3 +63,12 @@ test "an answer can be changed from the album" {
   tab.click("4 colonies")
   expect counts(tab)[3] == "D 50–61" and tab.count(css(".tile")) == 18
 }
+
+test "the album shows what the student said, and saying it again leaves nothing to undo" {
+  tab = open_tab("/")
+  _ = accept_all(tab)
+  expect tab.texts(css(".tile:last-child b")) == ["5"]
+  tab.click("Plate D, blob 3: 5 colonies")
+  tab.click("5 colonies")
+  expect tab.is_visible("18 answers so far")
+}

@@ -16,3 +16,9 @@ test "the split can be hidden, and stays hidden for the next blob" {
   tab.click("4 colonies")
   expect tab.count(css(".pin, .cut")) == 0 and tab.count(css(".subject .colony")) > 0
 }
+
+test "on a phone, the doubt is shown under the question" {
+  tab = open_tab("/")
+  tab.resize(390, 800)
+  expect tab.texts(css(".doubt-left")) == ["±20% doubt"]
+}

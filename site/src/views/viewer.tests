@@ -97,3 +97,17 @@ test "a zoomed plate keeps each question in sight" {
     expect 0.0 < sight.y + sight.height / 2.0 - frame.y < frame.height
   }
 }
+
+test "each thumbnail shows its own plate's colonies" {
+  tab = open_tab("/")
+  drawn = [2, 3, 4].map(nth => shapes_in(tab, "[role=tab]:nth-child({nth}) .colony-side"))
+  expect drawn.sum() == 331 and drawn[0] > drawn[1] > drawn[2]
+}
+
+test "the light box goes back to the questions after an answer" {
+  tab = open_tab("/")
+  tab.click(css("[role=tab]:nth-child(6)"))
+  expect tab.texts(css(".viewer .label strong")) == ["Plate F"] and tab.count(css(".sight")) == 0
+  tab.click("4 colonies")
+  expect tab.texts(css(".viewer .label strong")) == ["Plate B"] and tab.count(css(".sight")) == 1
+}
