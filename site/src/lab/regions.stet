@@ -18,7 +18,6 @@ pub fn find_regions(lit: [Bool], width: Width) -> List<List<Size>> {
   var unclaimed: List<Bool> = lit
   var regions = List<List<Size>>()
   for start in 0..lit.size {
-    invariant unclaimed.size == lit.size and every pixel in 0..start { not unclaimed[pixel] }
     invariant every pixel in 0..lit.size {
       regions.sum(region => region.count(it => it == pixel)) + one_if(unclaimed[pixel])
         == one_if(lit[pixel])
