@@ -1,5 +1,5 @@
 import test_tabs { css, open_tab }
-import ./helpers { accept_all, accept_suggestion, asked_about, counts }
+import ./helpers { accept_all, accept_suggestion, asked_about, counts, number_in }
 
 with test_tabs
 
@@ -73,6 +73,20 @@ test "saved answers that don't fit the plates are passed over" {
   expect counts(tab)[3] == "D 50–61"
   tab.click("Undo")
   expect counts(tab) == before and asked_about(tab) == "Plate D, blob 3"
+}
+
+// The fingerprints are taken from native code, so this checks the browser's plates too.
+test "an answer that an earlier version saved lands on the same blob" {
+  tab = open_tab("/")
+  tab.store(
+    :local,
+    "notebook",
+    `{"sample":2500,"answers":[{"sample":2500,"spot":{"plate":2,"blob":40},"colonies":2}]}`,
+  )
+  expect counts(tab) == ["A 445–869", "B 114–186", "C 60–87", "D 28–47", "E 13–19", "F 3–11"]
+  tab.click(css("[role=tab]:nth-child(3)"))
+  expect number_in(tab, ".plate .judged circle", "cx").is_near(305.965, 0.001)
+  expect number_in(tab, ".plate .judged circle", "cy").is_near(538.479, 0.001)
 }
 
 test "the queue still moves when the browser can't save" {
