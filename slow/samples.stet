@@ -12,7 +12,7 @@ const block_size = 1000
 
 // Each is for a block of samples, starting with 1 to 1000.
 const recorded: List<Text> = [
-  "5fd9da7f0cf0", "5d32345224e9", "c7884cffc4da", "7ee7de0a5591", "3e7485ab8c20", "a515b27d4712",
+  "5fd9da7f0cf0", "5d32345224e9", "f9cc3fc88b9c", "0b7604472d01", "3e7485ab8c20", "a515b27d4712",
   "be558eb27a61", "9a3275aeeb79", "7230a2d65061", "b7947ab67402",
 ]
 

@@ -27,8 +27,8 @@ const recorded: List<(Int, Text)> = [
   // In these, plate A is sparse enough to be asked about.
   (1102, "cc6b4224ec08"),
   (1699, "041fdca314f6"),
-  (2615, "2b932cc38f93"),
-  (3493, "37278ad356bd"),
+  (2615, "7265a5b1aea8"),
+  (3493, "16dd2e5166db"),
 ]
 
 test "each sample has the plates that answers were saved against" {

@@ -1,5 +1,6 @@
 // A practice sample: a yeast culture of a hidden concentration, spread on six plates.
 import random
+import ../rules/countable { highest_countable }
 import ../rules/notebook { SampleNumber }
 import ../rules/plate { Blob, Dilution, Microliters, Plate }
 import ./culture { Speck, grow }
@@ -36,6 +37,8 @@ fn Dish.new(expected: F64, edit rng: random.Rng) -> Dish {
 
 // Whether each obvious blob is one colony, and each doubtful one has the right answer on offer.
 fn Dish.is_fair(self) -> Bool {
+  claim result == @has_fair_blobs()
+
   for index, blob in blobs_for(@findings) {
     if not blob.low() <= @true_colonies(index).size <= blob.high() { return false }
   }
@@ -43,9 +46,44 @@ fn Dish.is_fair(self) -> Bool {
   true
 }
 
-// Each of `plates` goes with the dish in the same place, and has a blob for each of its findings.
+spec fn Dish.has_fair_blobs(self) -> Bool {
+  every finding in @findings { is_fair_to(@specks, finding) }
+}
+
+spec fn is_fair_to(specks: [Speck], finding: Finding) -> Bool {
+  colonies = specks.count(speck => speck.is_colony() and is_part_of(speck, finding))
+  if finding.look == :round { colonies == 1 } else { colonies <= finding.most }
+}
+
+// Puts each blob that fooled the finder in doubt, with the right answer on offer. Unlike growing
+// the plate again, this leaves every blob in its place, so saved answers still fit.
+fn Dish.make_fair(edit self) {
+  claim @has_fair_blobs()
+
+  for index in 0..@findings.size {
+    invariant every done in 0..index { is_fair_to(@specks, @findings[done]) }
+
+    colonies = @true_colonies(index).size
+    edit finding = @findings[index]
+    finding.most = max(finding.most, colonies)
+    if finding.look == :round and colonies != 1 { finding.look = :lopsided }
+  }
+}
+
 // `concentration` is the truth, in CFU per milliliter.
-pub data Sample { source: Source, concentration: Int, dishes: List<Dish>, plates: List<Plate> }
+pub type Sample {
+  pub readonly source: Source,
+  pub readonly concentration: Int,
+  pub readonly dishes: List<Dish>,
+  pub readonly plates: List<Plate>,
+}
+  // Each plate goes with the dish in the same place, and has a blob for each of its findings.
+  claim @plates.size == @dishes.size
+  claim every place, plate in @plates { are_blobs_for(plate.blobs, @dishes[place].findings) }
+  // Only plate A may be unfair, and only if it's too crowded for any countable range.
+  claim every place, plate in @plates {
+    @dishes[place].has_fair_blobs() or (place == 0 and plate.fewest() > highest_countable)
+  }
 
 pub fn Sample.new(number: SampleNumber) -> Sample {
   var rng = random.new(number)
@@ -60,27 +98,38 @@ pub fn Sample.new(number: SampleNumber) -> Sample {
     var dish = Dish(expected, edit rng)
 
     // About one sample in 500 has a clump that fools the finder, and that plate is grown again.
-    // Plate A is let off, since it's always too crowded to count.
     while spread != :a and not dish.is_fair() { dish = Dish(expected, edit rng) }
-    plates.push(Plate {
+    var plate = Plate {
       name: spread.label,
       dilution,
       volume: spread.volume,
       blobs: blobs_for(dish.findings),
-    })
+    }
 
+    // Plate A often fools the finder, which matters only in the few samples where it could be used.
+    if spread == :a and plate.count().low <= highest_countable {
+      dish.make_fair()
+      plate.blobs = blobs_for(dish.findings)
+    }
+
+    plates.push(plate)
     dishes.push(dish)
   }
 
   Sample { source, concentration, dishes, plates }
 }
 
-// Each finding becomes one blob, and the page counts only the round ones by itself.
-fn blobs_for(findings: [Finding]) -> List<Blob> {
-  claim result.size == findings.size
-  claim every i in 0..findings.size {
-    result[i].status == (if findings[i].look == :round { :obvious } else { :unjudged })
+// Each finding becomes one blob, which has the same most, and the page counts only the round ones
+// by itself.
+spec fn are_blobs_for(blobs: [Blob], findings: [Finding]) -> Bool {
+  blobs.size == findings.size and every i, finding in findings {
+    blobs[i].most == finding.most
+      and blobs[i].status == (if finding.look == :round { :obvious } else { :unjudged })
   }
+}
+
+fn blobs_for(findings: [Finding]) -> List<Blob> {
+  claim are_blobs_for(result, findings)
 
   findings.map(finding => Blob {
     most: finding.most,
@@ -97,6 +146,9 @@ pub fn is_part_of(speck: Speck, finding: Finding) -> Bool {
 
 // The centers of the colonies that really are in a blob.
 pub fn Dish.true_colonies(self, blob: Size) -> List<Point> {
+  claim result.size
+    == @specks.count(speck => speck.is_colony() and is_part_of(speck, @findings[blob]))
+
   @specks
     .filter(speck => speck.is_colony() and is_part_of(speck, @findings[blob]))
     .map(speck => speck.center)

@@ -25,6 +25,17 @@ test "every colony is in one blob, and the right answer is always on offer" {
   }
 }
 
+test "plate A is fair too, in each sample where a countable range can reach it" {
+  set_time_limit(120s)
+
+  // In 2615 an obvious blob was two colonies, and in 3493 a right answer wasn't on offer either.
+  sample = Sample(each(1102, 1699, 2615, 3087, 3493, 4078, 4600, 8026, 8844))
+  expect Countable { least: 30, most: 350 }.standing(sample.plates[0].count()) == :borderline
+  for index, blob in sample.plates[0].blobs {
+    expect blob.low() <= sample.dishes[0].true_colonies(index).size <= blob.high()
+  }
+}
+
 test "a student who is always right gets near the truth, in a bearable number of questions" {
   set_time_limit(120s)
   sample = Sample(each(1..=12))

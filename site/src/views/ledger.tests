@@ -54,3 +54,12 @@ test "the slider follows another tab" {
   right.type("Fewest countable", "25")
   expect left.is_visible("25–250 colonies") and right.is_visible("25–250 colonies")
 }
+
+// Plate A is only made fair where a range that ends here could use it.
+test "the countable range stops at 350, where plate A can be asked about" {
+  tab = open_tab("/")
+  tab.store(:local, "notebook", `{"sample":2615}`)
+  tab.focus("Most countable")
+  tab.press("end")
+  expect tab.is_visible("30–350 colonies") and asked_about(tab).starts_with("Plate A")
+}
