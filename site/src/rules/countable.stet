@@ -8,7 +8,11 @@ pub const highest_countable = 350
 // The chosen countable range, with both ends included.
 pub data Countable { least: Size, most: Size } where 1 <= least <= most
 
-pub fn Countable.has(self, colonies: Int) -> Bool { @least <= colonies <= @most }
+pub fn Countable.has(self, colonies: Int) -> Bool {
+  claim result == not (colonies < @least or colonies > @most)
+
+  @least <= colonies <= @most
+}
 
 // A borderline plate could end up inside the range or outside it, depending on its unjudged blobs.
 pub table Standing | label: Str {
@@ -18,7 +22,11 @@ pub table Standing | label: Str {
   too_many         | "Left out, too many"
 }
 
-pub fn Standing.is_left_out(self) -> Bool { self is :too_few | :too_many }
+pub fn Standing.is_left_out(self) -> Bool {
+  claim result == (self != :usable and self != :borderline)
+
+  self is :too_few | :too_many
+}
 
 pub fn Countable.standing(self, count: Span) -> Standing {
   claim (result == :usable) == (@has(count.low) and @has(count.high))
@@ -46,6 +54,9 @@ pub fn Countable.standing(self, count: Span) -> Standing {
 // What a plate's count has to come to, if the plate is to be used.
 pub fn Countable.part_in_range(self, count: Span) -> Span {
   require count.high >= @least and count.low <= @most
+  claim every colonies: Int {
+    result.has(colonies) == (count.has(colonies) and @has(colonies))
+  }
 
   Span { low: max(count.low, @least), high: min(count.high, @most) }
 }

@@ -95,11 +95,11 @@ fn covering(first: Span?, second: Span?) -> Span? {
 
 // The textbook's sum, given each plate's final count: the colonies on the countable plates, and the
 // undiluted sample that those plates got.
-spec fn total_colonies(counts: [Int], countable: Countable) -> Int {
+pub spec fn total_colonies(counts: [Int], countable: Countable) -> Int {
   counts.filter(count => countable.least <= count <= countable.most).sum()
 }
 
-spec fn total_picoliters(plates: [Plate], counts: [Int], countable: Countable) -> Int {
+pub spec fn total_picoliters(plates: [Plate], counts: [Int], countable: Countable) -> Int {
   claim result >= 0
 
   if plates.is_empty() or counts.is_empty() { return 0 }
@@ -107,7 +107,7 @@ spec fn total_picoliters(plates: [Plate], counts: [Int], countable: Countable) -
   first + total_picoliters(plates[1..], counts[1..], countable)
 }
 
-spec fn could_end_as(plates: [Plate], counts: [Int]) -> Bool {
+pub spec fn could_end_as(plates: [Plate], counts: [Int]) -> Bool {
   counts.size == plates.size and every i in 0..plates.size { plates[i].count().has(counts[i]) }
 }
 

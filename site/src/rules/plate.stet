@@ -3,8 +3,17 @@
 // Every whole number from `low` to `high`.
 pub data Span { low: Int, high: Int } where 0 <= low <= high
 
-pub fn Span.has(self, number: Int) -> Bool { @low <= number <= @high }
-pub fn Span.is_exact(self) -> Bool { @low == @high }
+pub fn Span.has(self, number: Int) -> Bool {
+  claim result == not (number < @low or number > @high)
+
+  @low <= number <= @high
+}
+
+pub fn Span.is_exact(self) -> Bool {
+  claim result == not (@low < @high)
+
+  @low == @high
+}
 
 // An obvious blob is one that the page has counted by itself, as one colony. A judged one has the
 // student's answer, where 0 is a bubble.
@@ -15,8 +24,19 @@ pub type Status = obvious | unjudged | judged(Size)
 pub data Blob { most: Size, status: Status }
   where most >= 2 and (if status is :judged(colonies) { colonies <= most } else { true })
 
+// Whether a blob could stand for this many colonies, as things are.
+pub spec fn Blob.could_be(self, colonies: Int) -> Bool {
+  match @status {
+    :obvious => colonies == 1
+    :unjudged => 0 <= colonies <= @most
+    :judged(answer) => colonies == answer
+  }
+}
+
 // The fewest and the most colonies that a blob can add to its plate.
 pub fn Blob.low(self) -> Int {
+  claim @could_be(result) and not @could_be(result - 1)
+
   match @status {
     :obvious => 1
     :unjudged => 0
@@ -25,6 +45,8 @@ pub fn Blob.low(self) -> Int {
 }
 
 pub fn Blob.high(self) -> Int {
+  claim @could_be(result) and not @could_be(result + 1)
+
   match @status {
     :obvious => 1
     :unjudged => @most
@@ -58,6 +80,14 @@ pub fn Plate.count(self) -> Span {
   }
 
   Span { low, high }
+}
+
+// Whatever each blob turns out to be, their total is inside the plate's count today.
+pub proof fn count_covers_every_outcome(plate: Plate, colonies: [Int]) {
+  require colonies.size == plate.blobs.size
+  require every index, blob in plate.blobs { blob.could_be(colonies[index]) }
+
+  claim plate.count().low <= colonies.sum() <= plate.count().high
 }
 
 // Records an answer, in place of whatever the blob stood for before. It returns false, and changes

@@ -1,6 +1,6 @@
 // Which blobs to ask about, and when to stop asking.
 import ./countable { Countable, Standing }
-import ./estimate { estimate }
+import ./estimate { could_end_as, covers_every_outcome, estimate, total_colonies, total_picoliters }
 import ./plate { Plate, Span }
 
 // A blob's place in a sample.
@@ -16,6 +16,7 @@ pub type Target = Int where 0 <= it <= 100
 // It's rounded up, so the page never shows less doubt than there is.
 pub fn doubt_percent(range: Span) -> Int {
   claim result * (range.high + range.low) >= 100 * (range.high - range.low)
+  claim range.is_exact() or (result - 1) * (range.high + range.low) < 100 * (range.high - range.low)
   claim (result == 0) == range.is_exact()
 
   if range.is_exact() { return 0 }
@@ -24,9 +25,39 @@ pub fn doubt_percent(range: Span) -> Int {
 
 // The estimate is firm once its range is narrow enough, and every plate is known to be in or out.
 pub fn is_firm(plates: [Plate], countable: Countable, target: Target) -> Bool {
+  claim result
+    == (estimate(plates, countable) is some(range)
+      and 100 * (range.high - range.low) <= target * (range.high + range.low)
+      and every plate in plates { is_in_or_out(plate, countable) })
+
   estimate(plates, countable) is some(range)
     and doubt_percent(range) <= target
     and plates.all(plate => countable.standing(plate.count()) != :borderline)
+}
+
+spec fn is_in_or_out(plate: Plate, countable: Countable) -> Bool {
+  plate.most() < countable.least
+    or plate.fewest() > countable.most
+    or (countable.least <= plate.fewest() and plate.most() <= countable.most)
+}
+
+// A student who stops at "firm" loses nothing by it. Judging every blob would give a concentration,
+// and it would be within the target of the middle of today's range.
+pub proof fn firm_is_near_every_outcome(
+  plates: [Plate],
+  countable: Countable,
+  target: Target,
+  counts: [Int],
+) {
+  require could_end_as(plates, counts) and is_firm(plates, countable, target)
+
+  picoliters = total_picoliters(plates, counts, countable)
+  claim picoliters > 0
+  outcome = total_colonies(counts, countable) * 1_000_000_000 / picoliters
+  claim estimate(plates, countable) is some(range)
+    and 100 * (2 * outcome - range.low - range.high).abs() <= target * (range.low + range.high)
+
+  covers_every_outcome(plates, countable, counts)
 }
 
 // How many blobs the range comes from. Those on plates that are left out make no difference to it.
@@ -38,6 +69,10 @@ pub fn blobs_in_doubt(plates: [Plate], countable: Countable) -> Int {
 
 spec fn is_unjudged(spot: Spot, plates: [Plate]) -> Bool {
   spot.is_in(plates) and plates[spot.plate].blobs[spot.blob].status == :unjudged
+}
+
+spec fn is_borderline(spot: Spot, plates: [Plate], countable: Countable) -> Bool {
+  spot.is_in(plates) and countable.standing(plates[spot.plate].count()) == :borderline
 }
 
 // The blob to ask about next. `skipped` has those that the student has put off, latest last.
@@ -54,6 +89,15 @@ pub fn next_question(
   // The student is neither kept working after the estimate is firm, nor let go before it is.
   claim (result is none)
     == (is_firm(plates, countable, target) or estimate(plates, countable) is none)
+
+  // A borderline plate comes first, unless the student has put its blobs off.
+  claim every spot: Spot {
+    if is_unjudged(spot, plates)
+        and is_borderline(spot, plates, countable)
+        and not skipped.has(spot) {
+      result is some(asked) and is_borderline(asked, plates, countable) and not skipped.has(asked)
+    }
+  }
 
   range = try estimate(plates, countable)
   standings = plates.map(plate => countable.standing(plate.count()))
@@ -79,6 +123,12 @@ fn waiting(plates: [Plate], standings: [Standing], is_too_wide: Bool) -> List<Sp
     is_unjudged(spot, plates) and is_asked_about(standings[spot.plate], is_too_wide)
   }
 
+  claim every spot: Spot {
+    if is_unjudged(spot, plates) and is_asked_about(standings[spot.plate], is_too_wide) {
+      result.has(spot)
+    }
+  }
+
   claim result.is_empty() == every place in 0..plates.size {
     plates[place].is_all_judged() or not is_asked_about(standings[place], is_too_wide)
   }
@@ -94,6 +144,10 @@ fn waiting(plates: [Plate], standings: [Standing], is_too_wide: Bool) -> List<Sp
 // `place` is the plate's place in its sample.
 fn unjudged_spots(plate: Plate, place: Size) -> List<Spot> {
   claim result.is_empty() == plate.is_all_judged()
+  claim every index, blob in plate.blobs {
+    if blob.status == :unjudged { result.has(Spot { plate: place, blob: index }) }
+  }
+
   claim every spot in result {
     spot.plate == place
       and spot.blob < plate.blobs.size
