@@ -6,14 +6,14 @@ type Action = judge(Size) | skip | undo
 
 // Only the answers that are on offer for the current blob have keys.
 live commands =
-  commands_for(bench.current.map(spot => bench.plates[spot.plate].blobs[spot.blob].most))
+  commands_for(bench.current.map(spot => bench.plates[spot.plate].blobs[spot.blob].choices()))
 
-fn commands_for(most: Size?) -> List<Command<Action>> {
+fn commands_for(choices: List<Size>?) -> List<Command<Action>> {
   var listed: List<Command<Action>> = [Command { id: :undo, label: "Undo", keys: "u" }]
-  highest = most else return listed
+  offered = choices else return listed
   listed.push(Command { id: :skip, label: "Skip for now", keys: "s" })
   listed.push(Command { id: :judge(0), label: "A bubble", keys: "b" })
-  for colonies in 1..=min(highest, 9) {
+  for colonies in offered.filter(it => 1 <= it <= 9) {
     listed.push(Command {
       id: :judge(colonies),
       label: colonies.with_noun("colony", "colonies"),

@@ -21,7 +21,8 @@ const least_footprint = 0.65
 pub type Look = round | lobed | lopsided | faint | hollow
 
 // `reach` is the radius of a circle round the whole blob. `lobes` is the suggested split, and has
-// none for a suggested bubble. `most` is the most colonies that the blob could be.
+// none for a suggested bubble. `most` is the most colonies that the blob could be, so the
+// suggestion is always among the answers on offer.
 pub data Finding {
   pixels: List<Pixel>,
   center: Point,
@@ -29,7 +30,7 @@ pub data Finding {
   look: Look,
   lobes: List<Lobe>,
   most: Size,
-}
+} where lobes.size <= most
 
 pub fn find_blobs(photo: Photo) -> List<Finding> {
   patches = photo.patches()

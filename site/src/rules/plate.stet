@@ -54,6 +54,18 @@ pub fn Blob.high(self) -> Int {
   }
 }
 
+// The answers on offer, in order from a bubble. The buttons and the keys both come from here.
+pub fn Blob.choices(self) -> List<Size> {
+  claim result.size == @most + 1 and every index, colonies in result { colonies == index }
+
+  // The range allows for every answer on offer, and for nothing else.
+  claim if @status == :unjudged {
+    every colonies: Size { result.has(colonies) == (@low() <= colonies <= @high()) }
+  }
+
+  List.filled_by(@most + 1, colonies => colonies)
+}
+
 // How many times the sample was diluted tenfold, so 4 is one part in 10,000.
 pub type Dilution = Int where 0 <= it <= 6
 pub type Microliters = Int where 1 <= it <= 1000

@@ -1,7 +1,7 @@
 // The card that asks about one blob.
 import icons { Icon }
 import ../bench
-import ../lab/finder { Finding, Look }
+import ../lab/finder { Look }
 import ../rules/figures { colonies_text }
 import ../rules/queue { Spot, doubt_percent }
 import ./closeup { Closeup, Split }
@@ -19,7 +19,7 @@ pub view Question(spot: Spot) {
   live plate = bench.plates[spot.plate]
   live dish = bench.sample.dishes[spot.plate]
   live finding = @dish.findings[spot.blob]
-  live status = @plate.blobs[spot.blob].status
+  live blob = @plate.blobs[spot.blob]
   live standing = bench.countable.standing(@plate.count())
 
   <header>
@@ -38,7 +38,7 @@ pub view Question(spot: Spot) {
   </Closeup>
   <p class="hint" aria-live="polite">
     "{describe(@finding.look)} "
-    match @status {
+    match @blob.status {
       :unjudged => {
         "The page suggests "<strong>{colonies_text(@finding.lobes.size)}</strong>"."
       }
@@ -46,14 +46,14 @@ pub view Question(spot: Spot) {
       :judged(colonies) => { "You judged it to be "<b>{colonies_text(colonies)}</b>"." }
     }
   </p>
-  <Choices finding={@finding}/>
+  <Choices choices={@blob.choices()} suggested={@finding.lobes.size}/>
   <p class="keys">
     "Keys: "
     <kbd>"B"</kbd>
     " bubble, "
     <kbd>"1"</kbd>
     " to "
-    <kbd>"{min(@finding.most, 9)}"</kbd>
+    <kbd>"{min(@blob.most, 9)}"</kbd>
     " colonies, "
     <kbd>"S"</kbd>
     " skip, "
@@ -83,24 +83,24 @@ pub view UndoButton() {
   </button>
 }
 
-view Choices(finding: Finding) {
+view Choices(choices: [Size], suggested: Size) {
   <div class="choices">
-    <Choice colonies={0} finding={finding}>"A bubble"</Choice>
-    <Choice colonies={1} finding={finding}>"One colony"</Choice>
+    <Choice colonies={0} suggested={suggested}>"A bubble"</Choice>
+    <Choice colonies={1} suggested={suggested}>"One colony"</Choice>
   </div>
   <div class="choices" role="group" aria-label="Several">
     <span aria-hidden="true">"Several"</span>
-    for colonies in 2..=finding.most {
-      <Choice colonies={colonies} finding={finding}>"{colonies}"</Choice>
+    for colonies in choices[2..] {
+      <Choice colonies={colonies} suggested={suggested}>"{colonies}"</Choice>
     }
   </div>
 }
 
-view Choice(colonies: Size, finding: Finding, children: view()) {
+view Choice(colonies: Size, suggested: Size, children: view()) {
   // The second half of a double click would answer for the next blob, unseen.
   <button
     class="choice"
-    class.suggested={colonies == finding.lobes.size}
+    class.suggested={colonies == suggested}
     aria-label={if colonies >= 2 { "{colonies} colonies" } else { none }}
     on.click={if event.click_count <= 1 { bench.judge(colonies) }}
   >

@@ -1,4 +1,5 @@
-import test_tabs { css, open_tab }
+import test_tabs { BrowserTab, css, open_tab }
+import ../helpers { asked_about, counts }
 
 with test_tabs
 
@@ -21,4 +22,32 @@ test "on a phone, the doubt is shown under the question" {
   tab = open_tab("/")
   tab.resize(390, 800)
   expect tab.texts(css(".doubt-left")) == ["±20% doubt"]
+}
+
+// The ends of the count under a plate's thumbnail.
+fn count_of(tab: BrowserTab, place: Size) -> (Int, Int) {
+  (low, high) = counts(tab)[place][2..].cut_text("–")
+  (low.to_int() else panic("no count"), (high else low).to_int() else panic("no count"))
+}
+
+test "each blob's share of the range runs from its first button to its last" {
+  set_time_limit(120s)
+  tab = open_tab("/")
+  tab.store(:local, "notebook", "\{\"sample\":{each(1, 2500)},\"target\":0}")
+  var asked = 0
+  while asked_about(tab) != "" {
+    place = asked_about(tab)["Plate ".size] - 'A'
+    (buttons, (low, high)) = (tab.texts(css(".choice")), count_of(tab, place))
+    largest = buttons.size - 1
+    expect buttons[largest] == "{largest}" and tab.count(css(".suggested")) == 1
+
+    tab.press("b")
+    expect count_of(tab, place) == (low, high - largest)
+    tab.press("u")
+    if asked % 2 == 0 { tab.click("{largest} colonies") } else { tab.press("{largest}") }
+    expect count_of(tab, place) == (low + largest, high)
+    asked += 1
+  }
+
+  expect asked > 30
 }
