@@ -75,6 +75,17 @@ test "saved answers that don't fit the plates are passed over" {
   expect counts(tab) == before and asked_about(tab) == "Plate D, blob 3"
 }
 
+test "a saved answer that isn't on offer isn't one to count or to undo" {
+  tab = open_tab("/")
+  tab.store(
+    :local,
+    "notebook",
+    `{"answers":[{"sample":1,"spot":{"plate":3,"blob":2},"colonies":8}]}`,
+  )
+  expect counts(tab)[3] == "D 46–64" and tab.is_visible("0 answers so far")
+  expect tab.is_disabled("Undo")
+}
+
 // The fingerprints are taken from native code, so this checks the browser's plates too.
 test "an answer that an earlier version saved lands on the same blob" {
   tab = open_tab("/")

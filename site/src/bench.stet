@@ -14,9 +14,7 @@ pub live number = @saved.value.sample
 pub live sample = Sample(@number)
 pub live title = "Sample {@number}: {@sample.source.label}"
 
-pub live answers =
-  @saved.value.current_answers().filter(answer => answer.spot.is_in(@sample.plates))
-
+pub live answers = @saved.value.current_answers(@sample.plates)
 pub live plates = answered(@sample.plates, @answers)
 pub live countable = @saved.value.countable
 pub live target = @saved.value.target
@@ -46,14 +44,14 @@ pub fn pick(spot: Spot) { (@picked, @browsed) = (spot, none) }
 
 // Each sample keeps its own answers, so nothing is lost by leaving one.
 pub fn open_sample(chosen: SampleNumber) {
-  @saved.change(notebook => notebook.sample = chosen)
+  @saved.change(notebook => notebook.open(chosen))
   start_queue()
 }
 
 pub fn open_next_sample() { open_sample(@number % last_sample + 1) }
 
 pub fn clear_answers(cleared: SampleNumber) {
-  @saved.change(notebook => notebook.answers.retain(answer => answer.sample != cleared))
+  @saved.change(notebook => notebook.start_over(cleared))
   start_queue()
 }
 
@@ -76,7 +74,7 @@ pub fn judge(colonies: Size) {
   spot = @current else return
   answer = Answer { sample: @number, spot, colonies }
   if @plates[spot.plate].blobs[spot.blob].status != :judged(colonies) {
-    @saved.change(notebook => notebook.answers.push(answer))
+    @saved.change(notebook => notebook.add(answer))
   }
 
   return_to_queue()
