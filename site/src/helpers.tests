@@ -1,5 +1,6 @@
 // Steps and readings that the page's tests share.
 import test_tabs { BrowserTab, css }
+import ./lab/point { Point }
 
 // Which blob the page is asking about, or "" if it has stopped.
 pub fn asked_about(tab: BrowserTab) -> Text { tab.texts(css(".where")).join("") }
@@ -22,6 +23,18 @@ pub fn accept_all(tab: BrowserTab) -> Int {
   }
 
   asked
+}
+
+pub fn choose_sample(tab: BrowserTab, typed: Str) {
+  tab.click(css("button.sample"))
+  tab.type(css("dialog input"), typed)
+  tab.click("Open")
+}
+
+pub fn click_plate(tab: BrowserTab, point: Point) {
+  tab.point_at(css(".plate"), point.x, point.y)
+  tab.pointer_down()
+  tab.pointer_up()
 }
 
 // Either thumb stops at the other, so the range is opened out before it's narrowed.

@@ -1,30 +1,24 @@
-import test_tabs { BrowserTab, css, open_tab }
-import ../helpers { accept_all, asked_about, counts, figure }
+import test_tabs { css, open_tab }
+import ../helpers { accept_all, asked_about, choose_sample, counts, figure }
 
 with test_tabs
-
-fn choose(tab: BrowserTab, typed: Str) {
-  tab.click(css("button.sample"))
-  tab.type(css("dialog input"), typed)
-  tab.click("Open")
-}
 
 test "each sample keeps its own answers" {
   tab = open_tab("/")
   tab.click("4 colonies")
-  choose(tab, "2")
+  choose_sample(tab, "2")
   expect tab.is_visible("Sample 2: Farmhouse cider") and tab.is_disabled("Undo")
   expect tab.texts(css(".ledger tbody tr > :nth-child(2)"))
     == ["10⁻²", "10⁻³", "10⁻³", "10⁻³", "10⁻⁴", "10⁻⁴"]
   expect figure(tab).ends_with("× 10⁵")
   tab.click("One colony")
-  choose(tab, "1")
+  choose_sample(tab, "1")
   expect counts(tab)[3] == "D 50–61" and tab.is_visible("1 answer so far")
 }
 
 test "a number that isn't a sample's opens nothing" {
   tab = open_tab("/")
-  choose(tab, each("", "0", "10000", "two"))
+  choose_sample(tab, each("", "0", "10000", "two"))
   expect tab.is_visible("Choose a sample")
   tab.click("Cancel")
   expect tab.is_visible("Sample 1: Pale ale wort")
@@ -32,7 +26,7 @@ test "a number that isn't a sample's opens nothing" {
 
 test "the sample after the last is the first" {
   tab = open_tab("/")
-  choose(tab, "9999")
+  choose_sample(tab, "9999")
   _ = accept_all(tab)
   tab.click("Next sample")
   expect tab.is_visible("Sample 1: Pale ale wort") and asked_about(tab) == "Plate D, blob 3"
@@ -41,7 +35,7 @@ test "the sample after the last is the first" {
 test "starting over asks first, and clears only this sample" {
   tab = open_tab("/")
   tab.click("4 colonies")
-  choose(tab, "2")
+  choose_sample(tab, "2")
   tab.click("One colony")
   tab.click("Start over")
   tab.click("Cancel")
@@ -49,7 +43,7 @@ test "starting over asks first, and clears only this sample" {
   tab.click("Start over")
   tab.click("Clear answers")
   expect tab.is_visible("0 answers so far")
-  choose(tab, "1")
+  choose_sample(tab, "1")
   expect tab.is_visible("1 answer so far")
 }
 
@@ -57,6 +51,6 @@ test "a blob that's picked in one tab is dropped when another changes the sample
   (left, right) = (open_tab("/"), open_tab("/"))
   left.click("4 colonies")
   left.click("Undo")
-  choose(right, "2")
+  choose_sample(right, "2")
   expect asked_about(left) == asked_about(right) and counts(left) == counts(right)
 }

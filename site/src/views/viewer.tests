@@ -1,15 +1,9 @@
 import test_tabs { BrowserTab, css, open_tab, wait }
-import ../helpers { asked_about, counts, figure, number_in }
+import ../helpers { asked_about, click_plate, counts, figure, number_in }
 import ../lab/point { Point }
 import ../lab/sample { Sample }
 
 with test_tabs
-
-fn click_plate(tab: BrowserTab, point: Point) {
-  tab.point_at(css(".plate"), point.x, point.y)
-  tab.pointer_down()
-  tab.pointer_up()
-}
 
 fn shapes_in(tab: BrowserTab, selector: Str) -> Int {
   (tab.attribute(css(selector), "d") else "").bytes.count(byte => byte == 'M')
