@@ -3,16 +3,30 @@ import ./plate { Dilution, Microliters, Span }
 
 const raised_digits: List<Text> = ["⁰", "¹", "²", "³", "⁴", "⁵", "⁶", "⁷", "⁸", "⁹"]
 
+// What a reader takes each power to mean, as far as an Int goes.
+const powers: List<Text> = [
+  "10⁰", "10¹", "10²", "10³", "10⁴", "10⁵", "10⁶", "10⁷", "10⁸", "10⁹", "10¹⁰", "10¹¹", "10¹²",
+  "10¹³", "10¹⁴", "10¹⁵", "10¹⁶", "10¹⁷", "10¹⁸",
+]
+
 fn power_of_ten(exponent: Int) -> Text {
+  claim if 0 <= exponent < powers.size { result == powers[exponent] }
+
   sign = if exponent < 0 { "⁻" } else { "" }
   "10{sign}" + "{exponent.abs()}".bytes.map(digit => raised_digits[digit - '0']).join("")
 }
 
-pub fn dilution_text(dilution: Dilution) -> Text { power_of_ten(-dilution) }
+pub fn dilution_text(dilution: Dilution) -> Text {
+  claim result == ["10⁰", "10⁻¹", "10⁻²", "10⁻³", "10⁻⁴", "10⁻⁵", "10⁻⁶"][dilution]
+
+  power_of_ten(-dilution)
+}
 
 pub fn volume_text(volume: Microliters) -> Text { "{F64(volume) / 1000.0} mL" }
 
 pub fn count_text(count: Span) -> Text {
+  claim result == if count.low == count.high { "{count.high}" } else { "{count.low}–{count.high}" }
+
   if count.is_exact() { "{count.low}" } else { "{count.low}–{count.high}" }
 }
 
@@ -34,10 +48,40 @@ fn in_units(range: Span, unit: Int) -> (Int, Int) {
   (range.low / unit, range.high.ceil_div(unit))
 }
 
-fn exponent_for(range: Span) -> Int { max(2, "{range.low}".size - 1) }
+fn exponent_for(range: Span) -> Int {
+  claim 2 <= result <= 18
+  claim result == 2 or 10.power(result) <= range.low
+
+  max(2, "{range.low}".size - 1)
+}
+
+// The number that a reader sees in a figure such as "8.42", in hundredths.
+spec fn read_figure(figure: [u8]) -> Int? {
+  (whole, some(part)) = figure.cut('.') else return none
+  if part.size != 2 { return none }
+  100 * (try parsed_int(whole)) + (try parsed_int(part))
+}
+
+// Whether these figures, times this power of ten, are true to a range. Its ends are rounded outward
+// and an exact one to the nearest, by less than the last figure, and from 100 up there are at least
+// three figures.
+spec fn are_true_to(range: Span, low: [u8], high: [u8], exponent: Int) -> Bool {
+  unit = 10.power(exponent - 2)
+  (some(least), some(most)) = (read_figure(low), read_figure(high)) else return false
+  (range.low < 100 or least >= 100)
+    and if range.is_exact() {
+      least == most and 2 * (least * unit - range.low).abs() <= unit
+    } else {
+      range.low - unit < least * unit <= range.low and range.high <= most * unit < range.high + unit
+    }
+}
 
 // The figures for each end of a range, and the power of ten that they share.
 pub fn scientific(range: Span) -> (Text, Text, Text) {
+  claim any exponent in 2..powers.size {
+    result.2 == powers[exponent] and are_true_to(range, result.0, result.1, exponent)
+  }
+
   exponent = exponent_for(range)
   unit = 10.pow(exponent - 2)
   exact = nearest(range.low, unit)
@@ -47,6 +91,10 @@ pub fn scientific(range: Span) -> (Text, Text, Text) {
 
 // As in "8.42–10.13 × 10⁶", or "8.43 × 10⁶" if it's exact.
 pub fn concentration_text(range: Span) -> Text {
+  spec shown = scientific(range)
+  claim if range.is_exact() { result == "{shown.0} × {shown.2}" }
+  claim if not range.is_exact() { result == "{shown.0}–{shown.1} × {shown.2}" }
+
   (low, high, power) = scientific(range)
   if range.is_exact() { "{low} × {power}" } else { "{low}–{high} × {power}" }
 }
@@ -59,7 +107,11 @@ pub fn text_beside(concentration: Size, range: Span) -> Text {
 
 fn nearest(number: Int, unit: Int) -> Int { (number + unit / 2) / unit }
 
-fn hundredths(number: Int) -> Text { "{number / 100}.{(number % 100).zero_pad(2)}" }
+fn hundredths(number: Int) -> Text {
+  claim if number >= 0 { read_figure(result) == number }
+
+  "{number / 100}.{(number % 100).zero_pad(2)}"
+}
 
 // As in "plate A" or "plates A, B and C".
 pub fn plates_text(names: [Text]) -> Text {

@@ -14,6 +14,17 @@ test "a range is rounded outward, and an exact figure to the nearest" {
   expect exact_text(50) == "0.50 × 10²"
 }
 
+test "figures stay true where they carry, or where the ends are close" {
+  expect exact_text(9_995_000) == "10.00 × 10⁶" and exact_text(0) == "0.00 × 10²"
+  expect concentration_text(Span { low: 999_999, high: 1_000_001 }) == "9.99–10.01 × 10⁵"
+  expect concentration_text(Span { low: 8_050_001, high: 8_050_002 }) == "8.05–8.06 × 10⁶"
+}
+
+test "every volume is written exactly" {
+  volume = each(1..1000)
+  expect volume_text(volume) == "0.{volume.zero_pad(3)}".trim_end_chars("0") + " mL"
+}
+
 test "a figure beside a range has its power of ten" {
   expect text_beside(10_455_000, Span { low: 8_000_000, high: 11_000_000 }) == "10.46 × 10⁶"
 }
