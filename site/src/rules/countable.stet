@@ -63,6 +63,11 @@ pub fn Countable.part_in_range(self, count: Span) -> Span {
 
 // The names of the plates that have this standing.
 pub fn Countable.names(self, plates: [Plate], standing: Standing) -> List<Text> {
+  claim every name: Text {
+    result.has(name)
+      == any plate in plates { plate.name == name and @standing(plate.count()) == standing }
+  }
+
   plates.filter(plate => @standing(plate.count()) == standing).map(plate => plate.name)
 }
 

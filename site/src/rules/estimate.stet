@@ -29,10 +29,14 @@ fn per_milliliter(colonies: Int, picoliters: Int) -> Int {
   colonies * picoliters_in_milliliter / picoliters
 }
 
+spec fn is_usable(plate: Plate, countable: Countable) -> Bool {
+  countable.least <= plate.fewest() <= countable.most
+    and countable.least <= plate.most() <= countable.most
+}
+
 // The plates that are sure to be countable, taken together. This is what the working shows.
 pub fn usable_pool(plates: [Plate], countable: Countable) -> Pool {
-  spec usable =
-    plates.filter(plate => countable.has(plate.fewest()) and countable.has(plate.most()))
+  spec usable = plates.filter(plate => is_usable(plate, countable))
   claim result.colonies.low == usable.sum(plate => plate.fewest())
   claim result.colonies.high == usable.sum(plate => plate.most())
   claim result.picoliters == usable.sum(plate => plate.picoliters())
@@ -52,8 +56,26 @@ pub fn estimate(plates: [Plate], countable: Countable) -> Span? {
   claim (result is none)
     == every plate in plates { countable.standing(plate.count()).is_left_out() }
   claim if result is some(range) and are_settled(plates, countable) { range.is_exact() }
+  claim if has_no_borderline(plates, countable) {
+    result == usable_pool(plates, countable).concentration()
+  }
 
   estimate_with(empty_pool, plates, countable)
+}
+
+spec fn has_no_borderline(plates: [Plate], countable: Countable) -> Bool {
+  every plate in plates { countable.standing(plate.count()) != :borderline }
+}
+
+// Whether `range` is the plain sum for a pool with the usable plates added to it.
+spec fn is_plain_sum(range: Span?, pool: Pool, plates: [Plate], countable: Countable) -> Bool {
+  usable = plates.filter(plate => is_usable(plate, countable))
+  picoliters = pool.picoliters + usable.sum(plate => plate.picoliters())
+  fewest = pool.colonies.low + usable.sum(plate => plate.fewest())
+  most = pool.colonies.high + usable.sum(plate => plate.most())
+  if picoliters <= 0 { return range is none }
+  range?.low == fewest * 1_000_000_000 / picoliters
+    and range?.high == most * 1_000_000_000 / picoliters
 }
 
 // Whether every plate that could be used is down to a single count.
@@ -72,6 +94,8 @@ fn estimate_with(pool: Pool, plates: [Plate], countable: Countable) -> Span? {
   claim if result is some(range) and pool.colonies.is_exact() and are_settled(plates, countable) {
     range.is_exact()
   }
+
+  claim if has_no_borderline(plates, countable) { is_plain_sum(result, pool, plates, countable) }
 
   plate = plates.first() else return pool.concentration()
   (count, rest) = (plate.count(), plates[1..])

@@ -115,6 +115,8 @@ fn hundredths(number: Int) -> Text {
 
 // As in "plate A" or "plates A, B and C".
 pub fn plates_text(names: [Text]) -> Text {
+  claim every name in names { result.contains(name) }
+
   match names {
     [] => "no plates"
     [only] => "plate {only}"

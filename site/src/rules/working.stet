@@ -7,8 +7,13 @@ import ./queue { blobs_in_doubt, doubt_percent }
 
 pub data Step { title: Text, sum: Text, outcome: Text }
 
-// The last step's outcome is the estimate. There are no steps if every plate is left out.
 pub fn steps(plates: [Plate], countable: Countable) -> List<Step> {
+  // The working ends in the headline's figure, and there's none if every plate is left out.
+  claim match estimate(plates, countable) {
+    some(range) => result.last()?.outcome == "{concentration_text(range)} CFU/mL"
+    none => result.is_empty()
+  }
+
   range = estimate(plates, countable) else return []
   usable = plates.filter(plate => countable.standing(plate.count()) == :usable)
   var found = pooling_steps(usable, usable_pool(plates, countable))
@@ -60,16 +65,40 @@ fn term(count: Span) -> Text {
 
 // What has to be said beside the result: which plates were left out, and what doubt remains.
 pub fn caveats(plates: [Plate], countable: Countable) -> List<Text> {
+  // Every plate that's left out is named, with the right reason.
+  spec crowded = "Left out for having over {countable.most} colonies: "
+  spec sparse = "Left out for having under {countable.least} colonies: "
+  claim every plate in plates {
+    plate.fewest() <= countable.most or is_named(plate.name, crowded, result)
+  }
+
+  claim every plate in plates {
+    plate.most() >= countable.least or is_named(plate.name, sparse, result)
+  }
+
+  naming("Left out for having over {countable.most} colonies: ", countable.names(plates, :too_many))
+    + naming(
+      "Left out for having under {countable.least} colonies: ",
+      countable.names(plates, :too_few),
+    )
+    + doubts(plates, countable)
+}
+
+spec fn is_named(name: [u8], reason: [u8], notes: [Text]) -> Bool {
+  any note in notes {
+    note.bytes.starts_with(reason) and note.bytes[reason.size..].contains(name)
+  }
+}
+
+// A note that names some plates, unless there are none.
+fn naming(reason: Str, names: [Text]) -> List<Text> {
+  claim every name in names { is_named(name, reason, result) }
+
+  if names.is_empty() { [] } else { ["{reason}{plates_text(names)}."] }
+}
+
+fn doubts(plates: [Plate], countable: Countable) -> List<Text> {
   var notes = List<Text>()
-  (crowded, sparse) = (countable.names(plates, :too_many), countable.names(plates, :too_few))
-  if not crowded.is_empty() {
-    notes.push("Left out for having over {countable.most} colonies: {plates_text(crowded)}.")
-  }
-
-  if not sparse.is_empty() {
-    notes.push("Left out for having under {countable.least} colonies: {plates_text(sparse)}.")
-  }
-
   range = estimate(plates, countable) else return notes
   unjudged = blobs_in_doubt(plates, countable)
   if unjudged > 0 {

@@ -1,3 +1,4 @@
+import decimal
 import ./examples { plate_of }
 
 const usual = Countable { least: 30, most: 300 }
@@ -17,4 +18,79 @@ test "a borderline plate by itself has only that step" {
 test "with no countable plate there's no sum, but the plates are still named" {
   expect steps([plate_of(29)], usual).is_empty()
   expect caveats([plate_of(29)], usual) == ["Left out for having under 30 colonies: plate A."]
+}
+
+data SmallPlate { obvious: Int, doubtful: Int, dilution: Int, volume: Int }
+  where 0 <= obvious <= 14 and 0 <= doubtful <= 2 and 0 <= dilution <= 6 and 1 <= volume <= 1000
+
+const narrow = Countable { least: 4, most: 11 }
+
+fn lettered(small: [SmallPlate]) -> List<Plate> {
+  List.filled_by(small.size, i => Plate {
+    ..plate_of(
+      small[i].obvious,
+      List.filled(small[i].doubtful, 2),
+      small[i].dilution,
+      small[i].volume,
+    ),
+    name: "{Char(u8('P' + i))}",
+  })
+}
+
+// The plates that a sentence names. No other capital from P to S is in one.
+fn letters_in(text: Str) -> List<u8> { text.bytes.filter(byte => byte is 'P'..='S') }
+
+fn letters_where(small: [SmallPlate], is_wanted: fn(Int, Int) -> Bool) -> List<u8> {
+  List
+    .filled_by(small.size, i => i)
+    .filter(i => is_wanted(small[i].obvious, small[i].obvious + 2 * small[i].doubtful))
+    .map(i => u8('P' + i))
+}
+
+test "each plate is named once, as used, borderline or left out" (small: [SmallPlate; 4]) {
+  lines = report("", lettered(small), narrow).lines()
+  for (opening, expected) in [
+    ("Add up the colonies", letters_where(small, (low, high) => 4 <= low and high <= 11)),
+    ("Allow for", letters_where(small, (low, high) => low < 4 <= high or low <= 11 < high)),
+    ("Left out for having over 11", letters_where(small, (low, _) => low > 11)),
+    ("Left out for having under 4", letters_where(small, (_, high) => high < 4)),
+  ] {
+    expect letters_in(lines.filter(line => line.starts_with(opening)).join("")) == expected
+  }
+}
+
+// Reads "7" or "(7–9)".
+fn count_in(text: Str) -> Span {
+  (low, high) = text.trim_chars(ascii_set("()")).cut_text("–")
+  Span {
+    low: low.to_int() else panic("that can't be read"),
+    high: (high else low).to_int() else panic("that can't be read"),
+  }
+}
+
+// Reads "0.1 mL" or "0.1 mL × 10⁻⁴".
+fn picoliters_in(text: Str) -> Int {
+  (volume, power) = text.cut_text(" × ")
+  picoliters = decimal.read(volume.replace(" mL", ""), 9) else panic("that can't be read")
+  tenfolds = ["10⁰", "10⁻¹", "10⁻²", "10⁻³", "10⁻⁴", "10⁻⁵", "10⁻⁶"].find(power else "10⁰")
+  picoliters / 10.pow(tenfolds else panic("that can't be read"))
+}
+
+test "a student who does the sums as they're written gets their outcomes" (small: [SmallPlate; 4]) {
+  [counting, plating, dividing, ..] = steps(lettered(small), narrow) else return
+  terms = counting.sum.split_text(" + ").list().map(term => count_in(term))
+  total = Span { low: terms.sum(term => term.low), high: terms.sum(term => term.high) }
+  expect count_in(counting.outcome) == total
+
+  shares = plating.sum.split_text(" + ").list().map(share => picoliters_in(share))
+  expect shares.size == terms.size and picoliters_in(plating.outcome) == shares.sum()
+
+  (colonies, divisor) = dividing.sum.cut_text(" ÷ ")
+  expect count_in(colonies) == total and divisor == plating.outcome
+  quotient = Span {
+    low: total.low * 1_000_000_000 / shares.sum(),
+    high: total.high * 1_000_000_000 / shares.sum(),
+  }
+
+  expect dividing.outcome == "{concentration_text(quotient)} CFU/mL"
 }
