@@ -33,6 +33,9 @@ pub data Finding {
 } where lobes.size <= most
 
 pub fn find_blobs(photo: Photo) -> List<Finding> {
+  // Each patch becomes one finding.
+  claim result.map(finding => finding.pixels) == photo.patches()
+
   patches = photo.patches()
   areas = patches.map(pixels => pixels.size).sorted()
   usual_area = areas.get(areas.size / 2) else return []

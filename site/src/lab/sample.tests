@@ -36,6 +36,20 @@ test "plate A is fair too, in each sample where a countable range can reach it" 
   }
 }
 
+test "what grows on each plate goes with the dilution and volume on its label" {
+  set_time_limit(120s)
+  samples = List.filled_by(20, i => Sample(i + 1))
+  for place in 0..6 {
+    grown = samples.sum(sample => sample.dishes[place].specks.count(speck => speck.is_colony()))
+    expected = samples.sum(
+      sample => F64(sample.concentration) * F64(sample.plates[place].picoliters()) / 1e9
+    )
+
+    // Chance moves a count by about its square root.
+    expect F64(grown).is_near(expected, 3.0 * expected.sqrt())
+  }
+}
+
 test "a student who is always right gets near the truth, in a bearable number of questions" {
   set_time_limit(120s)
   sample = Sample(each(1..=12))
