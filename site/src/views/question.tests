@@ -51,3 +51,17 @@ test "each blob's share of the range runs from its first button to its last" {
 
   expect asked > 30
 }
+
+test "a very large clump has a button for every answer, and keys up to 9" {
+  tab = open_tab("/")
+
+  // This range leaves out plate E, which would otherwise be borderline and come first.
+  tab.store(:local, "notebook", `{"sample":496,"countable":{"least":40,"most":300}}`)
+  (low, high) = count_of(tab, 1)
+  expect tab.texts(css(".choice"))[2..] == List.filled_by(11, i => "{i + 2}")
+  tab.press("9")
+  expect count_of(tab, 1) == (low + 9, high - 3)
+  tab.press("u")
+  tab.click("12 colonies")
+  expect count_of(tab, 1) == (low + 12, high)
+}

@@ -36,3 +36,14 @@ test "the questions stop as soon as the target is met, and go on if it's tighten
   expect accept_all(tab) > 10
   expect doubt(tab) == "Firm: ±0% from 0 unjudged blobs" and not figure(tab).contains("–")
 }
+
+test "the word firm follows the student's own target" {
+  tab = open_tab("/")
+  tab.click("±15%")
+  _ = accept_all(tab)
+  expect doubt(tab).starts_with("Firm: ±15% from") and tab.is_visible("That's firm enough")
+  tab.click("±10%")
+  _ = accept_all(tab)
+  tab.click("±5%")
+  expect doubt(tab).starts_with("Not firm yet: ±10% from") and asked_about(tab) != ""
+}

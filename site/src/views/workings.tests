@@ -1,4 +1,5 @@
 import test_tabs { css, open_tab }
+import ../helpers { choose_countable }
 
 with test_tabs
 
@@ -14,6 +15,18 @@ test "the working shows each sum, and names the plates that are left out" {
     "Left out for having under 30 colonies: plates E and F.",
     "The range of ±20% covers every answer on offer for 42 unjudged blobs.",
     "Which cells land on a plate is luck. That adds about ±11% (19 times in 20), which no judging removes.",
+  ]
+}
+
+test "a plate is named as soon as an answer leaves it out" {
+  tab = open_tab("/")
+  choose_countable(tab, 100, 300)
+  expect tab.is_visible("Left out for having under 100 colonies: plates D, E and F.")
+  tab.click("One colony")
+  expect tab.texts(css(".workings ul li"))[1..3] == [
+    "Left out for having under 100 colonies: plates C, D, E and F.",
+    // Plate B has 145 to 226, and 81 ÷ 371 is 21.8%.
+    "The range of ±22% covers every answer on offer for 27 unjudged blobs.",
   ]
 }
 
