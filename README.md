@@ -4,6 +4,7 @@ Practice at estimating how much yeast is in a sample. The page grows six plates 
 
     stet run --watch    # serves it at http://127.0.0.1:8080 (needs Node 22.15 or later)
     stet test
+    stet prove
     stet release        # writes the site to site/dist
 
 It's written in Stet, whose pages are experimental. It has only been tried in Chromium.
@@ -15,7 +16,7 @@ It's written in Stet, whose pages are experimental. It has only been tried in Ch
 - A sample's number decides its plates, so a class can share one. Your answers are kept in the browser.
 
 ## Its rules
-**Each blob counts exactly once.** A new answer replaces the old one.
+**Each blob counts exactly once.** A new answer replaces the old one, and Undo brings the old one back. Each sample keeps its own answers.
 
 **Plates outside the countable range are left out and named.** Both ends of the range are countable. A plate whose unjudged blobs could put it on either side is *borderline*, and is asked about first.
 
@@ -25,21 +26,35 @@ It's written in Stet, whose pages are experimental. It has only been tried in Ch
 
 **It asks only until the estimate is firm.** That's when no plate is borderline, and half the range is within the target, as a share of its middle.
 
+**A careful student can be right.** On any plate that a countable range can reach, each obvious blob really is one colony and each doubtful one has the right answer on offer. The range goes up to 350, which reaches plate A in nine samples. In the rest, plate A is too crowded to count, and the finder may be wrong about a few of its blobs. Only overruling counted colonies as bubbles could bring such a plate into range.
+
+**A saved answer always lands on the same blob.** It refers to that blob by its place, so a sample's plates mustn't change.
+
 ## What's proved
-These hold for every input, unless a number overflows.
-- When a photo's lit pixels are grouped into patches, each goes into exactly one. Each blob that's found gets one entry on its plate.
-- A plate's count adds up each of its blobs once. An answer changes only its own blob, and an answer to an unjudged blob keeps the count inside its earlier range.
-- A plate is never called usable while it might be out of range, or left out while it might be in.
-- Whatever the plates' counts turn out to be, if any is countable, the textbook concentration (rounded down to a whole CFU per mL) is inside the range. Each plate's dilution and volume are applied in that. Once the plates that aren't left out have no unjudged blobs, the range is a single number.
-- The queue asks only about unjudged blobs on plates that aren't left out. It stops exactly when the estimate is firm or there is none.
-- The doubt is rounded up, and a range's ends are rounded outward.
+These hold for every input, unless a number overflows. They're about the functions in rules/ and lab/. That the page calls those with the right values, and shows what they give, is only tested.
+
+| Rule | What's proved | Where the proof stops, and tests take over |
+|-|-|-|
+| Finding blobs | When lit pixels are grouped into patches, each goes into exactly one. Each patch becomes one blob on its plate. | Which pixels are lit, where they are and which belong together. Which blobs are obvious, and the suggested splits. |
+| Counting | An obvious blob adds 1, a judged one its answer, and an unjudged one anything from 0 to its most. A plate's count adds up each blob once. | The table's columns for who counted what. |
+| Answers | A blob stands for its latest answer alone. An answer goes on the end of its sample's list, Undo takes the last one off, and starting over empties it. None of those, nor a change of sample, alters another sample's answers. | Saving and loading, two tabs, and the chart's history. |
+| Choices | The answers on offer for an unjudged blob are just those that the range allows for, and each is accepted. | Making buttons and keys of them. |
+| Leaving plates out | A plate is never called usable while it might be out of range, or left out while it might be in. The working's notes name each plate that's left out, with the right reason. | That the notes name no other plate, and that Copy includes them. |
+| The range | Whatever the counts turn out to be, if any plate is countable, the textbook concentration (rounded down to a whole CFU per mL) is inside the range. Each plate's dilution and volume are applied in that. With no borderline plate, its ends are exactly the sums for the fewest and the most colonies. | That it's no wider than it has to be while a plate is borderline. |
+| The working | It ends in the same figure as the headline. | Its other words and sums, the number of blobs in doubt, and the allowance for luck. |
+| Figures | Read back with its power of ten, a written range has the true one inside it, with under one in the last figure to spare at each end. An exact figure is rounded to the nearest. The doubt is rounded up to the next whole percent. | Volumes, and the figure for the truth. |
+| Firm | It means what the rule above says. Once it's firm, judging every blob would give a concentration within the target of the range's middle. | |
+| The queue | It asks only about unjudged blobs on plates that aren't left out, and borderline plates come first unless their blobs were skipped. It stops exactly when the estimate is firm or there is none. | The rest of its order. |
+| Fair plates | No sample has an unfair plate, except a plate A that starts with over 350 colonies. | Which blob a colony is really in, and that the slider stops at 350. |
+
+## What's checked as it runs
+- Plates B to F are fair because each is checked as it's grown, and grown again if it isn't. That this ends is only tested, though for every sample. A plate A that's in reach is corrected from the truth instead, so that its blobs keep their places.
+- The types refuse a range whose ends are the wrong way round, and a suggested split that isn't on offer.
 
 ## What's only tested
-- Growing the plates, which pixels belong together, making a blob of each patch, which blobs are obvious, and the suggested splits.
-- What one blob adds to a count, that the range is no wider than it has to be, the order of the queue, and the test for "firm".
-- Replaying saved answers, naming the plates, the words and figures of the working, and all that the page draws and does.
-
-Plates B to F are checked as they're grown, so that each obvious blob really is one colony and the right answer is always on offer. Plate A is too crowded to count, and the finder makes a few mistakes there.
+Besides the table's last column, there's growing the plates, the check against the truth, and all that the page draws and does.
+- bench.tests follows runs of answers, Undo, reloads and changes of sample in two tabs, against a plain list of what was said.
+- lab/fingerprint.tests has a record of 21 samples' plates, and fails if one changes. `stet run slow/samples.stet` does the same for all 9,999. That takes a minute or two, so `stet test` leaves it out. Run it after any change in lab/.
 
 ## The code
 | In site/src | What it has |
@@ -49,6 +64,6 @@ Plates B to F are checked as they're grown, so that each obvious blob really is 
 | bench.stet, keys.stet | The page's state, and its keys |
 | app.stet, views/ | What it draws |
 
-Saved answers refer to blobs by their place. So a change in lab/ that alters a sample's plates needs a new storage key in bench.stet.
+A change in lab/ that moves a blob to another place, or takes away one of its answers, needs a new storage key in bench.stet.
 
 It uses Stet's look, icons, data table, zoomable, tabs, range slider, dialogs, toasts and shortcuts. It leaves out extra/undo, since the saved list of answers already gives an Undo that outlasts a reload, and the shortcuts' help sheet, since the keys fit on one line under the buttons.
