@@ -36,11 +36,11 @@ These hold for every input, unless a number overflows. They're about the functio
 | Rule | What's proved | Where the proof stops, and tests take over |
 |-|-|-|
 | Finding blobs | When lit pixels are grouped into patches, each goes into exactly one. Each patch becomes one blob on its plate. | Which pixels are lit, where they are and which belong together. Which blobs are obvious, and the suggested splits. |
-| Counting | An obvious blob adds 1, a judged one its answer, and an unjudged one anything from 0 to its most. A plate's count adds up each blob once. | The table's columns for who counted what. |
+| Counting | An obvious blob adds 1, a judged one its answer, and an unjudged one anything from 0 to its most. A plate's count adds up each blob once. An answer changes only its own blob, and one to an unjudged blob keeps the count inside its earlier range. | The table's columns for who counted what. |
 | Answers | A blob stands for its latest answer alone. An answer goes on the end of its sample's list, Undo takes the last one off, and starting over empties it. None of those, nor a change of sample, alters another sample's answers. | Saving and loading, two tabs, and the chart's history. |
 | Choices | The answers on offer for an unjudged blob are just those that the range allows for, and each is accepted. | Making buttons and keys of them. |
 | Leaving plates out | A plate is never called usable while it might be out of range, or left out while it might be in. The working's notes name each plate that's left out, with the right reason. | That the notes name no other plate, and that Copy includes them. |
-| The range | Whatever the counts turn out to be, if any plate is countable, the textbook concentration (rounded down to a whole CFU per mL) is inside the range. Each plate's dilution and volume are applied in that. With no borderline plate, its ends are exactly the sums for the fewest and the most colonies. | That it's no wider than it has to be while a plate is borderline. |
+| The range | Whatever the counts turn out to be, if any plate is countable, the textbook concentration (rounded down to a whole CFU per mL) is inside the range. Each plate's dilution and volume are applied in that. With no borderline plate, its ends are exactly the sums for the fewest and the most colonies, so it's a single number once the usable plates are all judged. | That it's no wider than it has to be while a plate is borderline. |
 | The working | It ends in the same figure as the headline. | Its other words and sums, the number of blobs in doubt, and the allowance for luck. |
 | Figures | Read back with its power of ten, a written range has the true one inside it, with under one in the last figure to spare at each end. An exact figure is rounded to the nearest. The doubt is rounded up to the next whole percent. | Volumes, and the figure for the truth. |
 | Firm | It means what the rule above says. Once it's firm, judging every blob would give a concentration within the target of the range's middle. | |
