@@ -1,5 +1,5 @@
 import test_tabs { BrowserTab, css, open_tab, wait }
-import ../helpers { asked_about, click_plate, counts, figure, number_in }
+import ../helpers { asked_about, choose_sample, click_plate, counts, figure, number_in }
 import ../lab/point { Point }
 import ../lab/sample { Sample }
 
@@ -104,4 +104,23 @@ test "the light box goes back to the questions after an answer" {
   expect tab.texts(css(".viewer .label strong")) == ["Plate F"] and tab.count(css(".sight")) == 0
   tab.click("4 colonies")
   expect tab.texts(css(".viewer .label strong")) == ["Plate B"] and tab.count(css(".sight")) == 1
+}
+
+test "a clump on the crowded plate has its right answer on offer" {
+  tab = open_tab("/")
+  choose_sample(tab, "21")
+  colonies = Sample(21).dishes[0].true_colonies(14)
+  tab.click(css("[role=tab]:nth-child(1)"))
+  click_plate(tab, colonies[0])
+  expect asked_about(tab) == "Plate A, blob 15" and colonies.size == 4
+  expect tab.texts(css(".choice")).has("4")
+}
+
+test "a pair on the crowded plate isn't counted as one colony" {
+  tab = open_tab("/")
+  colonies = Sample(1).dishes[0].true_colonies(608)
+  tab.click(css("[role=tab]:nth-child(1)"))
+  click_plate(tab, colonies[0])
+  expect asked_about(tab) == "Plate A, blob 609" and colonies.size == 2
+  expect tab.has_text(css(".hint"), "The page suggests")
 }
