@@ -80,10 +80,8 @@ pub type Sample {
   // Each plate goes with the dish in the same place, and has a blob for each of its findings.
   claim @plates.size == @dishes.size
   claim every place, plate in @plates { are_blobs_for(plate.blobs, @dishes[place].findings) }
-  // Only plate A may be unfair, and only if it's too crowded for any countable range.
-  claim every place, plate in @plates {
-    @dishes[place].has_fair_blobs() or (place == 0 and plate.fewest() > highest_countable)
-  }
+  // Any blob can be picked and judged, even on a plate that's left out, so every plate is fair.
+  claim every dish in @dishes { dish.has_fair_blobs() }
 
 pub fn Sample.new(number: SampleNumber) -> Sample {
   var rng = random.new(number)

@@ -16,9 +16,6 @@ test "every colony is in one blob, and the right answer is always on offer" {
   for place, dish in sample.dishes {
     truths = List.filled_by(dish.findings.size, blob => dish.true_colonies(blob).size)
     expect truths.sum() == dish.specks.count(speck => speck.is_colony())
-
-    // The finder makes a few mistakes on plate A, which is far too crowded to count.
-    if place == 0 { continue }
     for index, blob in sample.plates[place].blobs {
       expect blob.low() <= truths[index] <= blob.high()
     }
