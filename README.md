@@ -26,7 +26,7 @@ It's written in Stet, whose pages are experimental. It has only been tried in Ch
 
 **It asks only until the estimate is firm.** That's when no plate is borderline, and half the range is within the target, as a share of its middle.
 
-**A careful student can be right.** On any plate that a countable range can reach, each obvious blob really is one colony and each doubtful one has the right answer on offer. The range goes up to 350, which reaches plate A in nine samples. In the rest, plate A is too crowded to count, and the finder may be wrong about a few of its blobs. Only overruling counted colonies as bubbles could bring such a plate into range.
+**A careful student can be right.** On every plate, each obvious blob really is one colony and each doubtful one has the right answer on offer.
 
 **A saved answer always lands on the same blob.** It refers to that blob by its place, so a sample's plates mustn't change.
 
@@ -45,10 +45,10 @@ These hold for every input, unless a number overflows. They're about the functio
 | Figures | Read back with its power of ten, a written range has the true one inside it, with under one in the last figure to spare at each end. An exact figure is rounded to the nearest. The doubt is rounded up to the next whole percent. | Volumes, and the figure for the truth. |
 | Firm | It means what the rule above says. Once it's firm, judging every blob would give a concentration within the target of the range's middle. | |
 | The queue | It asks only about unjudged blobs on plates that aren't left out, and borderline plates come first unless their blobs were skipped. It stops exactly when the estimate is firm or there is none. | The rest of its order. |
-| Fair plates | No sample has an unfair plate, except a plate A that starts with over 350 colonies. | Which blob a colony is really in, and that the slider stops at 350. |
+| Fair plates | No sample has an unfair plate. | Which blob a colony is really in, and that each is in just one. |
 
 ## What's checked as it runs
-- Plates B to F are fair because each is checked as it's grown, and grown again if it isn't. That this ends is only tested, though for every sample. A plate A that's in reach is corrected from the truth instead, so that its blobs keep their places.
+- Plates B to F are fair because each is checked as it's grown, and grown again if it isn't. That this ends is only tested, though for every sample. Plate A is corrected from the truth instead, so that its blobs keep their places.
 - The types refuse a range whose ends are the wrong way round, and a suggested split that isn't on offer.
 
 ## What's only tested

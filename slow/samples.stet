@@ -12,8 +12,8 @@ const block_size = 1000
 
 // Each is for a block of samples, starting with 1 to 1000.
 const recorded: List<Text> = [
-  "5fd9da7f0cf0", "5d32345224e9", "f9cc3fc88b9c", "0b7604472d01", "3e7485ab8c20", "a515b27d4712",
-  "be558eb27a61", "9a3275aeeb79", "7230a2d65061", "b7947ab67402",
+  "b7c2f5212914", "5b21a5b48fed", "d1cf11b58cd9", "a621fa06ec55", "2058add86115", "509f43786812",
+  "fd569dffea87", "9a0df78d1526", "c72d6976034b", "3b66c5f7c0a6",
 ]
 
 fn block_fingerprint(first: Int, last: Int) -> Text {

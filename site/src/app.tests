@@ -94,7 +94,7 @@ test "an answer that an earlier version saved lands on the same blob" {
     "notebook",
     `{"sample":2500,"answers":[{"sample":2500,"spot":{"plate":2,"blob":40},"colonies":2}]}`,
   )
-  expect counts(tab) == ["A 445–869", "B 114–186", "C 60–87", "D 28–47", "E 13–19", "F 3–11"]
+  expect counts(tab) == ["A 444–870", "B 114–186", "C 60–87", "D 28–47", "E 13–19", "F 3–11"]
   tab.click(css("[role=tab]:nth-child(3)"))
   expect number_in(tab, ".plate .judged circle", "cx").is_near(305.965, 0.001)
   expect number_in(tab, ".plate .judged circle", "cy").is_near(538.479, 0.001)

@@ -4,24 +4,24 @@
 // slow/samples.stet does the same for all the samples.
 
 const recorded: List<(Int, Text)> = [
-  (1, "14dfb00f81a3"),
+  (1, "379f2cb8cfb1"),
   (2, "55c6ed0e2d09"),
-  (3, "83fccaa46910"),
+  (3, "808fb047b6e1"),
   (4, "31c770441ef3"),
-  (5, "1b9b7cb32218"),
-  (6, "77b95bd7817c"),
-  (7, "b713130d603b"),
-  (8, "1a985314776d"),
+  (5, "5e55c8e553fe"),
+  (6, "c769c4cd8d8b"),
+  (7, "fb1d74796a0e"),
+  (8, "411cfd855081"),
   (9, "c3421d888feb"),
-  (10, "cb5787614040"),
-  (2500, "9b32921b5662"),
-  (5001, "0a0fad8286ba"),
+  (10, "5fbff7fcd943"),
+  (2500, "41266b96032d"),
+  (5001, "7db46d49cce3"),
   (7777, "e29c1e9879b4"),
   (9999, "f7056860db49"),
 
   // Each of these has a plate that's grown again.
   (1073, "f062e165ae14"),
-  (1131, "d94c032b5bdd"),
+  (1131, "f9d27c4faa2a"),
   (1388, "a5c8e92f1485"),
 
   // In these, plate A is sparse enough to be asked about.

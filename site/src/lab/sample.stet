@@ -1,6 +1,5 @@
 // A practice sample: a yeast culture of a hidden concentration, spread on six plates.
 import random
-import ../rules/countable { highest_countable }
 import ../rules/notebook { SampleNumber }
 import ../rules/plate { Blob, Dilution, Microliters, Plate }
 import ./culture { Speck, grow }
@@ -95,22 +94,16 @@ pub fn Sample.new(number: SampleNumber) -> Sample {
     expected = F64(concentration) * F64(spread.volume) / 1000.0 / 10.0.powi(dilution)
     var dish = Dish(expected, edit rng)
 
-    // About one sample in 500 has a clump that fools the finder, and that plate is grown again.
-    while spread != :a and not dish.is_fair() { dish = Dish(expected, edit rng) }
-    var plate = Plate {
-      name: spread.label,
-      dilution,
-      volume: spread.volume,
-      blobs: blobs_for(dish.findings),
-    }
-
-    // Plate A often fools the finder, which matters only in the few samples where it could be used.
-    if spread == :a and plate.count().low <= highest_countable {
+    // The finder is often fooled on plate A, which is corrected. On the others that happens in
+    // about one sample in 500, and the plate is grown again.
+    if spread == :a {
       dish.make_fair()
-      plate.blobs = blobs_for(dish.findings)
+    } else {
+      while not dish.is_fair() { dish = Dish(expected, edit rng) }
     }
 
-    plates.push(plate)
+    blobs = blobs_for(dish.findings)
+    plates.push(Plate { name: spread.label, dilution, volume: spread.volume, blobs })
     dishes.push(dish)
   }
 

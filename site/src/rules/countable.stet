@@ -2,9 +2,6 @@
 // colonies run together.
 import ./plate { Plate, Span }
 
-// The student can't choose a range that goes higher than this.
-pub const highest_countable = 350
-
 // The chosen countable range, with both ends included.
 pub data Countable { least: Size, most: Size } where 1 <= least <= most
 

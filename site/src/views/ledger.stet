@@ -3,7 +3,7 @@ import fields
 import extra/data_table
 import widgets/range_slider { Range, Slider }
 import ../bench
-import ../rules/countable { Countable, Standing, highest_countable }
+import ../rules/countable { Countable, Standing }
 import ../rules/figures { count_text, dilution_text, volume_text }
 import ../rules/plate { Plate }
 
@@ -97,7 +97,7 @@ view RangeChoice() {
       low_label="Fewest countable"
       high_label="Most countable"
       min={5}
-      max={highest_countable}
+      max={350}
       step={5}
       value={edit @range}
       on.input={bench.set_countable(Countable { least: @range.low, most: @range.high })}

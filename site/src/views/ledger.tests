@@ -17,7 +17,7 @@ test "the table accounts for every colony" {
     "E | 10⁻⁵ | 0.2 mL | 8 | 0 | 3 | 8–16 | Left out, too few",
     "F | 10⁻⁵ | 0.1 mL | 7 | 0 | 4 | 7–16 | Left out, too few",
   ]
-  expect rows(tab)[0].starts_with("A | 10⁻³ | 0.1 mL | 586 |")
+  expect rows(tab)[0].starts_with("A | 10⁻³ | 0.1 mL | 585 |")
     and rows(tab)[0].ends_with("too many")
 }
 
@@ -55,7 +55,6 @@ test "the slider follows another tab" {
   expect left.is_visible("25–250 colonies") and right.is_visible("25–250 colonies")
 }
 
-// Plate A is only made fair where a range that ends here could use it.
 test "the countable range stops at 350, where plate A can be asked about" {
   tab = open_tab("/")
   tab.store(:local, "notebook", `{"sample":2615}`)

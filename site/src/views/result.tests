@@ -5,7 +5,7 @@ with test_tabs
 
 test "the first sample's range comes from its usable plates, and narrows with an answer" {
   tab = open_tab("/")
-  expect counts(tab) == ["A 586–1206", "B 145–226", "C 71–101", "D 46–64", "E 8–16", "F 7–16"]
+  expect counts(tab) == ["A 585–1207", "B 145–226", "C 71–101", "D 46–64", "E 8–16", "F 7–16"]
   expect standings(tab) == [
     "Used", "plates B, C and D", "Left out, too few", "plates E and F", "Left out, too many",
     "plate A",
