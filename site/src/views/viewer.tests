@@ -124,3 +124,11 @@ test "a pair on the crowded plate isn't counted as one colony" {
   expect asked_about(tab) == "Plate A, blob 609" and colonies.size == 2
   expect tab.has_text(css(".hint"), "The page suggests")
 }
+
+test "a click on a colony picks its own blob, and not the clump beside it" {
+  tab = open_tab("/")
+  choose_sample(tab, "172")
+  tab.click(css("[role=tab]:nth-child(2)"))
+  click_plate(tab, Sample(172).dishes[1].true_colonies(104)[0])
+  expect asked_about(tab) == "Plate B, blob 105"
+}
