@@ -63,3 +63,14 @@ test "a student who is always right gets near the truth, in a bearable number of
   expect 5 <= asked <= 60
   expect range.low < sample.concentration * 11 / 10 and range.high > sample.concentration * 9 / 10
 }
+
+test "pointing at any colony or bubble finds the blob that it's in, however far the plate is zoomed" {
+  set_time_limit(120s)
+  for dish in Sample(each(1, 10, 19, 172, 353)).dishes {
+    for speck in dish.specks {
+      blob = dish.findings.find_where(finding => is_part_of(speck, finding))
+      expect blob is not none
+      for slack in [1.0, 30.0] { expect dish.blob_near(speck.center, slack) == blob }
+    }
+  }
+}
