@@ -32,6 +32,11 @@ pub data Finding {
   most: Size,
 } where lobes.size <= most
 
+// How far a point is from the blob's nearest pixel.
+pub fn Finding.distance(self, point: Point) -> F64 {
+  @pixels.map(pixel => pixel.center().distance(point)).min() else panic("a patch has pixels")
+}
+
 pub fn find_blobs(photo: Photo) -> List<Finding> {
   // Each patch becomes one finding.
   claim result.map(finding => finding.pixels) == photo.patches()

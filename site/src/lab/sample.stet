@@ -146,9 +146,11 @@ pub fn Dish.true_colonies(self, blob: Size) -> List<Point> {
     .sorted_by(center => center.x)
 }
 
-// The blob whose edge is nearest a point, unless that's more than `slack` away.
+// The blob that's nearest a point, of those whose circles are within `slack` of it. The pixels
+// decide, since the circle round a clump can take in other blobs.
 pub fn Dish.blob_near(self, point: Point, slack: F64) -> Size? {
-  gaps = @findings.map(finding => finding.center.distance(point) - finding.reach)
-  nearest = try gaps.min()
-  if nearest <= slack { gaps.find(nearest) } else { none }
+  List
+    .filled_by(@findings.size, blob => blob)
+    .filter(blob => @findings[blob].center.distance(point) <= @findings[blob].reach + slack)
+    .min_by(blob => @findings[blob].distance(point))
 }
