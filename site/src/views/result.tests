@@ -1,5 +1,7 @@
-import test_tabs { open_tab }
-import ../helpers { accept_all, accept_suggestion, asked_about, counts, doubt, figure, standings }
+import test_tabs { css, open_tab }
+import ../helpers {
+  accept_all, accept_suggestion, asked_about, choose_countable, counts, doubt, figure, standings,
+}
 
 with test_tabs
 
@@ -46,4 +48,19 @@ test "the word firm follows the student's own target" {
   _ = accept_all(tab)
   tab.click("±5%")
   expect doubt(tab).starts_with("Not firm yet: ±10% from") and asked_about(tab) != ""
+}
+
+test "no doubt is put in figures while the only plate in reach may be left out" {
+  tab = open_tab("/")
+  tab.resize(390, 800)
+
+  // Plate B has 145 to 226 colonies, so nearly any answers leave it out.
+  choose_countable(tab, 225, 300)
+  expect doubt(tab) == "Not firm yet: Only if plate B turns out countable"
+  expect tab.texts(css(".doubt-left")) == ["No sure plate"]
+  expect tab.texts(css(".workings ul li"))[2..] == [
+    "This result holds only if plate B turns out countable, which depends on 27 unjudged blobs. Otherwise there will be no estimate.",
+  ]
+  tab.click("3 colonies")
+  expect figure(tab) == "No estimate"
 }
