@@ -5,7 +5,7 @@ import ./lab/sample { Sample }
 import ./rules/countable { Countable }
 import ./rules/estimate { estimate }
 import ./rules/notebook { Answer, Notebook, SampleNumber, answered, last_sample }
-import ./rules/queue { Spot, Target, next_question }
+import ./rules/queue { Spot, Target, next_question, stated_doubt }
 
 live saved = storage.slot("notebook", Notebook {}, on.outside_change: start_queue())
 
@@ -19,6 +19,7 @@ pub live plates = answered(@sample.plates, @answers)
 pub live countable = @saved.value.countable
 pub live target = @saved.value.target
 pub live range = estimate(@plates, @countable)
+pub live doubt = stated_doubt(@plates, @countable)
 pub live is_firm = queue.is_firm(@plates, @countable, @target)
 
 var skipped: List<Spot> = []

@@ -14,13 +14,41 @@ pub fn Spot.is_in(self, plates: [Plate]) -> Bool {
 pub type Target = Int where 0 <= it <= 100
 
 // It's rounded up, so the page never shows less doubt than there is.
-pub fn doubt_percent(range: Span) -> Int {
+fn doubt_percent(range: Span) -> Int {
   claim result * (range.high + range.low) >= 100 * (range.high - range.low)
   claim range.is_exact() or (result - 1) * (range.high + range.low) < 100 * (range.high - range.low)
   claim (result == 0) == range.is_exact()
 
   if range.is_exact() { return 0 }
   (100 * (range.high - range.low)).ceil_div(range.high + range.low)
+}
+
+// The doubt that the page states, as a percentage either side of the range's middle.
+pub fn stated_doubt(plates: [Plate], countable: Countable) -> Int? {
+  claim if result is some(percent) {
+    estimate(plates, countable) is some(range) and percent == doubt_percent(range)
+  }
+
+  doubt_percent(try estimate(plates, countable))
+}
+
+// A student can rely on the doubt that's stated. However the blobs are judged, there will be a
+// concentration, and it will be within that doubt of the middle of today's range.
+pub proof fn stated_doubt_covers_every_outcome(
+  plates: [Plate],
+  countable: Countable,
+  counts: [Int],
+) {
+  require could_end_as(plates, counts) and stated_doubt(plates, countable) is not none
+
+  picoliters = total_picoliters(plates, counts, countable)
+  claim picoliters > 0
+  outcome = total_colonies(counts, countable) * 1_000_000_000 / picoliters
+  claim estimate(plates, countable) is some(range)
+    and stated_doubt(plates, countable) is some(percent)
+    and 100 * (2 * outcome - range.low - range.high).abs() <= percent * (range.low + range.high)
+
+  covers_every_outcome(plates, countable, counts)
 }
 
 // The estimate is firm once its range is narrow enough, and every plate is known to be in or out.

@@ -3,7 +3,7 @@ import ./countable { Countable }
 import ./estimate { Pool, estimate, usable_pool }
 import ./figures { concentration_text, count_text, dilution_text, plates_text, volume_text }
 import ./plate { Plate, Span }
-import ./queue { blobs_in_doubt, doubt_percent }
+import ./queue { blobs_in_doubt, stated_doubt }
 
 pub data Step { title: Text, sum: Text, outcome: Text }
 
@@ -99,11 +99,11 @@ fn naming(reason: Str, names: [Text]) -> List<Text> {
 
 fn doubts(plates: [Plate], countable: Countable) -> List<Text> {
   var notes = List<Text>()
-  range = estimate(plates, countable) else return notes
+  percent = stated_doubt(plates, countable) else return notes
   unjudged = blobs_in_doubt(plates, countable)
   if unjudged > 0 {
     notes.push(
-      "The range of ±{doubt_percent(range)}% covers every answer on offer for {unjudged.with_noun("unjudged blob", "unjudged blobs")}."
+      "The range of ±{percent}% covers every answer on offer for {unjudged.with_noun("unjudged blob", "unjudged blobs")}."
     )
   }
 

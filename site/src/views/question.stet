@@ -3,7 +3,7 @@ import icons { Icon }
 import ../bench
 import ../lab/finder { Look }
 import ../rules/figures { colonies_text }
-import ../rules/queue { Spot, doubt_percent }
+import ../rules/queue { Spot }
 import ./closeup { Closeup, Split }
 
 table describe(look: Look) -> Str {
@@ -62,8 +62,8 @@ pub view Question(spot: Spot) {
   </p>
   <footer>
     <UndoButton/>
-    if bench.range is some(range) {
-      <span class="doubt-left">"±{doubt_percent(range)}% doubt"</span>
+    if bench.doubt is some(percent) {
+      <span class="doubt-left">"±{percent}% doubt"</span>
     }
     if bench.next_in_queue == spot {
       <button class="ghost" on.click={bench.skip()}>

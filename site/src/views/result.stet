@@ -3,7 +3,7 @@ import ../bench
 import ../rules/countable { Standing }
 import ../rules/figures { concentration_text, plates_text }
 import ../rules/plate { Span }
-import ../rules/queue { Target, blobs_in_doubt, doubt_percent }
+import ../rules/queue { Target, blobs_in_doubt }
 import ./funnel { Funnel }
 
 const targets: List<Target> = [15, 10, 5, 0]
@@ -39,9 +39,9 @@ view Figure(range: Span) {
     } else {
       <span class="badge warning">"Not firm yet"</span>
     }
-    <span>
-      "±{doubt_percent(range)}% from {@in_doubt.with_noun("unjudged blob", "unjudged blobs")}"
-    </span>
+    if bench.doubt is some(percent) {
+      <span>"±{percent}% from {@in_doubt.with_noun("unjudged blob", "unjudged blobs")}"</span>
+    }
   </p>
 }
 
