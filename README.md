@@ -22,7 +22,7 @@ It's written in Stet, whose pages are experimental. It has only been tried in Ch
 
 **Dilutions and volumes are always applied.** The concentration is the colonies on the usable plates, divided by the undiluted sample that those plates got between them.
 
-**Unjudged blobs appear as a range.** Each may be anything from a bubble to the largest number on its buttons. The range covers all of those, and a borderline plate both in and out. It doesn't include the luck of which cells landed on a plate, which the working gives separately.
+**Unjudged blobs appear as a range.** Each may be anything from a bubble to the largest number on its buttons. The range covers all of those, and a borderline plate both in and out. While no plate is sure to be used, the answers to come could leave no estimate, so the page says that in place of a ±. It doesn't include the luck of which cells landed on a plate, which the working gives separately.
 
 **It asks only until the estimate is firm.** That's when no plate is borderline, and half the range is within the target, as a share of its middle.
 
@@ -41,6 +41,7 @@ These hold for every input, unless a number overflows. They're about the functio
 | Choices | The answers on offer for an unjudged blob are just those that the range allows for, and each is accepted. | Making buttons and keys of them. |
 | Leaving plates out | A plate is never called usable while it might be out of range, or left out while it might be in. The working's notes name each plate that's left out, with the right reason. | That the notes name no other plate, and that Copy includes them. |
 | The range | Whatever the counts turn out to be, if any plate is countable, the textbook concentration (rounded down to a whole CFU per mL) is inside the range. Each plate's dilution and volume are applied in that. With no borderline plate, its ends are exactly the sums for the fewest and the most colonies, so it's a single number once the usable plates are all judged. | That it's no wider than it has to be while a plate is borderline. |
+| The doubt | A ± is given exactly when a plate is sure to be used. Judging every blob would then give a concentration, within that ± of the range's middle. | What the page says when it gives none. |
 | The working | It ends in the same figure as the headline. | Its other words and sums, the number of blobs in doubt, and the allowance for luck. |
 | Figures | Read back with its power of ten, a written range has the true one inside it, with under one in the last figure to spare at each end. An exact figure is rounded to the nearest. The doubt is rounded up to the next whole percent. | Volumes, and the figure for the truth. |
 | Firm | It means what the rule above says. Once it's firm, judging every blob would give a concentration within the target of the range's middle. | |

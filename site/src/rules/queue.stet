@@ -23,12 +23,15 @@ fn doubt_percent(range: Span) -> Int {
   (100 * (range.high - range.low)).ceil_div(range.high + range.low)
 }
 
-// The doubt that the page states, as a percentage either side of the range's middle.
+// The doubt that the page states, as a percentage either side of the range's middle. It's none
+// until a plate is sure to be used, since the answers to come could leave no estimate at all.
 pub fn stated_doubt(plates: [Plate], countable: Countable) -> Int? {
+  claim (result is none) == every plate in plates { countable.standing(plate.count()) != :usable }
   claim if result is some(percent) {
     estimate(plates, countable) is some(range) and percent == doubt_percent(range)
   }
 
+  if not plates.any(plate => countable.standing(plate.count()) == :usable) { return none }
   doubt_percent(try estimate(plates, countable))
 }
 

@@ -97,14 +97,22 @@ fn naming(reason: Str, names: [Text]) -> List<Text> {
   if names.is_empty() { [] } else { ["{reason}{plates_text(names)}."] }
 }
 
+// What has to happen for there to be a result, while no plate is sure to be used.
+pub fn proviso(plates: [Plate], countable: Countable) -> Text {
+  names = countable.names(plates, :borderline)
+  which = if names.size > 1 { "one of " } else { "" }
+  "{which}{plates_text(names)} turns out countable"
+}
+
 fn doubts(plates: [Plate], countable: Countable) -> List<Text> {
   var notes = List<Text>()
-  percent = stated_doubt(plates, countable) else return notes
   unjudged = blobs_in_doubt(plates, countable)
   if unjudged > 0 {
-    notes.push(
-      "The range of ±{percent}% covers every answer on offer for {unjudged.with_noun("unjudged blob", "unjudged blobs")}."
-    )
+    blobs = unjudged.with_noun("unjudged blob", "unjudged blobs")
+    notes.push(match stated_doubt(plates, countable) {
+      some(percent) => "The range of ±{percent}% covers every answer on offer for {blobs}."
+      none => "This result holds only if {proviso(plates, countable)}, which depends on {blobs}. Otherwise there will be no estimate."
+    })
   }
 
   colonies = usable_pool(plates, countable).colonies

@@ -15,6 +15,13 @@ test "a borderline plate by itself has only that step" {
   expect steps([plate_of(28, [4])], usual).map(step => step.outcome) == ["3.00–3.20 × 10⁶ CFU/mL"]
 }
 
+test "the notes say when the result rests on borderline plates alone" {
+  plates = [plate_of(28, [2]), Plate { ..plate_of(27, [3]), name: "B" }]
+  expect caveats(plates, usual) == [
+    "This result holds only if one of plates A and B turns out countable, which depends on 2 unjudged blobs. Otherwise there will be no estimate.",
+  ]
+}
+
 test "with no countable plate there's no sum, but the plates are still named" {
   expect steps([plate_of(29)], usual).is_empty()
   expect caveats([plate_of(29)], usual) == ["Left out for having under 30 colonies: plate A."]

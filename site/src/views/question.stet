@@ -64,6 +64,8 @@ pub view Question(spot: Spot) {
     <UndoButton/>
     if bench.doubt is some(percent) {
       <span class="doubt-left">"±{percent}% doubt"</span>
+    } else {
+      <span class="doubt-left">"No sure plate"</span>
     }
     if bench.next_in_queue == spot {
       <button class="ghost" on.click={bench.skip()}>

@@ -4,6 +4,7 @@ import ../rules/countable { Standing }
 import ../rules/figures { concentration_text, plates_text }
 import ../rules/plate { Span }
 import ../rules/queue { Target, blobs_in_doubt }
+import ../rules/working { proviso }
 import ./funnel { Funnel }
 
 const targets: List<Target> = [15, 10, 5, 0]
@@ -41,6 +42,8 @@ view Figure(range: Span) {
     }
     if bench.doubt is some(percent) {
       <span>"±{percent}% from {@in_doubt.with_noun("unjudged blob", "unjudged blobs")}"</span>
+    } else {
+      <span>"Only if {proviso(bench.plates, bench.countable)}"</span>
     }
   </p>
 }
