@@ -1,12 +1,11 @@
 import test_tabs { BrowserTab, css, open_tab }
-import ../helpers { accept_all, asked_about, counts, figure }
+import ../helpers { accept_all, asked_about, choose_sample, counts, figure }
 import ../lab/sample { Sample }
 
 with test_tabs
 
-// Gives the true answer to each of the first sample's questions, until they stop.
-fn answer_truly(tab: BrowserTab) {
-  sample = Sample(1)
+// Gives the true answer to each of the sample's questions, until they stop.
+fn answer_truly(tab: BrowserTab, sample: Sample) {
   loop {
     question = asked_about(tab)
     ["Plate", letter, "blob", number] = question.words().list() else return
@@ -39,13 +38,26 @@ test "taking every suggestion makes mistakes, which the truth shows" {
 test "judging every blob rightly gives the true count" {
   tab = open_tab("/")
   tab.click("±0%")
-  answer_truly(tab)
+  answer_truly(tab, Sample(1))
 
   // 331 ÷ 0.000035 mL
   expect figure(tab) == "9.46 × 10⁶"
   tab.click("Check against the truth")
   expect tab.is_visible("You got 42 of 42 blobs right") and tab.count(css(".mistakes figure")) == 0
-  expect tab.texts(css(".verdict"))[0].starts_with("Your count was sound")
+
+  // The truth is 0.7% away, where the working allows ±11% for luck.
+  expect tab.texts(css(".verdict"))
+    == ["Your count was sound. The gap is the luck of which cells landed on these plates."]
+}
+
+test "an estimate that reads the same as the truth isn't told that it missed" {
+  tab = open_tab("/")
+  choose_sample(tab, "102")
+  tab.click("±0%")
+  answer_truly(tab, Sample(102))
+  tab.click("Check against the truth")
+  expect tab.texts(css(".comparison dd:not(.count)")) == ["9.34 × 10⁵ CFU/mL", "9.34 × 10⁵ CFU/mL"]
+  expect tab.texts(css(".verdict")) == ["Your range holds the truth."]
 }
 
 test "calling everything a bubble is told that its count is off" {
