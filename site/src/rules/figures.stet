@@ -99,10 +99,30 @@ pub fn concentration_text(range: Span) -> Text {
   if range.is_exact() { "{low} × {power}" } else { "{low}–{high} × {power}" }
 }
 
-// A concentration in the same power of ten as a range, so that the two are easy to compare.
+// A concentration's figure in the same power of ten as a range's.
+fn figure_beside(concentration: Size, range: Span) -> Text {
+  hundredths(nearest(concentration, 10.pow(exponent_for(range) - 2)))
+}
+
+// A concentration that's written so that it's easy to compare with a range.
 pub fn text_beside(concentration: Size, range: Span) -> Text {
-  exponent = exponent_for(range)
-  "{hundredths(nearest(concentration, 10.pow(exponent - 2)))} × {power_of_ten(exponent)}"
+  claim result == "{figure_beside(concentration, range)} × {scientific(range).2}"
+
+  "{figure_beside(concentration, range)} × {power_of_ten(exponent_for(range))}"
+}
+
+// Whether a reader who sees the two side by side would say that the range holds the concentration.
+pub fn reads_inside(concentration: Size, range: Span) -> Bool {
+  spec shown = scientific(range)
+  claim read_figure(shown.0) is some(least)
+    and read_figure(shown.1) is some(most)
+    and read_figure(figure_beside(concentration, range)) is some(figure)
+    and result == (least <= figure <= most)
+
+  // Rounding never turns a hit into a miss.
+  claim if range.has(concentration) { result }
+
+  range.has(concentration)
 }
 
 fn nearest(number: Int, unit: Int) -> Int { (number + unit / 2) / unit }

@@ -4,7 +4,7 @@ import widgets/dialog { Dialog }
 import ../bench
 import ../lab/review { Marked, true_count }
 import ../rules/estimate { usable_pool }
-import ../rules/figures { colonies_text, concentration_text, count_text, text_beside }
+import ../rules/figures { colonies_text, concentration_text, count_text, reads_inside, text_beside }
 import ../rules/plate { Span }
 import ./closeup { Closeup, Pins }
 
@@ -43,7 +43,7 @@ view Comparison(range: Span) {
   live counted = usable_pool(bench.plates, bench.countable).colonies
   live grown = true_count(bench.sample, bench.plates, bench.countable)
 
-  <p class="verdict">{verdict(range.has(@truth), @counted.has(@grown))}</p>
+  <p class="verdict">{verdict(reads_inside(@truth, range), @counted.has(@grown))}</p>
   <dl class="comparison">
     <div>
       <dt>"Your estimate"</dt>
