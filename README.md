@@ -43,7 +43,7 @@ These hold for every input, unless a number overflows. They're about the functio
 | The range | Whatever the counts turn out to be, if any plate is countable, the textbook concentration (rounded down to a whole CFU per mL) is inside the range. Each plate's dilution and volume are applied in that. With no borderline plate, its ends are exactly the sums for the fewest and the most colonies, so it's a single number once the usable plates are all judged. | That it's no wider than it has to be while a plate is borderline. |
 | The doubt | A ± is given exactly when a plate is sure to be used. Judging every blob would then give a concentration, within that ± of the range's middle. | What the page says when it gives none. |
 | The working | It ends in the same figure as the headline. | Its other words and sums, the number of blobs in doubt, and the allowance for luck. |
-| Figures | Read back with its power of ten, a written range has the true one inside it, with under one in the last figure to spare at each end. An exact figure is rounded to the nearest. The doubt is rounded up to the next whole percent. | Volumes, and the figure for the truth. |
+| Figures | Read back with its power of ten, a written range has the true one inside it, with under one in the last figure to spare at each end. An exact figure is rounded to the nearest. The doubt is rounded up to the next whole percent. The truth is rounded to the nearest too, and is said to be in the range exactly when its written figure is. | Volumes, and the verdict's words. |
 | Firm | It means what the rule above says. Once it's firm, judging every blob would give a concentration within the target of the range's middle. | |
 | The queue | It asks only about unjudged blobs on plates that aren't left out, and borderline plates come first unless their blobs were skipped. It stops exactly when the estimate is firm or there is none. | The rest of its order. |
 | Fair plates | No sample has an unfair plate. | Which blob a colony is really in, and that each is in just one. |

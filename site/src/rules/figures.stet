@@ -83,10 +83,13 @@ pub fn scientific(range: Span) -> (Text, Text, Text) {
   }
 
   exponent = exponent_for(range)
-  unit = 10.pow(exponent - 2)
-  exact = nearest(range.low, unit)
-  (low, high) = if range.is_exact() { (exact, exact) } else { in_units(range, unit) }
+  (low, high) = rounded(range, 10.pow(exponent - 2))
   (hundredths(low), hundredths(high), power_of_ten(exponent))
+}
+
+fn rounded(range: Span, unit: Int) -> (Int, Int) {
+  exact = nearest(range.low, unit)
+  if range.is_exact() { (exact, exact) } else { in_units(range, unit) }
 }
 
 // As in "8.42–10.13 × 10⁶", or "8.43 × 10⁶" if it's exact.
@@ -99,8 +102,11 @@ pub fn concentration_text(range: Span) -> Text {
   if range.is_exact() { "{low} × {power}" } else { "{low}–{high} × {power}" }
 }
 
-// A concentration's figure in the same power of ten as a range's.
+// A concentration's figure in the same power of ten as a range's, rounded to the nearest.
 fn figure_beside(concentration: Size, range: Span) -> Text {
+  spec unit = 10.power(exponent_for(range) - 2)
+  claim read_figure(result) is some(figure) and 2 * (figure * unit - concentration).abs() <= unit
+
   hundredths(nearest(concentration, 10.pow(exponent_for(range) - 2)))
 }
 
@@ -122,7 +128,9 @@ pub fn reads_inside(concentration: Size, range: Span) -> Bool {
   // Rounding never turns a hit into a miss.
   claim if range.has(concentration) { result }
 
-  range.has(concentration)
+  unit = 10.pow(exponent_for(range) - 2)
+  (low, high) = rounded(range, unit)
+  low <= nearest(concentration, unit) <= high
 }
 
 fn nearest(number: Int, unit: Int) -> Int { (number + unit / 2) / unit }

@@ -12,7 +12,7 @@ import ./closeup { Closeup, Pins }
 table verdict(is_truth_in_range: Bool, is_count_right: Bool) -> Str {
   true  | true  => "Your range holds the truth."
   true  | false => "Your range holds the truth, though your count is off."
-  false | true  => "Your count was sound, but by chance these plates weren't typical of the sample."
+  false | true  => "Your count was sound. The gap is the luck of which cells landed on these plates."
   false | false => "Your range misses the truth, and your count is off."
 }
 
