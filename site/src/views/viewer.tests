@@ -1,5 +1,5 @@
 import test_tabs { BrowserTab, css, open_tab, wait }
-import ../helpers { asked_about, choose_sample, click_plate, counts, figure, number_in }
+import ../helpers { accept_all, asked_about, choose_sample, click_plate, counts, figure, number_in }
 import ../lab/point { Point }
 import ../lab/sample { Sample }
 
@@ -78,18 +78,30 @@ test "dragging or pinching from a colony doesn't pick it, and a tap afterward do
   expect asked_about(tab) == "Plate D, blob 1"
 }
 
+fn expect_question_in_sight(tab: BrowserTab) {
+  wait(1s)
+  (frame, sight) = (tab.bounding_box(css(".zoomable-frame")), tab.bounding_box(css(".sight")))
+  expect tab.bounding_box(css(".plate")).width > 3.0 * frame.width
+  expect 0.0 < sight.x + sight.width / 2.0 - frame.x < frame.width
+  expect 0.0 < sight.y + sight.height / 2.0 - frame.y < frame.height
+}
+
 test "a zoomed plate keeps each question in sight" {
   tab = open_tab("/")
   tab.press("4")
   for _ in 0..2 { tab.click("Zoom in") }
   for _ in 0..4 {
     tab.press("2")
-    wait(1s)
-    (frame, sight) = (tab.bounding_box(css(".zoomable-frame")), tab.bounding_box(css(".sight")))
-    expect tab.bounding_box(css(".plate")).width > 3.0 * frame.width
-    expect 0.0 < sight.x + sight.width / 2.0 - frame.x < frame.width
-    expect 0.0 < sight.y + sight.height / 2.0 - frame.y < frame.height
+    expect_question_in_sight(tab)
   }
+}
+
+test "a zoomed plate moves to a blob that's chosen from the album" {
+  tab = open_tab("/")
+  _ = accept_all(tab)
+  for _ in 0..2 { tab.click("Zoom in") }
+  tab.click("Plate B, blob 24: 2 colonies")
+  expect_question_in_sight(tab)
 }
 
 test "each thumbnail shows its own plate's colonies" {
