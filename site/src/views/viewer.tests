@@ -104,6 +104,27 @@ test "a zoomed plate moves to a blob that's chosen from the album" {
   expect_question_in_sight(tab)
 }
 
+test "only a click leaves a zoomed plate where it is, however the question changes" {
+  tab = open_tab("/")
+  tab.press("4")
+  for _ in 0..2 { tab.click("Zoom in") }
+  wait(1s)
+  (dish, before) = (Sample(1).dishes[1], tab.bounding_box(css(".plate")))
+  central = dish.blob_near(Point { x: 450.0, y: 450.0 }, 100.0) else panic("there's a blob there")
+  click_plate(tab, dish.findings[central].center)
+  wait(1s)
+  expect asked_about(tab) == "Plate B, blob {central + 1}"
+  expect tab.bounding_box(css(".plate")) == before
+
+  for button in each(
+    ["Leave it as it is", "Skip for now"],
+    ["A bubble", "A bubble", "Undo", "Undo"],
+  ) {
+    tab.click(button)
+    expect_question_in_sight(tab)
+  }
+}
+
 test "each thumbnail shows its own plate's colonies" {
   tab = open_tab("/")
   drawn = [2, 3, 4].map(nth => shapes_in(tab, "[role=tab]:nth-child({nth}) .colony-side"))
