@@ -11,6 +11,7 @@ const click_slack = 10.0
 
 pub view Stage(place: Size, shows_marks: Bool) {
   var zoom = Zoom.new()
+  var just_clicked: Size? = none
   live dish = bench.sample.dishes[place]
   live current: Size? = if bench.current is some(spot) and spot.plate == place {
     spot.blob
@@ -18,9 +19,11 @@ pub view Stage(place: Size, shows_marks: Bool) {
     none
   }
 
-  // A zoomed plate moves to each question from the queue, which would otherwise be out of sight.
-  task follow_queue {
-    restart on bench.next_in_queue
+  // A zoomed plate moves to each question, which would otherwise be out of sight. One that was
+  // clicked is in sight already.
+  task follow_question {
+    restart on @current
+    if @just_clicked.take() == @current { return }
     center = @dish.findings[@current else return].center
     if @zoom.scale > 1.0 {
       @zoom = Zoom.new(@zoom.scale, center.x / F64(dish_width), center.y / F64(dish_width))
@@ -31,6 +34,7 @@ pub view Stage(place: Size, shows_marks: Bool) {
     scale = F64(dish_width) / event.width
     point = Point { x: event.x * scale, y: event.y * scale }
     blob = @dish.blob_near(point, click_slack * scale) else return
+    @just_clicked = blob
     bench.pick(Spot { plate: place, blob })
     Window.focus("question")
   }
