@@ -39,3 +39,11 @@ test "the keys wait while the guide is open" {
   tab.press("2")
   expect tab.is_visible("1 answer so far")
 }
+
+test "a counted colony can be overruled without a pointer" {
+  tab = open_tab("/")
+  tab.press("p")
+  expect asked_about(tab) == "Plate D, blob 2" and tab.has_text(css(".hint"), "counted it as one")
+  tab.press("2")
+  expect counts(tab)[3] == "D 47–65" and asked_about(tab) == "Plate D, blob 3"
+}
