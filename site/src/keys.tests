@@ -1,5 +1,6 @@
 import test_tabs { css, open_tab }
 import ./helpers { asked_about, counts }
+import ./lab/sample { Sample }
 
 with test_tabs
 
@@ -46,4 +47,30 @@ test "a counted colony can be overruled without a pointer" {
   expect asked_about(tab) == "Plate D, blob 2" and tab.has_text(css(".hint"), "counted it as one")
   tab.press("2")
   expect counts(tab)[3] == "D 47–65" and asked_about(tab) == "Plate D, blob 3"
+}
+
+// The page is asking, or is firm, or has no countable plate.
+const states: List<Text> = [`{}`, `{"target":100}`, `{"countable":{"least":250,"most":300}}`]
+
+test "the keys reach every blob on a plate, in either direction and whatever the page is doing" {
+  set_time_limit(120s)
+  tab = open_tab("/")
+  tab.store(:local, "notebook", each(states))
+  (key, before) = (each("n", "p"), counts(tab))
+
+  // Plate D is used and has the first question, and E and F are left out.
+  tab.press_in(css("[role=tab][aria-selected=true]"), "end")
+  for plate in reverse Sample(1).plates[3..] {
+    var reached = List<Text>()
+    for _ in plate.blobs {
+      tab.press(key)
+      reached.push(asked_about(tab))
+    }
+
+    all = List.filled_by(plate.blobs.size, blob => "Plate {plate.name}, blob {blob + 1}")
+    expect reached.sorted() == all.sorted()
+    tab.press("left")
+  }
+
+  expect counts(tab) == before
 }
