@@ -11,7 +11,7 @@ It's written in Stet, whose pages are experimental. It has only been tried in Ch
 
 ## Using it
 - Say whether each blob is a bubble, one colony or several. The suggested split is often wrong about ovals and clinging bubbles. The keys are B, 1 to 9, S to skip and U to undo.
-- Click any blob on a plate to judge it, even one that the page has counted.
+- Click any blob on a plate to judge it, even one that the page has counted. The keys N and P go to the plate's next and previous blob, from top to bottom, and can be held down.
 - Choose how much doubt you'll accept, and the countable range. They start at ±10% and 30–300.
 - A sample's number decides its plates, so a class can share one. Your answers are kept in the browser.
 
@@ -67,4 +67,4 @@ Besides the table's last column, there's growing the plates, the check against t
 
 A change in lab/ that moves a blob to another place, or takes away one of its answers, needs a new storage key in bench.stet.
 
-It uses Stet's look, icons, data table, zoomable, tabs, range slider, dialogs, toasts and shortcuts. It leaves out extra/undo, since the saved list of answers already gives an Undo that outlasts a reload, and the shortcuts' help sheet, since the keys fit on one line under the buttons.
+It uses Stet's look, icons, data table, zoomable, tabs, range slider, dialogs, toasts and shortcuts. It leaves out extra/undo, since the saved list of answers already gives an Undo that outlasts a reload, and the shortcuts' help sheet, since the keys fit on a line under the buttons and another under the plate.

@@ -43,6 +43,19 @@ pub live shown_plate: Size = @browsed else @current?.plate else @answers.last()?
 pub fn show_plate(place: Size) { @browsed = place }
 pub fn pick(spot: Spot) { (@picked, @browsed) = (spot, none) }
 
+// Picks the blob after or before the current one, going round the plate that's showing.
+pub fn pick_neighbor(is_forward: Bool) {
+  place = @shown_plate
+  blobs = @plates[place].blobs.size
+  if blobs == 0 { return }
+  blob = match @current {
+    some(spot) if spot.plate == place => spot.blob + if is_forward { 1 } else { -1 }
+    else => if is_forward { 0 } else { -1 }
+  }
+
+  pick(Spot { plate: place, blob: blob.floor_mod(blobs) })
+}
+
 // Each sample keeps its own answers, so nothing is lost by leaving one.
 pub fn open_sample(chosen: SampleNumber) {
   @saved.change(notebook => notebook.open(chosen))

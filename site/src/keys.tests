@@ -30,6 +30,14 @@ test "a key that's held down answers once" {
   expect tab.is_visible("1 answer so far")
 }
 
+test "holding N runs along the plate, and answers nothing" {
+  tab = open_tab("/")
+  tab.key_down("n")
+  for _ in 0..2 { tab.key_repeat("n") }
+  tab.key_up("n")
+  expect asked_about(tab) == "Plate D, blob 6" and tab.is_visible("0 answers so far")
+}
+
 test "the keys wait while the guide is open" {
   tab = open_tab("/")
   tab.click("How it works")

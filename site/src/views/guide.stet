@@ -62,7 +62,7 @@ view Guide() {
   </div>
   <h3>"Why the result is a range"</h3>
   <p>
-    "Until you judge a blob, it could be anything from a bubble to the largest number on its buttons. The range covers all of those. You're asked about the largest blobs first, and the questions stop when the range is as narrow as you've asked for. You can also click any blob on a plate to judge it. The suggested split goes by the outline alone, so don't take it on trust."
+    "Until you judge a blob, it could be anything from a bubble to the largest number on its buttons. The range covers all of those. You're asked about the largest blobs first, and the questions stop when the range is as narrow as you've asked for. You can also click any blob on a plate to judge it, or go to it with the keys N and P. The suggested split goes by the outline alone, so don't take it on trust."
   </p>
   <h3>"Why some plates are left out"</h3>
   <p>

@@ -40,7 +40,7 @@ pub view Stage(place: Size, shows_marks: Bool) {
   }
 
   <Zoomable label="Zoom plate {bench.plates[place].name}" zoom={edit @zoom} most={6.0}>
-    // The queue and the list of answers reach the doubtful blobs without a pointer.
+    // The keys N and P reach every blob without a pointer.
     <div class="clickable" role="presentation" on.click={pick_at(event)}>
       <PlateDrawing
         dish={@dish}

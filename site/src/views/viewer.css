@@ -58,7 +58,7 @@
 
 .label strong { font: 600 1.125rem var(--font-heading); }
 
-footer { display: flex; flex-wrap: wrap; gap: 0.5rem; justify-content: space-between; }
+footer { display: flex; flex-wrap: wrap; gap: 0.5rem; align-items: center; justify-content: space-between; }
 footer, footer label { font-size: 0.8125rem; }
 
 .legend { display: flex; gap: 1rem; margin: 0; padding: 0; list-style: none; }
@@ -67,6 +67,12 @@ footer, footer label { font-size: 0.8125rem; }
 .legend .counted::before { background: radial-gradient(var(--counted) 30%, #eedcb2 36%); }
 .legend .unjudged::before { border: 2px solid var(--unjudged); }
 .legend .judged::before { border: 2px solid var(--judged); }
+
+.keys { margin: 0; font-size: 0.75rem; color: var(--muted-foreground); }
+
+@media (hover: none) and (pointer: coarse) {
+  .keys { display: none; }
+}
 
 /* A small plate has no room for its label in the corner. */
 @container (max-width: 28rem) {

@@ -37,6 +37,7 @@ pub view Viewer() {
         <li class="unjudged">"Doubtful"</li>
         <li class="judged">"Judged"</li>
       </ul>
+      <p class="keys"><kbd>"N"</kbd>" next blob, "<kbd>"P"</kbd>" previous"</p>
       <label><input type="checkbox" role="switch" checked={edit @shows_marks}/>"Marks"</label>
     </footer>
   </section>
