@@ -100,6 +100,13 @@ test "an answer that an earlier version saved lands on the same blob" {
   expect number_in(tab, ".plate .judged circle", "cy").is_near(538.479, 0.001)
 }
 
+// A test can't kill its browser, so this checks that the page uses the area that outlasts that.
+test "everything is saved where a browser that's killed won't lose it" {
+  tab = open_tab("/")
+  tab.click(each("4 colonies", "±5%"))
+  expect tab.stored_keys(:unsent) == ["notebook"] and tab.stored_keys(:local).is_empty()
+}
+
 test "the queue still moves when the browser can't save" {
   tab = open_tab("/")
   tab.set_storage_full(true)
