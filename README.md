@@ -13,7 +13,7 @@ It's written in Stet, whose pages are experimental. It has only been tried in Ch
 - Say whether each blob is a bubble, one colony or several. The suggested split is often wrong about ovals and clinging bubbles. The keys are B, 1 to 9, S to skip and U to undo.
 - Click any blob on a plate to judge it, even one that the page has counted. The keys N and P go to the plate's next and previous blob, from top to bottom, and can be held down.
 - Choose how much doubt you'll accept, and the countable range. They start at ±10% and 30–300.
-- A sample's number decides its plates, so a class can share one. Your answers are kept in the browser.
+- A sample's number decides its plates, so a class can share one. Your answers are kept in the browser, even if it crashes. Its tabs all show the same sample.
 
 ## Its rules
 **Each blob counts exactly once.** A new answer replaces the old one, and Undo brings the old one back. Each sample keeps its own answers.
@@ -55,6 +55,7 @@ These hold for every input, unless a number overflows. They're about the functio
 ## What's only tested
 Besides the table's last column, there's growing the plates, the check against the truth, and all that the page draws and does.
 - bench.tests follows runs of answers, Undo, reloads and changes of sample in two tabs, against a plain list of what was said.
+- That answers outlast a crash was tried by hand, by killing Chromium. The tests only check where they're saved.
 - lab/fingerprint.tests has a record of 21 samples' plates, and fails if one changes. `stet run slow/samples.stet` does the same for all 9,999. That takes a minute or two, so `stet test` leaves it out. Run it after any change in lab/.
 
 ## The code
@@ -65,6 +66,6 @@ Besides the table's last column, there's growing the plates, the check against t
 | bench.stet, keys.stet | The page's state, and its keys |
 | app.stet, views/ | What it draws |
 
-A change in lab/ that moves a blob to another place, or takes away one of its answers, needs a new storage key in bench.stet.
+A change in lab/ that moves a blob to another place, or takes away one of its answers, needs a new storage key for both slots in bench.stet.
 
 It uses Stet's look, icons, data table, zoomable, tabs, range slider, dialogs, toasts and shortcuts. It leaves out extra/undo, since the saved list of answers already gives an Undo that outlasts a reload, and the shortcuts' help sheet, since the keys fit on a line under the buttons and another under the plate.

@@ -1,4 +1,4 @@
-import test_tabs { css, open_tab }
+import test_tabs { css, open_blank_tab, open_tab }
 import ./helpers { accept_all, accept_suggestion, asked_about, counts, number_in }
 
 with test_tabs
@@ -66,7 +66,7 @@ test "saved answers that don't fit the plates are passed over" {
   tab = open_tab("/")
   before = counts(tab)
   tab.store(
-    :local,
+    :unsent,
     "notebook",
     `{"answers":[{"sample":1,"spot":{"plate":9,"blob":0},"colonies":1},{"sample":1,"spot":{"plate":3,"blob":2},"colonies":4},{"sample":1,"spot":{"plate":1,"blob":9000},"colonies":1}]}`,
   )
@@ -78,7 +78,7 @@ test "saved answers that don't fit the plates are passed over" {
 test "a saved answer that isn't on offer isn't one to count or to undo" {
   tab = open_tab("/")
   tab.store(
-    :local,
+    :unsent,
     "notebook",
     `{"answers":[{"sample":1,"spot":{"plate":3,"blob":2},"colonies":8}]}`,
   )
@@ -105,6 +105,25 @@ test "everything is saved where a browser that's killed won't lose it" {
   tab = open_tab("/")
   tab.click(each("4 colonies", "±5%"))
   expect tab.stored_keys(:unsent) == ["notebook"] and tab.stored_keys(:local).is_empty()
+}
+
+test "an earlier version's notebook carries on, and doesn't come back once it's cleared" {
+  tab = open_blank_tab()
+  tab.store(
+    :local,
+    "notebook",
+    `{"target":5,"answers":[{"sample":1,"spot":{"plate":3,"blob":2},"colonies":4}]}`,
+  )
+  tab.visit("/")
+  tab.click("2 colonies")
+  tab.reload()
+  expect counts(tab)[3] == "D 50–61" and tab.is_visible("2 answers so far")
+  expect tab.texts(css(".target [aria-pressed=true]")) == ["±5%"]
+
+  tab.click("Start over")
+  tab.click("Clear answers")
+  tab.reload()
+  expect tab.is_visible("0 answers so far")
 }
 
 test "the queue still moves when the browser can't save" {

@@ -7,7 +7,12 @@ import ./rules/estimate { estimate }
 import ./rules/notebook { Answer, Notebook, SampleNumber, answered, last_sample }
 import ./rules/queue { Spot, Target, next_question, stated_doubt }
 
-live saved = storage.slot("notebook", Notebook {}, on.outside_change: start_queue())
+// Earlier versions saved here, and the notebook carries on from what they left.
+live earlier = storage.slot("notebook", Notebook {})
+
+// Only this area outlasts a browser that's killed, which can lose a minute of saves in the others.
+live saved =
+  storage.slot("notebook", @earlier.value, area: :unsent, on.outside_change: start_queue())
 
 // This is a value of its own so that the plates are only grown again when it changes.
 pub live number = @saved.value.sample

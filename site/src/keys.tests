@@ -63,7 +63,7 @@ const states: List<Text> = [`{}`, `{"target":100}`, `{"countable":{"least":250,"
 test "the keys reach every blob on a plate, in either direction and whatever the page is doing" {
   set_time_limit(120s)
   tab = open_tab("/")
-  tab.store(:local, "notebook", each(states))
+  tab.store(:unsent, "notebook", each(states))
   (key, before) = (each("n", "p"), counts(tab))
 
   // Plate D is used and has the first question, and E and F are left out.

@@ -57,7 +57,7 @@ test "the slider follows another tab" {
 
 test "the countable range stops at 350, where plate A can be asked about" {
   tab = open_tab("/")
-  tab.store(:local, "notebook", `{"sample":2615}`)
+  tab.store(:unsent, "notebook", `{"sample":2615}`)
   tab.focus("Most countable")
   tab.press("end")
   expect tab.is_visible("30–350 colonies") and asked_about(tab).starts_with("Plate A")

@@ -33,7 +33,7 @@ fn count_of(tab: BrowserTab, place: Size) -> (Int, Int) {
 test "each blob's share of the range runs from its first button to its last" {
   set_time_limit(120s)
   tab = open_tab("/")
-  tab.store(:local, "notebook", "\{\"sample\":{each(1, 2500)},\"target\":0}")
+  tab.store(:unsent, "notebook", "\{\"sample\":{each(1, 2500)},\"target\":0}")
   var asked = 0
   while asked_about(tab) != "" {
     place = asked_about(tab)["Plate ".size] - 'A'
@@ -56,7 +56,7 @@ test "a very large clump has a button for every answer, and keys up to 9" {
   tab = open_tab("/")
 
   // This range leaves out plate E, which would otherwise be borderline and come first.
-  tab.store(:local, "notebook", `{"sample":496,"countable":{"least":40,"most":300}}`)
+  tab.store(:unsent, "notebook", `{"sample":496,"countable":{"least":40,"most":300}}`)
   (low, high) = count_of(tab, 1)
   expect tab.texts(css(".choice"))[2..] == List.filled_by(11, i => "{i + 2}")
   tab.press("9")
