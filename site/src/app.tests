@@ -144,6 +144,15 @@ test "the page fits a phone, a tablet and a laptop, and the plate fills its fram
   expect tab.bounding_box(css(".plate")).width.is_near(frame.width, 1.0)
 }
 
+test "the question's buttons fit a small phone when a blob has been picked" {
+  tab = open_tab("/")
+  tab.resize(340, 800)
+  tab.store(:unsent, "notebook", each(`{}`, `{"countable":{"least":225,"most":300}}`))
+  tab.press("n")
+  expect tab.is_visible("Leave it as it is")
+    and not tab.overflows_horizontally(css(".queue footer"))
+}
+
 test "random use never breaks the page" {
   set_time_limit(120s)
   open_tab("/").run_random_steps(60)
