@@ -1,6 +1,6 @@
 header, footer { display: flex; gap: 0.5rem; align-items: start; justify-content: space-between; }
 header label { padding-top: 0.25rem; font-size: 0.8125rem; }
-footer { margin-top: auto; }
+footer { flex-wrap: wrap; margin-top: auto; }
 
 hgroup p { display: flex; gap: 0.5rem; align-items: center; min-height: 1.5rem; margin: 0; }
 .where { color: var(--muted-foreground); white-space: nowrap; }
