@@ -58,6 +58,10 @@ spec fn is_fair_to(specks: [Speck], finding: Finding) -> Bool {
 // the plate again, this leaves every blob in its place, so saved answers still fit.
 fn Dish.make_fair(edit self) {
   claim @has_fair_blobs()
+  claim identical(@specks, old @specks) and @findings.size == old @findings.size
+  claim every index, finding in @findings {
+    finding.pixels == old @findings[index].pixels and finding.most >= old @findings[index].most
+  }
 
   for index in 0..@findings.size {
     invariant every done in 0..index { is_fair_to(@specks, @findings[done]) }
@@ -81,6 +85,10 @@ pub type Sample {
   claim every place, plate in @plates { are_blobs_for(plate.blobs, @dishes[place].findings) }
   // Any blob can be picked and judged, even on a plate that's left out, so every plate is fair.
   claim every dish in @dishes { dish.has_fair_blobs() }
+  // Each patch in a dish's photo is one of its findings, so none is dropped or counted twice.
+  claim every dish in @dishes {
+    dish.findings.map(finding => finding.pixels) == Photo.of(dish.specks).patches()
+  }
 
 pub fn Sample.new(number: SampleNumber) -> Sample {
   var rng = random.new(number)
