@@ -9,6 +9,10 @@ Practice at estimating how much yeast is in a sample. The page grows six plates 
 
 It's written in Stet, whose pages are experimental. It has only been tried in Chromium.
 
+## Questions for the owner
+- **Should a borderline plate keep the questions going?** It does today, even when the range, which covers that plate both in and out, is already within the target. The alternative is to stop sooner, and leave the plate named as borderline.
+- **Should "firm" allow for luck?** Today it covers only the unjudged blobs. Luck adds about ±11% to sample 1, so a firm range can miss the truth. The alternative is to widen the range by that, and then no judging could reach the tighter targets.
+
 ## Using it
 - Say whether each blob is a bubble, one colony or several. The suggested split is often wrong about ovals and clinging bubbles. The keys are B, 1 to 9, S to skip and U to undo.
 - Click any blob on a plate to judge it, even one that the page has counted. The keys N and P go to the plate's next and previous blob, from top to bottom, and can be held down.
@@ -46,7 +50,7 @@ These hold for every input, unless a number overflows. They're about the functio
 | Figures | Read back with its power of ten, a written range has the true one inside it, with under one in the last figure to spare at each end. An exact figure is rounded to the nearest. The doubt is rounded up to the next whole percent. The truth is rounded to the nearest too, and is said to be in the range exactly when its written figure is. | Volumes, and the verdict's words. |
 | Firm | It means what the rule above says. Once it's firm, judging every blob would give a concentration within the target of the range's middle. | |
 | The queue | It asks only about unjudged blobs on plates that aren't left out, and borderline plates come first unless their blobs were skipped. It stops exactly when the estimate is firm or there is none. | The rest of its order. |
-| Fair plates | No sample has an unfair plate. | Which blob a colony is really in, and that each is in just one. |
+| Fair plates | No sample has an unfair plate. Correcting plate A moves no blob, and takes away none of its answers. | Which blob a colony is really in, and that each is in just one. |
 
 ## What's checked as it runs
 - Plates B to F are fair because each is checked as it's grown, and grown again if it isn't. That this ends is only tested, though for every sample. Plate A is corrected from the truth instead, so that its blobs keep their places.
