@@ -1,6 +1,6 @@
 # One Colony or Two
 
-Practice at estimating how much yeast is in a sample. The page grows six plates from a dilution series, finds the blobs on them and counts the obvious ones. You judge the doubtful ones, and it stops asking as soon as your estimate is firm enough. Then you can check it against the truth.
+Practice at estimating how much yeast is in a sample. The page grows six plates from a dilution series, finds the blobs on them and counts the obvious ones. You judge the doubtful ones, and it stops asking as soon as your estimate is firm enough. Then you can check it against the truth. *My plates* does the same sums for real plates that you've counted, and both end in a line for a lab report.
 
     stet run --watch    # serves it at http://127.0.0.1:8080 (needs Node 22.15 or later)
     stet test
@@ -9,15 +9,12 @@ Practice at estimating how much yeast is in a sample. The page grows six plates 
 
 It's written in Stet, whose pages are experimental. It has only been tried in Chromium.
 
-## Questions for the owner
-- **Should a borderline plate keep the questions going?** It does today, even when the range, which covers that plate both in and out, is already within the target. The alternative is to stop sooner, and leave the plate named as borderline.
-- **Should "firm" allow for luck?** Today it covers only the unjudged blobs. Luck adds about ±11% to sample 1, so a firm range can miss the truth. The alternative is to widen the range by that, and then no judging could reach the tighter targets.
-
 ## Using it
 - Say whether each blob is a bubble, one colony or several. The suggested split is often wrong about ovals and clinging bubbles. The keys are B, 1 to 9, S to skip and U to undo.
 - Click any blob on a plate to judge it, even one that the page has counted. The keys N and P go to the plate's next and previous blob, from top to bottom, and can be held down.
 - Choose how much doubt you'll accept, and the countable range. They start at ±10% and 30–300.
 - A sample's number decides its plates, so a class can share one. Your answers are kept in the browser, even if it crashes. Its tabs all show the same sample.
+- In My plates, add up to 12 plates. Give each its dilution (undiluted to 10⁻⁸), its volume (0.001 to 1 mL, in whole thousandths) and its colonies (0 to 9999, a range such as 48-52, or TNTC). The countable range and the target are shared with practice, and the judging keys do nothing.
 
 ## Its rules
 **Each blob counts exactly once.** A new answer replaces the old one, and Undo brings the old one back. Each sample keeps its own answers.
@@ -28,11 +25,24 @@ It's written in Stet, whose pages are experimental. It has only been tried in Ch
 
 **Unjudged blobs appear as a range.** Each may be anything from a bubble to the largest number on its buttons. The range covers all of those, and a borderline plate both in and out. While no plate is sure to be used, the answers to come could leave no estimate, so the page says that in place of a ±. It doesn't include the luck of which cells landed on a plate, which the working gives separately.
 
-**It asks only until the estimate is firm.** That's when no plate is borderline, and half the range is within the target, as a share of its middle.
+**It asks only until the estimate is firm.** That's when no plate is borderline, and half the range is within the target, as a share of its middle. So a borderline plate keeps the questions going, and "firm" leaves out luck.
+
+**There's a line to report exactly when the estimate is firm.** With L to H colonies from V mL of undiluted sample, its figure is (L + H) ÷ 2 ÷ V, to the nearest, halves up. Its brackets run from (L − 1.96√L) ÷ V, rounded down, to (H + 1.96√H) ÷ V, rounded up. Each has two significant figures, or is a whole number below 10, and is in standard form from 1,000 up. As written, the brackets hold the figure and every concentration that the doubtful blobs could give.
 
 **A careful student can be right.** On every plate, each obvious blob really is one colony and each doubtful one has the right answer on offer.
 
 **A saved answer always lands on the same blob.** It refers to that blob by its place, so a sample's plates mustn't change.
+
+### My plates
+**Each plate is in the sum once, with the dilution and volume shown for it, or is named as borderline or left out, with the reason.** A plate that's marked *spoiled* is left out as that, whatever its entries. Otherwise one with a missing or bad entry is *unfinished*, and TNTC is too many for any countable range. A new plate takes the first free letter, and keeps it.
+
+**A result that starts under 1,000 CFU/mL is in plain whole numbers.** A range is rounded outward, and an exact one to the nearest.
+
+**An estimate that isn't firm names one plate to look at again.** That's the borderline plate with the widest count, or else the used one with the widest. Ties go to the earlier letter.
+
+**Used plates that disagree get a warning, and stay in the sum.** They disagree if the highest low end of their own concentrations is more than twice the lowest high end. The warning names those two plates, with ties as above.
+
+**Work in My plates never changes a practice answer, nor the reverse.** The plates are saved as they were typed, with whether My plates is open, and show in other tabs. Start over there asks first, and clears only those plates.
 
 ## What's proved
 These hold for every input, unless a number overflows. They're about the functions in rules/ and lab/. That the page calls those with the right values, and shows what they give, is only tested.
