@@ -3,6 +3,7 @@ import icons { Icon }
 import widgets/toasts
 import ../bench
 import ../rules/working { caveats, report, steps }
+import ./unbroken { Unbroken }
 
 action copy_report() {
   skip if running
@@ -26,7 +27,9 @@ pub view Workings() {
       for index, step in steps(bench.plates, bench.countable) key index {
         <li>
           <span class="title">{step.title}</span>
-          <span class="sum">"{step.sum} "<strong>"= {step.outcome}"</strong></span>
+          <span class="sum">
+            <Unbroken text={step.sum}/>" "<strong>"= "<Unbroken text={step.outcome}/></strong>
+          </span>
         </li>
       }
     </ol>

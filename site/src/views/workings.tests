@@ -41,3 +41,16 @@ test "Copy gives the working as it stands" {
   expect lines.has("Left out for having over 300 colonies: plate A.")
   expect tab.is_visible("The working is copied.")
 }
+
+test "a sum wraps between its terms, and never inside one" {
+  tab = open_tab("/")
+  sum = ".workings li:nth-child(2) .sum"
+  for width in 320..=400 by 20 {
+    tab.resize(width, 800)
+    line = tab.bounding_box(css("{sum} strong")).height
+    expect tab.bounding_box(css(sum)).height > 1.5 * line
+    for term in ["0.2 mL × 10⁻⁴", "0.1 mL × 10⁻⁴", "0.05 mL × 10⁻⁴"] {
+      expect tab.bounding_box(css("{sum} span", text: term)).height < 1.5 * line
+    }
+  }
+}
