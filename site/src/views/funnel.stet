@@ -8,6 +8,7 @@ const left = 72.0
 const right = 328.0
 const top = 12.0
 const bottom = 162.0
+const label_clearance = 10.0
 
 // The chart starts with room for this many bars, so that the first few don't fill it.
 const fewest_slots = 20
@@ -28,6 +29,12 @@ fn Scale.slot_width(self) -> F64 { (right - left) / F64(@slots) }
 fn Scale.y(self, concentration: F64) -> F64 {
   if @highest == @lowest { return (top + bottom) / 2.0 }
   bottom - (bottom - top) * (concentration - F64(@lowest)) / F64(@highest - @lowest)
+}
+
+// Where the band's label goes. That's level with `middle`, unless a rule would strike through it.
+fn Scale.label_y(self, middle: F64) -> F64 {
+  if @highest == @lowest { return @y(middle) - label_clearance }
+  @y(middle).clamp(top + label_clearance, bottom - label_clearance)
 }
 
 pub view Funnel() {
@@ -81,6 +88,8 @@ view TargetBand(range: Span, scale: Scale) {
 
   <rect class="band" x={left} width={right - left} y={@high} height={@low - @high}/>
   if bench.answers.size < fewest_slots - 6 {
-    <text class="band-label" x={right - 6.0} y={scale.y(@middle)}>"Firm: ±{bench.target}%"</text>
+    <text class="band-label" x={right - 6.0} y={scale.label_y(@middle)}>
+      "Firm: ±{bench.target}%"
+    </text>
   }
 }

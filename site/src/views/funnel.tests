@@ -1,5 +1,5 @@
 import test_tabs { BrowserTab, css, open_tab }
-import ../helpers { number_in }
+import ../helpers { choose_countable, number_in }
 
 with test_tabs
 
@@ -24,4 +24,18 @@ test "the chart has a bar for each answer, drawn to its scale" {
   expect band_low.is_near(8.409, 0.002) and band_high.is_near(10.277, 0.002)
   tab.click("Undo")
   expect tab.count(css(".bar")) == 1
+}
+
+test "the band's label is clear of the line when the chart is flat" {
+  tab = open_tab("/")
+  choose_countable(tab, 100, 100)
+  (label, rule) =
+    (tab.bounding_box(css(".band-label")), tab.bounding_box(css(".rule:first-of-type")))
+  expect tab.texts(css(".band-label")) == ["Firm: ±10%"] and label.y + label.height < rule.y
+}
+
+test "the band's label is clear of both lines, wherever the range is" {
+  scale = Scale { lowest: 100, highest: 200, slots: 20 }
+  y = scale.label_y(F64(each(100..=200)))
+  expect y - top >= 8.0 and bottom - y >= 8.0 and scale.label_y(150.0) == scale.y(150.0)
 }
