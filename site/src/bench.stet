@@ -3,9 +3,11 @@ import storage
 import widgets/toasts
 import ./lab/sample { Sample }
 import ./rules/countable { Countable }
+import ./rules/doubt { Target, stated_doubt }
 import ./rules/estimate { estimate }
 import ./rules/notebook { Answer, Notebook, SampleNumber, answered, last_sample }
-import ./rules/queue { Spot, Target, next_question, stated_doubt }
+import ./rules/plate
+import ./rules/queue { Spot, blobs_in_doubt, next_question }
 
 // Earlier versions saved here, and the notebook carries on from what they left.
 live earlier = storage.slot("notebook", Notebook {})
@@ -21,11 +23,13 @@ pub live title = "Sample {@number}: {@sample.source.label}"
 
 pub live answers = @saved.value.current_answers(@sample.plates)
 pub live plates = answered(@sample.plates, @answers)
+pub live tallies = plate.tallies(@plates)
 pub live countable = @saved.value.countable
 pub live target = @saved.value.target
-pub live range = estimate(@plates, @countable)
-pub live doubt = stated_doubt(@plates, @countable)
-pub live is_firm = queue.is_firm(@plates, @countable, @target)
+pub live range = estimate(@tallies, @countable)
+pub live doubt = stated_doubt(@tallies, @countable)
+pub live is_firm = doubt.is_firm(@tallies, @countable, @target)
+pub live in_doubt = blobs_in_doubt(@plates, @countable)
 
 var skipped: List<Spot> = []
 

@@ -1,5 +1,6 @@
 import ../rules/countable { Countable }
 import ../rules/estimate { estimate }
+import ../rules/plate { tallies }
 import ../rules/queue { next_question }
 
 const usual = Countable { least: 30, most: 300 }
@@ -39,7 +40,7 @@ test "what grows on each plate goes with the dilution and volume on its label" {
   for place in 0..6 {
     grown = samples.sum(sample => sample.dishes[place].specks.count(speck => speck.is_colony()))
     expected = samples.sum(
-      sample => F64(sample.concentration) * F64(sample.plates[place].picoliters()) / 1e9
+      sample => F64(sample.concentration) * F64(sample.plates[place].tally().femtoliters()) / 1e12
     )
 
     // Chance moves a count by about its square root.
@@ -59,7 +60,7 @@ test "a student who is always right gets near the truth, in a bearable number of
     asked += 1
   }
 
-  range = estimate(plates, usual) else panic("some plate is countable")
+  range = estimate(tallies(plates), usual) else panic("some plate is countable")
   expect 5 <= asked <= 60
   expect range.low < sample.concentration * 11 / 10 and range.high > sample.concentration * 9 / 10
 }

@@ -1,6 +1,6 @@
 // Which plates can be used. A sparse plate is too much a matter of chance, and on a crowded one the
 // colonies run together.
-import ./plate { Plate, Span }
+import ./plate { Tally, Span }
 
 // The chosen countable range, with both ends included.
 pub data Countable { least: Size, most: Size } where 1 <= least <= most
@@ -59,13 +59,13 @@ pub fn Countable.part_in_range(self, count: Span) -> Span {
 }
 
 // The names of the plates that have this standing.
-pub fn Countable.names(self, plates: [Plate], standing: Standing) -> List<Text> {
+pub fn Countable.names(self, plates: [Tally], standing: Standing) -> List<Text> {
   claim every name: Text {
     result.has(name)
-      == any plate in plates { plate.name == name and @standing(plate.count()) == standing }
+      == any plate in plates { plate.name == name and @standing(plate.count) == standing }
   }
 
-  plates.filter(plate => @standing(plate.count()) == standing).map(plate => plate.name)
+  plates.filter(plate => @standing(plate.count) == standing).map(plate => plate.name)
 }
 
 test "both ends of the range are countable" {

@@ -1,50 +1,50 @@
 // From the plates' counts to a concentration, in colony-forming units (CFU) per milliliter.
 import ./countable { Countable }
-import ./plate { Plate, Span }
+import ./plate { Tally, Span }
 
-const picoliters_in_milliliter = 1_000_000_000
+const femtoliters_in_milliliter = 1_000_000_000_000
 
 // The colonies on some plates, and how much undiluted sample those plates got between them.
-pub data Pool { colonies: Span, picoliters: Int } where picoliters >= 0
+pub data Pool { colonies: Span, femtoliters: Int } where femtoliters >= 0
 
-const empty_pool = Pool { colonies: Span { low: 0, high: 0 }, picoliters: 0 }
+const empty_pool = Pool { colonies: Span { low: 0, high: 0 }, femtoliters: 0 }
 
-fn Pool.plus(self, count: Span, picoliters: Size) -> Pool {
+fn Pool.plus(self, count: Span, femtoliters: Size) -> Pool {
   Pool {
     colonies: Span { low: @colonies.low + count.low, high: @colonies.high + count.high },
-    picoliters: @picoliters + picoliters,
+    femtoliters: @femtoliters + femtoliters,
   }
 }
 
 // It's none for a pool of no plates.
 pub fn Pool.concentration(self) -> Span? {
-  if @picoliters == 0 { return none }
+  if @femtoliters == 0 { return none }
   Span {
-    low: per_milliliter(@colonies.low, @picoliters),
-    high: per_milliliter(@colonies.high, @picoliters),
+    low: per_milliliter(@colonies.low, @femtoliters),
+    high: per_milliliter(@colonies.high, @femtoliters),
   }
 }
 
-fn per_milliliter(colonies: Int, picoliters: Int) -> Int {
-  colonies * picoliters_in_milliliter / picoliters
+fn per_milliliter(colonies: Int, femtoliters: Int) -> Int {
+  colonies * femtoliters_in_milliliter / femtoliters
 }
 
-spec fn is_usable(plate: Plate, countable: Countable) -> Bool {
-  countable.least <= plate.fewest() <= countable.most
-    and countable.least <= plate.most() <= countable.most
+spec fn is_usable(plate: Tally, countable: Countable) -> Bool {
+  countable.least <= plate.count.low <= countable.most
+    and countable.least <= plate.count.high <= countable.most
 }
 
 // The plates that are sure to be countable, taken together. This is what the working shows.
-pub fn usable_pool(plates: [Plate], countable: Countable) -> Pool {
+pub fn usable_pool(plates: [Tally], countable: Countable) -> Pool {
   spec usable = plates.filter(plate => is_usable(plate, countable))
-  claim result.colonies.low == usable.sum(plate => plate.fewest())
-  claim result.colonies.high == usable.sum(plate => plate.most())
-  claim result.picoliters == usable.sum(plate => plate.picoliters())
+  claim result.colonies.low == usable.sum(plate => plate.count.low)
+  claim result.colonies.high == usable.sum(plate => plate.count.high)
+  claim result.femtoliters == usable.sum(plate => plate.femtoliters())
 
   var pool = empty_pool
   for plate in plates {
-    count = plate.count()
-    if countable.standing(count) == :usable { pool = pool.plus(count, plate.picoliters()) }
+    count = plate.count
+    if countable.standing(count) == :usable { pool = pool.plus(count, plate.femtoliters()) }
   }
 
   pool
@@ -52,9 +52,8 @@ pub fn usable_pool(plates: [Plate], countable: Countable) -> Pool {
 
 // The range that the concentration will end up in, however the unjudged blobs are judged. It's none
 // if every plate is left out.
-pub fn estimate(plates: [Plate], countable: Countable) -> Span? {
-  claim (result is none)
-    == every plate in plates { countable.standing(plate.count()).is_left_out() }
+pub fn estimate(plates: [Tally], countable: Countable) -> Span? {
+  claim (result is none) == every plate in plates { countable.standing(plate.count).is_left_out() }
   claim if result is some(range) and are_settled(plates, countable) { range.is_exact() }
   claim if has_no_borderline(plates, countable) {
     result == usable_pool(plates, countable).concentration()
@@ -63,34 +62,34 @@ pub fn estimate(plates: [Plate], countable: Countable) -> Span? {
   estimate_with(empty_pool, plates, countable)
 }
 
-spec fn has_no_borderline(plates: [Plate], countable: Countable) -> Bool {
-  every plate in plates { countable.standing(plate.count()) != :borderline }
+spec fn has_no_borderline(plates: [Tally], countable: Countable) -> Bool {
+  every plate in plates { countable.standing(plate.count) != :borderline }
 }
 
 // Whether `range` is the plain sum for a pool with the usable plates added to it.
-spec fn is_plain_sum(range: Span?, pool: Pool, plates: [Plate], countable: Countable) -> Bool {
+spec fn is_plain_sum(range: Span?, pool: Pool, plates: [Tally], countable: Countable) -> Bool {
   usable = plates.filter(plate => is_usable(plate, countable))
-  picoliters = pool.picoliters + usable.sum(plate => plate.picoliters())
-  fewest = pool.colonies.low + usable.sum(plate => plate.fewest())
-  most = pool.colonies.high + usable.sum(plate => plate.most())
-  if picoliters <= 0 { return range is none }
-  range?.low == fewest * 1_000_000_000 / picoliters
-    and range?.high == most * 1_000_000_000 / picoliters
+  femtoliters = pool.femtoliters + usable.sum(plate => plate.femtoliters())
+  fewest = pool.colonies.low + usable.sum(plate => plate.count.low)
+  most = pool.colonies.high + usable.sum(plate => plate.count.high)
+  if femtoliters <= 0 { return range is none }
+  range?.low == fewest * 1_000_000_000_000 / femtoliters
+    and range?.high == most * 1_000_000_000_000 / femtoliters
 }
 
 // Whether every plate that could be used is down to a single count.
-spec fn are_settled(plates: [Plate], countable: Countable) -> Bool {
+spec fn are_settled(plates: [Tally], countable: Countable) -> Bool {
   every plate in plates {
-    plate.count().is_exact() or countable.standing(plate.count()).is_left_out()
+    plate.count.is_exact() or countable.standing(plate.count).is_left_out()
   }
 }
 
 // Adds `plates` to a pool. A borderline plate is tried both ways, so each doubles the work, which
-// is nothing for the six plates of a sample.
-fn estimate_with(pool: Pool, plates: [Plate], countable: Countable) -> Span? {
+// is little for a dozen plates.
+fn estimate_with(pool: Pool, plates: [Tally], countable: Countable) -> Span? {
   claim (result is none)
-    == (pool.picoliters == 0
-      and every plate in plates { countable.standing(plate.count()).is_left_out() })
+    == (pool.femtoliters == 0
+      and every plate in plates { countable.standing(plate.count).is_left_out() })
   claim if result is some(range) and pool.colonies.is_exact() and are_settled(plates, countable) {
     range.is_exact()
   }
@@ -98,12 +97,12 @@ fn estimate_with(pool: Pool, plates: [Plate], countable: Countable) -> Span? {
   claim if has_no_borderline(plates, countable) { is_plain_sum(result, pool, plates, countable) }
 
   plate = plates.first() else return pool.concentration()
-  (count, rest) = (plate.count(), plates[1..])
+  (count, rest) = (plate.count, plates[1..])
   standing = countable.standing(count)
   if standing.is_left_out() { return estimate_with(pool, rest, countable) }
 
   in_range = countable.part_in_range(count)
-  if_used = estimate_with(pool.plus(in_range, plate.picoliters()), rest, countable)
+  if_used = estimate_with(pool.plus(in_range, plate.femtoliters()), rest, countable)
   if standing == :usable {
     if_used
   } else {
@@ -123,27 +122,27 @@ pub spec fn total_colonies(counts: [Int], countable: Countable) -> Int {
   counts.filter(count => countable.least <= count <= countable.most).sum()
 }
 
-pub spec fn total_picoliters(plates: [Plate], counts: [Int], countable: Countable) -> Int {
+pub spec fn total_femtoliters(plates: [Tally], counts: [Int], countable: Countable) -> Int {
   claim result >= 0
 
   if plates.is_empty() or counts.is_empty() { return 0 }
-  first = if countable.least <= counts[0] <= countable.most { plates[0].picoliters() } else { 0 }
-  first + total_picoliters(plates[1..], counts[1..], countable)
+  first = if countable.least <= counts[0] <= countable.most { plates[0].femtoliters() } else { 0 }
+  first + total_femtoliters(plates[1..], counts[1..], countable)
 }
 
-pub spec fn could_end_as(plates: [Plate], counts: [Int]) -> Bool {
-  counts.size == plates.size and every i in 0..plates.size { plates[i].count().has(counts[i]) }
+pub spec fn could_end_as(plates: [Tally], counts: [Int]) -> Bool {
+  counts.size == plates.size and every i in 0..plates.size { plates[i].count.has(counts[i]) }
 }
 
 // Whatever the plates' counts turn out to be, the textbook's answer is inside today's range.
-pub proof fn covers_every_outcome(plates: [Plate], countable: Countable, counts: [Int]) {
+pub proof fn covers_every_outcome(plates: [Tally], countable: Countable, counts: [Int]) {
   require could_end_as(plates, counts)
 
   colonies = total_colonies(counts, countable)
-  picoliters = total_picoliters(plates, counts, countable)
-  claim if picoliters > 0 {
+  femtoliters = total_femtoliters(plates, counts, countable)
+  claim if femtoliters > 0 {
     estimate(plates, countable) is some(range)
-      and range.low <= colonies * 1_000_000_000 / picoliters <= range.high
+      and range.low <= colonies * 1_000_000_000_000 / femtoliters <= range.high
   }
 
   covers_with(empty_pool, 0, plates, countable, counts)
@@ -152,27 +151,27 @@ pub proof fn covers_every_outcome(plates: [Plate], countable: Countable, counts:
 proof fn covers_with(
   pool: Pool,
   pooled: Int,
-  plates: [Plate],
+  plates: [Tally],
   countable: Countable,
   counts: [Int],
 ) {
   require could_end_as(plates, counts) and pool.colonies.low <= pooled <= pool.colonies.high
 
   colonies = total_colonies(counts, countable)
-  picoliters = total_picoliters(plates, counts, countable)
-  claim if pool.picoliters + picoliters > 0 {
+  femtoliters = total_femtoliters(plates, counts, countable)
+  claim if pool.femtoliters + femtoliters > 0 {
     estimate_with(pool, plates, countable) is some(range)
       and range.low
-        <= (pooled + colonies) * 1_000_000_000 / (pool.picoliters + picoliters)
+        <= (pooled + colonies) * 1_000_000_000_000 / (pool.femtoliters + femtoliters)
         <= range.high
   }
 
   if plates.is_empty() { return }
-  count = plates[0].count()
+  count = plates[0].count
   if countable.has(counts[0]) {
     in_range = countable.part_in_range(count)
     covers_with(
-      pool.plus(in_range, plates[0].picoliters()),
+      pool.plus(in_range, plates[0].femtoliters()),
       pooled + counts[0],
       plates[1..],
       countable,

@@ -1,5 +1,5 @@
 // Small plates for the tests of the rules.
-import ./plate { Blob, Dilution, Microliters, Plate }
+import ./plate { Blob, Dilution, Microliters, Plate, Tally }
 
 // The plate's first blobs are unjudged, and `unjudged` has the most that each of them could be.
 pub fn plate_of(
@@ -11,4 +11,13 @@ pub fn plate_of(
   doubtful = unjudged.map(most => Blob { most, status: :unjudged })
   blobs = doubtful + List.filled(obvious, Blob { most: 2, status: :obvious })
   Plate { name: "A", dilution, volume, blobs }
+}
+
+pub fn tally_of(
+  obvious: Size,
+  unjudged: [Size] = [],
+  dilution: Dilution = 4,
+  volume: Microliters = 100,
+) -> Tally {
+  plate_of(obvious, unjudged, dilution, volume).tally()
 }

@@ -17,7 +17,7 @@ fn power_of_ten(exponent: Int) -> Text {
 }
 
 pub fn dilution_text(dilution: Dilution) -> Text {
-  claim result == ["10⁰", "10⁻¹", "10⁻²", "10⁻³", "10⁻⁴", "10⁻⁵", "10⁻⁶"][dilution]
+  claim result == ["10⁰", "10⁻¹", "10⁻²", "10⁻³", "10⁻⁴", "10⁻⁵", "10⁻⁶", "10⁻⁷", "10⁻⁸"][dilution]
 
   power_of_ten(-dilution)
 }

@@ -2,9 +2,10 @@
 // answers.
 import json { Json }
 import ./countable { Countable }
+import ./doubt { Target }
 import ./estimate { estimate }
-import ./plate { Blob, Plate, Span }
-import ./queue { Spot, Target }
+import ./plate { Blob, Plate, Span, tallies }
+import ./queue { Spot }
 
 pub const last_sample = 9999
 
@@ -147,10 +148,10 @@ pub fn answered(take plates: List<Plate>, answers: [Answer]) -> List<Plate> {
 
 // The estimate before any answer, and after each one.
 pub fn history(take plates: List<Plate>, answers: [Answer], countable: Countable) -> List<Span?> {
-  var ranges: List<Span?> = [estimate(plates, countable)]
+  var ranges: List<Span?> = [estimate(tallies(plates), countable)]
   for answer in answers {
     apply(edit plates, answer)
-    ranges.push(estimate(plates, countable))
+    ranges.push(estimate(tallies(plates), countable))
   }
 
   ranges

@@ -26,6 +26,8 @@ test "the chart's history is the estimate after each answer" (given: List<(Few, 
   plates: List<Plate> = [plate_of(5, [2, 3]), plate_of(2, [3, 2], dilution: 5)]
   countable = Countable { least: 4, most: 8 }
   answers = given.map(((plate, blob, colonies)) => answer(1, plate, blob, colonies))
-  expect history(plates, answers, countable)
-    == List.filled_by(answers.size + 1, n => estimate(answered(plates, answers[..n]), countable))
+  expect history(plates, answers, countable) == List.filled_by(
+    answers.size + 1,
+    n => estimate(tallies(answered(plates, answers[..n])), countable),
+  )
 }

@@ -67,7 +67,7 @@ pub fn Blob.choices(self) -> List<Size> {
 }
 
 // How many times the sample was diluted tenfold, so 4 is one part in 10,000.
-pub type Dilution = Int where 0 <= it <= 6
+pub type Dilution = Int where 0 <= it <= 8
 pub type Microliters = Int where 1 <= it <= 1000
 
 pub data Plate { name: Text, dilution: Dilution, volume: Microliters, blobs: List<Blob> }
@@ -128,20 +128,39 @@ pub fn Plate.judge(edit self, index: Size, colonies: Size) -> Bool {
   true
 }
 
-// How much of the undiluted sample is on the plate. A microliter is a million picoliters.
-pub fn Plate.picoliters(self) -> Int {
-  claim result * 10.pow(@dilution) == @volume * 1_000_000
-  claim result >= 1
+// All that the sums need to know of a plate, however it was counted.
+pub data Tally { name: Text, dilution: Dilution, volume: Microliters, count: Span }
 
-  @volume * picoliters_in_microliter(@dilution)
+pub fn Plate.tally(self) -> Tally {
+  claim result.name == @name and result.dilution == @dilution and result.volume == @volume
+  claim result.count.low == @fewest() and result.count.high == @most()
+
+  Tally { name: @name, dilution: @dilution, volume: @volume, count: @count() }
 }
 
-table picoliters_in_microliter(dilution: Dilution) -> Int {
-  0    => 1_000_000
-  1    => 100_000
-  2    => 10_000
-  3    => 1000
-  4    => 100
-  5    => 10
-  else => 1
+pub fn tallies(plates: [Plate]) -> List<Tally> {
+  claim result.size == plates.size
+    and every place, plate in plates { result[place] == plate.tally() }
+
+  plates.map(plate => plate.tally())
+}
+
+// How much of the undiluted sample is on the plate. A microliter is a billion femtoliters.
+pub fn Tally.femtoliters(self) -> Int {
+  claim result * 10.pow(@dilution) == @volume * 1_000_000_000
+  claim result >= 1
+
+  @volume * femtoliters_in_microliter(@dilution)
+}
+
+table femtoliters_in_microliter(dilution: Dilution) -> Int {
+  0    => 1_000_000_000
+  1    => 100_000_000
+  2    => 10_000_000
+  3    => 1_000_000
+  4    => 100_000
+  5    => 10_000
+  6    => 1000
+  7    => 100
+  else => 10
 }

@@ -1,4 +1,4 @@
-import ./examples { plate_of }
+import ./examples { plate_of, tally_of }
 
 test "an empty plate has no colonies" { expect plate_of(0).count() == Span { low: 0, high: 0 } }
 
@@ -25,7 +25,8 @@ test "an answer that isn't on offer is refused" {
 }
 
 test "the sample on a plate follows its dilution and its volume" {
-  expect plate_of(0, dilution: 4, volume: 100).picoliters() == 10_000
-  expect plate_of(0, dilution: 6, volume: 50).picoliters() == 50
-  expect plate_of(0, dilution: 0, volume: 1000).picoliters() == 1_000_000_000
+  expect tally_of(0, dilution: 4, volume: 100).femtoliters() == 10_000_000
+  expect tally_of(0, dilution: 6, volume: 50).femtoliters() == 50_000
+  expect tally_of(0, dilution: 0, volume: 1000).femtoliters() == 1_000_000_000_000
+  expect tally_of(0, dilution: 8, volume: 1).femtoliters() == 10
 }

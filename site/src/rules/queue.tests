@@ -2,12 +2,6 @@ import ./examples { plate_of }
 
 const usual = Countable { least: 30, most: 300 }
 
-test "doubt is half the range as a share of its middle, rounded up" {
-  expect doubt_percent(Span { low: 90, high: 110 }) == 10
-  expect doubt_percent(Span { low: 90, high: 111 }) == 11
-  expect doubt_percent(Span { low: 0, high: 0 }) == 0
-}
-
 test "the largest blob is asked about first, unless its plate is left out" {
   plates = [plate_of(400, [9]), plate_of(50, [2, 3]), plate_of(50, [2, 4, 4])]
   expect next_question(plates, usual, 0, []) == Spot { plate: 2, blob: 1 }
@@ -37,5 +31,5 @@ test "skipped blobs come back last, in the order that they were skipped" {
 
 test "there's nothing to ask when no plate is countable" {
   plates = [plate_of(5, [3]), plate_of(400, [3])]
-  expect next_question(plates, usual, 10, []) is none and not is_firm(plates, usual, 10)
+  expect next_question(plates, usual, 10, []) is none and not is_firm(tallies(plates), usual, 10)
 }

@@ -1,13 +1,13 @@
 // The working, as a student would write it out.
 import ./countable { Countable }
+import ./doubt { stated_doubt }
 import ./estimate { Pool, estimate, usable_pool }
 import ./figures { concentration_text, count_text, dilution_text, plates_text, volume_text }
-import ./plate { Plate, Span }
-import ./queue { blobs_in_doubt, stated_doubt }
+import ./plate { Tally, Span }
 
 pub data Step { title: Text, sum: Text, outcome: Text }
 
-pub fn steps(plates: [Plate], countable: Countable) -> List<Step> {
+pub fn steps(plates: [Tally], countable: Countable) -> List<Step> {
   // The working ends in the headline's figure, and there's none if every plate is left out.
   claim match estimate(plates, countable) {
     some(range) => result.last()?.outcome == "{concentration_text(range)} CFU/mL"
@@ -15,16 +15,16 @@ pub fn steps(plates: [Plate], countable: Countable) -> List<Step> {
   }
 
   range = estimate(plates, countable) else return []
-  usable = plates.filter(plate => countable.standing(plate.count()) == :usable)
+  usable = plates.filter(plate => countable.standing(plate.count) == :usable)
   var found = pooling_steps(usable, usable_pool(plates, countable))
-  borderline = plates.filter(plate => countable.standing(plate.count()) == :borderline)
+  borderline = plates.filter(plate => countable.standing(plate.count) == :borderline)
   if not borderline.is_empty() { found.push(borderline_step(borderline, countable, range)) }
   found
 }
 
-fn borderline_step(borderline: [Plate], countable: Countable, range: Span) -> Step {
+fn borderline_step(borderline: [Tally], countable: Countable, range: Span) -> Step {
   shares =
-    borderline.map(plate => "{term(countable.part_in_range(plate.count()))} in {plated(plate)}")
+    borderline.map(plate => "{term(countable.part_in_range(plate.count))} in {plated(plate)}")
   Step {
     title: "Allow for {plates_text(borderline.map(plate => plate.name))}, which may be used or left out",
     sum: "with or without {shares.join(", and ")}",
@@ -32,13 +32,13 @@ fn borderline_step(borderline: [Plate], countable: Countable, range: Span) -> St
   }
 }
 
-fn pooling_steps(usable: [Plate], pool: Pool) -> List<Step> {
+fn pooling_steps(usable: [Tally], pool: Pool) -> List<Step> {
   concentration = pool.concentration() else return []
-  milliliters = "{(F64(pool.picoliters) / 1e9).without_exponent()} mL"
+  milliliters = "{(F64(pool.femtoliters) / 1e12).without_exponent()} mL"
   [
     Step {
       title: "Add up the colonies on {plates_text(usable.map(plate => plate.name))}",
-      sum: usable.map(plate => term(plate.count())).join(" + "),
+      sum: usable.map(plate => term(plate.count)).join(" + "),
       outcome: count_text(pool.colonies),
     },
     Step {
@@ -54,7 +54,7 @@ fn pooling_steps(usable: [Plate], pool: Pool) -> List<Step> {
   ]
 }
 
-fn plated(plate: Plate) -> Text {
+fn plated(plate: Tally) -> Text {
   "{volume_text(plate.volume)} × {dilution_text(plate.dilution)}"
 }
 
@@ -64,16 +64,16 @@ fn term(count: Span) -> Text {
 }
 
 // What has to be said beside the result: which plates were left out, and what doubt remains.
-pub fn caveats(plates: [Plate], countable: Countable) -> List<Text> {
+pub fn caveats(plates: [Tally], countable: Countable, unjudged: Int) -> List<Text> {
   // Every plate that's left out is named, with the right reason.
   spec crowded = "Left out for having over {countable.most} colonies: "
   spec sparse = "Left out for having under {countable.least} colonies: "
   claim every plate in plates {
-    plate.fewest() <= countable.most or is_named(plate.name, crowded, result)
+    plate.count.low <= countable.most or is_named(plate.name, crowded, result)
   }
 
   claim every plate in plates {
-    plate.most() >= countable.least or is_named(plate.name, sparse, result)
+    plate.count.high >= countable.least or is_named(plate.name, sparse, result)
   }
 
   naming("Left out for having over {countable.most} colonies: ", countable.names(plates, :too_many))
@@ -81,7 +81,7 @@ pub fn caveats(plates: [Plate], countable: Countable) -> List<Text> {
       "Left out for having under {countable.least} colonies: ",
       countable.names(plates, :too_few),
     )
-    + doubts(plates, countable)
+    + doubts(plates, countable, unjudged)
 }
 
 spec fn is_named(name: [u8], reason: [u8], notes: [Text]) -> Bool {
@@ -98,15 +98,14 @@ fn naming(reason: Str, names: [Text]) -> List<Text> {
 }
 
 // What has to happen for there to be a result, while no plate is sure to be used.
-pub fn proviso(plates: [Plate], countable: Countable) -> Text {
+pub fn proviso(plates: [Tally], countable: Countable) -> Text {
   names = countable.names(plates, :borderline)
   which = if names.size > 1 { "one of " } else { "" }
   "{which}{plates_text(names)} turns out countable"
 }
 
-fn doubts(plates: [Plate], countable: Countable) -> List<Text> {
+fn doubts(plates: [Tally], countable: Countable, unjudged: Int) -> List<Text> {
   var notes = List<Text>()
-  unjudged = blobs_in_doubt(plates, countable)
   if unjudged > 0 {
     blobs = unjudged.with_noun("unjudged blob", "unjudged blobs")
     notes.push(match stated_doubt(plates, countable) {
@@ -132,13 +131,13 @@ fn chance_percent(colonies: Span) -> Int {
 }
 
 // The whole of the working as plain text, for a lab notebook.
-pub fn report(title: Str, plates: [Plate], countable: Countable) -> Text {
+pub fn report(title: Str, plates: [Tally], countable: Countable, unjudged: Int) -> Text {
   counts = plates.map(
-    plate => "Plate {plate.name}: {volume_text(plate.volume)} of {dilution_text(plate.dilution)}, {count_text(plate.count())} colonies"
+    plate => "Plate {plate.name}: {volume_text(plate.volume)} of {dilution_text(plate.dilution)}, {count_text(plate.count)} colonies"
   )
   sums = steps(plates, countable).map(step => "{step.title}: {step.sum} = {step.outcome}")
   heading = "{title}\nCountable range: {countable.least}–{countable.most} colonies"
-  [heading, counts.join("\n"), sums.join("\n"), caveats(plates, countable).join("\n")]
+  [heading, counts.join("\n"), sums.join("\n"), caveats(plates, countable, unjudged).join("\n")]
     .filter(part => not part.is_empty())
     .join("\n\n")
 }

@@ -1,10 +1,10 @@
 import decimal
-import ./examples { plate_of }
+import ./examples { tally_of }
 
 const usual = Countable { least: 30, most: 300 }
 
 test "a borderline plate gets a step of its own, which ends in the estimate" {
-  plates = [plate_of(100), Plate { ..plate_of(28, [4], dilution: 5), name: "B" }]
+  plates = [tally_of(100), Tally { ..tally_of(28, [4], dilution: 5), name: "B" }]
   expect steps(plates, usual).map(step => step.outcome)
     == ["100", "0.00001 mL", "1.00 × 10⁷ CFU/mL", "1.00–1.20 × 10⁷ CFU/mL"]
   expect steps(plates, usual)[3].title.starts_with("Allow for plate B,")
@@ -12,29 +12,29 @@ test "a borderline plate gets a step of its own, which ends in the estimate" {
 }
 
 test "a borderline plate by itself has only that step" {
-  expect steps([plate_of(28, [4])], usual).map(step => step.outcome) == ["3.00–3.20 × 10⁶ CFU/mL"]
+  expect steps([tally_of(28, [4])], usual).map(step => step.outcome) == ["3.00–3.20 × 10⁶ CFU/mL"]
 }
 
 test "the notes say when the result rests on borderline plates alone" {
-  plates = [plate_of(28, [2]), Plate { ..plate_of(27, [3]), name: "B" }]
-  expect caveats(plates, usual) == [
+  plates = [tally_of(28, [2]), Tally { ..tally_of(27, [3]), name: "B" }]
+  expect caveats(plates, usual, 2) == [
     "This result holds only if one of plates A and B turns out countable, which depends on 2 unjudged blobs. Otherwise there will be no estimate.",
   ]
 }
 
 test "with no countable plate there's no sum, but the plates are still named" {
-  expect steps([plate_of(29)], usual).is_empty()
-  expect caveats([plate_of(29)], usual) == ["Left out for having under 30 colonies: plate A."]
+  expect steps([tally_of(29)], usual).is_empty()
+  expect caveats([tally_of(29)], usual, 0) == ["Left out for having under 30 colonies: plate A."]
 }
 
 data SmallPlate { obvious: Int, doubtful: Int, dilution: Int, volume: Int }
-  where 0 <= obvious <= 14 and 0 <= doubtful <= 2 and 0 <= dilution <= 6 and 1 <= volume <= 1000
+  where 0 <= obvious <= 14 and 0 <= doubtful <= 2 and 0 <= dilution <= 8 and 1 <= volume <= 1000
 
 const narrow = Countable { least: 4, most: 11 }
 
-fn lettered(small: [SmallPlate]) -> List<Plate> {
-  List.filled_by(small.size, i => Plate {
-    ..plate_of(
+fn lettered(small: [SmallPlate]) -> List<Tally> {
+  List.filled_by(small.size, i => Tally {
+    ..tally_of(
       small[i].obvious,
       List.filled(small[i].doubtful, 2),
       small[i].dilution,
@@ -55,7 +55,7 @@ fn letters_where(small: [SmallPlate], is_wanted: fn(Int, Int) -> Bool) -> List<u
 }
 
 test "each plate is named once, as used, borderline or left out" (small: [SmallPlate; 4]) {
-  lines = report("", lettered(small), narrow).lines()
+  lines = report("", lettered(small), narrow, 0).lines()
   for (opening, expected) in [
     ("Add up the colonies", letters_where(small, (low, high) => 4 <= low and high <= 11)),
     ("Allow for", letters_where(small, (low, high) => low < 4 <= high or low <= 11 < high)),
@@ -76,11 +76,12 @@ fn count_in(text: Str) -> Span {
 }
 
 // Reads "0.1 mL" or "0.1 mL × 10⁻⁴".
-fn picoliters_in(text: Str) -> Int {
+fn femtoliters_in(text: Str) -> Int {
   (volume, power) = text.cut_text(" × ")
-  picoliters = decimal.read(volume.replace(" mL", ""), 9) else panic("that can't be read")
-  tenfolds = ["10⁰", "10⁻¹", "10⁻²", "10⁻³", "10⁻⁴", "10⁻⁵", "10⁻⁶"].find(power else "10⁰")
-  picoliters / 10.pow(tenfolds else panic("that can't be read"))
+  femtoliters = decimal.read(volume.replace(" mL", ""), 12) else panic("that can't be read")
+  tenfolds =
+    ["10⁰", "10⁻¹", "10⁻²", "10⁻³", "10⁻⁴", "10⁻⁵", "10⁻⁶", "10⁻⁷", "10⁻⁸"].find(power else "10⁰")
+  femtoliters / 10.pow(tenfolds else panic("that can't be read"))
 }
 
 test "a student who does the sums as they're written gets their outcomes" (small: [SmallPlate; 4]) {
@@ -89,14 +90,14 @@ test "a student who does the sums as they're written gets their outcomes" (small
   total = Span { low: terms.sum(term => term.low), high: terms.sum(term => term.high) }
   expect count_in(counting.outcome) == total
 
-  shares = plating.sum.split_text(" + ").list().map(share => picoliters_in(share))
-  expect shares.size == terms.size and picoliters_in(plating.outcome) == shares.sum()
+  shares = plating.sum.split_text(" + ").list().map(share => femtoliters_in(share))
+  expect shares.size == terms.size and femtoliters_in(plating.outcome) == shares.sum()
 
   (colonies, divisor) = dividing.sum.cut_text(" ÷ ")
   expect count_in(colonies) == total and divisor == plating.outcome
   quotient = Span {
-    low: total.low * 1_000_000_000 / shares.sum(),
-    high: total.high * 1_000_000_000 / shares.sum(),
+    low: total.low * 1_000_000_000_000 / shares.sum(),
+    high: total.high * 1_000_000_000_000 / shares.sum(),
   }
 
   expect dividing.outcome == "{concentration_text(quotient)} CFU/mL"

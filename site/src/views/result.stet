@@ -1,9 +1,9 @@
 // The concentration as it stands, and how much doubt is left in it.
 import ../bench
 import ../rules/countable { Standing }
+import ../rules/doubt { Target }
 import ../rules/figures { concentration_text, plates_text }
 import ../rules/plate { Span }
-import ../rules/queue { Target, blobs_in_doubt }
 import ../rules/working { proviso }
 import ./funnel { Funnel }
 
@@ -28,8 +28,6 @@ pub view Result() {
 }
 
 view Figure(range: Span) {
-  live in_doubt = blobs_in_doubt(bench.plates, bench.countable)
-
   <p class="figure">
     <strong>{concentration_text(range)}</strong>
     <small>"colony-forming units (CFU) per mL"</small>
@@ -41,9 +39,9 @@ view Figure(range: Span) {
       <span class="badge warning">"Not firm yet"</span>
     }
     if bench.doubt is some(percent) {
-      <span>"±{percent}% from {@in_doubt.with_noun("unjudged blob", "unjudged blobs")}"</span>
+      <span>"±{percent}% from {bench.in_doubt.with_noun("unjudged blob", "unjudged blobs")}"</span>
     } else {
-      <span>"Only if {proviso(bench.plates, bench.countable)}"</span>
+      <span>"Only if {proviso(bench.tallies, bench.countable)}"</span>
     }
   </p>
 }
@@ -51,7 +49,7 @@ view Figure(range: Span) {
 view Standings() {
   <dl class="standings">
     for standing in Standing.all {
-      names = bench.countable.names(bench.plates, standing)
+      names = bench.countable.names(bench.tallies, standing)
       if names.is_empty() { continue }
       <div><dt>{standing.label}</dt><dd>{plates_text(names)}</dd></div>
     }

@@ -40,7 +40,7 @@ pub view Truth(marked: [Marked], on.close) {
 
 view Comparison(range: Span) {
   live truth = bench.sample.concentration
-  live counted = usable_pool(bench.plates, bench.countable).colonies
+  live counted = usable_pool(bench.tallies, bench.countable).colonies
   live grown = true_count(bench.sample, bench.plates, bench.countable)
 
   <p class="verdict">{verdict(reads_inside(@truth, range), @counted.has(@grown))}</p>

@@ -8,7 +8,7 @@ import ./unbroken { Unbroken }
 action copy_report() {
   skip if running
 
-  if await Clipboard.write(report(bench.title, bench.plates, bench.countable)) {
+  if await Clipboard.write(report(bench.title, bench.tallies, bench.countable, bench.in_doubt)) {
     toasts.show("The working is copied.", kind: :success)
   } else {
     toasts.show("This browser wouldn't copy it.", kind: :error)
@@ -24,7 +24,7 @@ pub view Workings() {
       </button>
     </header>
     <ol>
-      for index, step in steps(bench.plates, bench.countable) key index {
+      for index, step in steps(bench.tallies, bench.countable) key index {
         <li>
           <span class="title">{step.title}</span>
           <span class="sum">
@@ -34,7 +34,7 @@ pub view Workings() {
       }
     </ol>
     <ul>
-      for note in caveats(bench.plates, bench.countable) { <li>{note}</li> }
+      for note in caveats(bench.tallies, bench.countable, bench.in_doubt) { <li>{note}</li> }
     </ul>
   </section>
 }
