@@ -27,8 +27,8 @@ pub live tallies = plate.tallies(@plates)
 pub live countable = @saved.value.countable
 pub live target = @saved.value.target
 pub live range = estimate(@tallies, @countable)
-pub live doubt = stated_doubt(@tallies, @countable)
-pub live is_firm = doubt.is_firm(@tallies, @countable, @target)
+pub live doubt = stated_doubt(@tallies, @countable, :whole)
+pub live is_firm = doubt.is_firm(@tallies, @countable, @target, :whole)
 pub live in_doubt = blobs_in_doubt(@plates, @countable)
 
 var skipped: List<Spot> = []

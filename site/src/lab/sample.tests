@@ -60,7 +60,7 @@ test "a student who is always right gets near the truth, in a bearable number of
     asked += 1
   }
 
-  range = estimate(tallies(plates), usual) else panic("some plate is countable")
+  range = estimate(tallies(plates), usual)?.whole() else panic("some plate is countable")
   expect 5 <= asked <= 60
   expect range.low < sample.concentration * 11 / 10 and range.high > sample.concentration * 9 / 10
 }

@@ -1,33 +1,82 @@
 // How much doubt is left in an estimate, and whether that's little enough.
+import ./concentration { Concentration, Estimate }
 import ./countable { Countable }
 import ./estimate {
   could_end_as, covers_every_outcome, estimate, total_colonies, total_femtoliters,
 }
-import ./plate { Tally, Span }
+import ./plate { Tally }
 
 // The most doubt that the student will accept, as a percentage either side of the range's middle.
 pub type Target = Int where 0 <= it <= 100
 
+// How a range's ends are taken when its doubt is worked out. Practice rounds them down to whole CFU
+// per mL, of which it has tens of thousands. A student's own plates may have few, so theirs are
+// exact.
+pub type Precision = whole | exact
+
+fn Precision.of(self, concentration: Concentration) -> Concentration {
+  match self {
+    :whole => Concentration.per_milliliter(concentration.rounded_down())
+    :exact => concentration
+  }
+}
+
+pub fn Precision.ends(self, range: Estimate) -> Estimate {
+  Estimate { low: @of(range.low), high: @of(range.high) }
+}
+
+// Whether half the range is within this percentage of its middle.
+spec fn is_within(range: Estimate, percent: Int) -> Bool {
+  low = range.low.colonies * range.high.femtoliters
+  high = range.high.colonies * range.low.femtoliters
+  100 * (high - low) <= percent * (high + low)
+}
+
 // It's rounded up, so the page never shows less doubt than there is.
-pub fn doubt_percent(range: Span) -> Int {
-  claim result * (range.high + range.low) >= 100 * (range.high - range.low)
-  claim range.is_exact() or (result - 1) * (range.high + range.low) < 100 * (range.high - range.low)
+pub fn doubt_percent(range: Estimate) -> Int {
+  claim is_within(range, result) and (range.is_exact() or not is_within(range, result - 1))
   claim (result == 0) == range.is_exact()
 
   if range.is_exact() { return 0 }
-  (100 * (range.high - range.low)).ceil_div(range.high + range.low)
+
+  // The two ends are put over one denominator, which then cancels.
+  low = i128(range.low.colonies) * range.high.femtoliters
+  high = i128(range.high.colonies) * range.low.femtoliters
+  Int((100 * (high - low) + high + low - 1) / (high + low))
+}
+
+// Whether the concentration of these colonies in this much undiluted sample is within a percentage
+// of the range's middle.
+spec fn is_near(colonies: Int, femtoliters: Int, range: Estimate, percent: Int) -> Bool {
+  outcome = colonies * range.low.femtoliters * range.high.femtoliters
+  low = range.low.colonies * range.high.femtoliters * femtoliters
+  high = range.high.colonies * range.low.femtoliters * femtoliters
+  100 * (2 * outcome - low - high).abs() <= percent * (low + high)
+}
+
+// The same, with all three taken to one precision.
+spec fn Precision.finds_near(
+  self,
+  colonies: Int,
+  femtoliters: Int,
+  range: Estimate,
+  percent: Int,
+) -> Bool {
+  if self == :exact { return is_near(colonies, femtoliters, range, percent) }
+  if femtoliters <= 0 { return false }
+  is_near(colonies * 1_000_000_000_000 / femtoliters, 1_000_000_000_000, @ends(range), percent)
 }
 
 // The doubt that the page states, as a percentage either side of the range's middle. It's none
 // until a plate is sure to be used, since the answers to come could leave no estimate at all.
-pub fn stated_doubt(plates: [Tally], countable: Countable) -> Int? {
+pub fn stated_doubt(plates: [Tally], countable: Countable, precision: Precision) -> Int? {
   claim (result is none) == every plate in plates { countable.standing(plate.count) != :usable }
   claim if result is some(percent) {
-    estimate(plates, countable) is some(range) and percent == doubt_percent(range)
+    estimate(plates, countable) is some(range) and percent == doubt_percent(precision.ends(range))
   }
 
   if not plates.any(plate => countable.standing(plate.count) == :usable) { return none }
-  doubt_percent(try estimate(plates, countable))
+  doubt_percent(precision.ends(try estimate(plates, countable)))
 }
 
 // A student can rely on the doubt that's stated. However the blobs are judged, there will be a
@@ -35,29 +84,34 @@ pub fn stated_doubt(plates: [Tally], countable: Countable) -> Int? {
 pub proof fn stated_doubt_covers_every_outcome(
   plates: [Tally],
   countable: Countable,
+  precision: Precision,
   counts: [Int],
 ) {
-  require could_end_as(plates, counts) and stated_doubt(plates, countable) is not none
+  require could_end_as(plates, counts) and stated_doubt(plates, countable, precision) is not none
 
   femtoliters = total_femtoliters(plates, counts, countable)
   claim femtoliters > 0
-  outcome = total_colonies(counts, countable) * 1_000_000_000_000 / femtoliters
   claim estimate(plates, countable) is some(range)
-    and stated_doubt(plates, countable) is some(percent)
-    and 100 * (2 * outcome - range.low - range.high).abs() <= percent * (range.low + range.high)
+    and stated_doubt(plates, countable, precision) is some(percent)
+    and precision.finds_near(total_colonies(counts, countable), femtoliters, range, percent)
 
   covers_every_outcome(plates, countable, counts)
 }
 
 // The estimate is firm once its range is narrow enough, and every plate is known to be in or out.
-pub fn is_firm(plates: [Tally], countable: Countable, target: Target) -> Bool {
+pub fn is_firm(
+  plates: [Tally],
+  countable: Countable,
+  target: Target,
+  precision: Precision,
+) -> Bool {
   claim result
     == (estimate(plates, countable) is some(range)
-      and 100 * (range.high - range.low) <= target * (range.high + range.low)
+      and is_within(precision.ends(range), target)
       and every plate in plates { is_in_or_out(plate, countable) })
 
   estimate(plates, countable) is some(range)
-    and doubt_percent(range) <= target
+    and doubt_percent(precision.ends(range)) <= target
     and plates.all(plate => countable.standing(plate.count) != :borderline)
 }
 
@@ -73,15 +127,15 @@ pub proof fn firm_is_near_every_outcome(
   plates: [Tally],
   countable: Countable,
   target: Target,
+  precision: Precision,
   counts: [Int],
 ) {
-  require could_end_as(plates, counts) and is_firm(plates, countable, target)
+  require could_end_as(plates, counts) and is_firm(plates, countable, target, precision)
 
   femtoliters = total_femtoliters(plates, counts, countable)
   claim femtoliters > 0
-  outcome = total_colonies(counts, countable) * 1_000_000_000_000 / femtoliters
   claim estimate(plates, countable) is some(range)
-    and 100 * (2 * outcome - range.low - range.high).abs() <= target * (range.low + range.high)
+    and precision.finds_near(total_colonies(counts, countable), femtoliters, range, target)
 
   covers_every_outcome(plates, countable, counts)
 }

@@ -1,8 +1,7 @@
 // From the plates' counts to a concentration, in colony-forming units (CFU) per milliliter.
+import ./concentration { Concentration, Estimate }
 import ./countable { Countable }
 import ./plate { Tally, Span }
-
-const femtoliters_in_milliliter = 1_000_000_000_000
 
 // The colonies on some plates, and how much undiluted sample those plates got between them.
 pub data Pool { colonies: Span, femtoliters: Int } where femtoliters >= 0
@@ -17,16 +16,12 @@ fn Pool.plus(self, count: Span, femtoliters: Size) -> Pool {
 }
 
 // It's none for a pool of no plates.
-pub fn Pool.concentration(self) -> Span? {
+pub fn Pool.concentration(self) -> Estimate? {
   if @femtoliters == 0 { return none }
-  Span {
-    low: per_milliliter(@colonies.low, @femtoliters),
-    high: per_milliliter(@colonies.high, @femtoliters),
+  Estimate {
+    low: Concentration { colonies: @colonies.low, femtoliters: @femtoliters },
+    high: Concentration { colonies: @colonies.high, femtoliters: @femtoliters },
   }
-}
-
-fn per_milliliter(colonies: Int, femtoliters: Int) -> Int {
-  colonies * femtoliters_in_milliliter / femtoliters
 }
 
 spec fn is_usable(plate: Tally, countable: Countable) -> Bool {
@@ -52,7 +47,7 @@ pub fn usable_pool(plates: [Tally], countable: Countable) -> Pool {
 
 // The range that the concentration will end up in, however the unjudged blobs are judged. It's none
 // if every plate is left out.
-pub fn estimate(plates: [Tally], countable: Countable) -> Span? {
+pub fn estimate(plates: [Tally], countable: Countable) -> Estimate? {
   claim (result is none) == every plate in plates { countable.standing(plate.count).is_left_out() }
   claim if result is some(range) and are_settled(plates, countable) { range.is_exact() }
   claim if has_no_borderline(plates, countable) {
@@ -67,14 +62,15 @@ spec fn has_no_borderline(plates: [Tally], countable: Countable) -> Bool {
 }
 
 // Whether `range` is the plain sum for a pool with the usable plates added to it.
-spec fn is_plain_sum(range: Span?, pool: Pool, plates: [Tally], countable: Countable) -> Bool {
+spec fn is_plain_sum(range: Estimate?, pool: Pool, plates: [Tally], countable: Countable) -> Bool {
   usable = plates.filter(plate => is_usable(plate, countable))
   femtoliters = pool.femtoliters + usable.sum(plate => plate.femtoliters())
   fewest = pool.colonies.low + usable.sum(plate => plate.count.low)
   most = pool.colonies.high + usable.sum(plate => plate.count.high)
   if femtoliters <= 0 { return range is none }
-  range?.low == fewest * 1_000_000_000_000 / femtoliters
-    and range?.high == most * 1_000_000_000_000 / femtoliters
+  range is some(sum)
+    and (sum.low.colonies == fewest and sum.low.femtoliters == femtoliters)
+    and (sum.high.colonies == most and sum.high.femtoliters == femtoliters)
 }
 
 // Whether every plate that could be used is down to a single count.
@@ -86,7 +82,7 @@ spec fn are_settled(plates: [Tally], countable: Countable) -> Bool {
 
 // Adds `plates` to a pool. A borderline plate is tried both ways, so each doubles the work, which
 // is little for a dozen plates.
-fn estimate_with(pool: Pool, plates: [Tally], countable: Countable) -> Span? {
+fn estimate_with(pool: Pool, plates: [Tally], countable: Countable) -> Estimate? {
   claim (result is none)
     == (pool.femtoliters == 0
       and every plate in plates { countable.standing(plate.count).is_left_out() })
@@ -110,10 +106,13 @@ fn estimate_with(pool: Pool, plates: [Tally], countable: Countable) -> Span? {
   }
 }
 
-fn covering(first: Span?, second: Span?) -> Span? {
+fn covering(first: Estimate?, second: Estimate?) -> Estimate? {
   a = first else return second
   b = second else return first
-  Span { low: min(a.low, b.low), high: max(a.high, b.high) }
+  Estimate {
+    low: if a.low.is_at_most(b.low) { a.low } else { b.low },
+    high: if b.high.is_at_most(a.high) { a.high } else { b.high },
+  }
 }
 
 // The textbook's sum, given each plate's final count: the colonies on the countable plates, and the
@@ -141,8 +140,7 @@ pub proof fn covers_every_outcome(plates: [Tally], countable: Countable, counts:
   colonies = total_colonies(counts, countable)
   femtoliters = total_femtoliters(plates, counts, countable)
   claim if femtoliters > 0 {
-    estimate(plates, countable) is some(range)
-      and range.low <= colonies * 1_000_000_000_000 / femtoliters <= range.high
+    estimate(plates, countable) is some(range) and range.holds(colonies, femtoliters)
   }
 
   covers_with(empty_pool, 0, plates, countable, counts)
@@ -161,9 +159,7 @@ proof fn covers_with(
   femtoliters = total_femtoliters(plates, counts, countable)
   claim if pool.femtoliters + femtoliters > 0 {
     estimate_with(pool, plates, countable) is some(range)
-      and range.low
-        <= (pooled + colonies) * 1_000_000_000_000 / (pool.femtoliters + femtoliters)
-        <= range.high
+      and range.holds(pooled + colonies, pool.femtoliters + femtoliters)
   }
 
   if plates.is_empty() { return }

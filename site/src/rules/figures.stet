@@ -1,4 +1,5 @@
 // How numbers are written on the page.
+import ./concentration { Estimate }
 import ./plate { Dilution, Microliters, Span }
 
 const raised_digits: List<Text> = ["⁰", "¹", "²", "³", "⁴", "⁵", "⁶", "⁷", "⁸", "⁹"]
@@ -93,13 +94,27 @@ fn rounded(range: Span, unit: Int) -> (Int, Int) {
 }
 
 // As in "8.42–10.13 × 10⁶", or "8.43 × 10⁶" if it's exact.
-pub fn concentration_text(range: Span) -> Text {
+pub fn standard_text(range: Span) -> Text {
   spec shown = scientific(range)
   claim if range.is_exact() { result == "{shown.0} × {shown.2}" }
   claim if not range.is_exact() { result == "{shown.0}–{shown.1} × {shown.2}" }
 
   (low, high, power) = scientific(range)
   if range.is_exact() { "{low} × {power}" } else { "{low}–{high} × {power}" }
+}
+
+// A result is in standard form, unless it starts under 1,000. Then it's in plain whole numbers.
+pub fn concentration_text(range: Estimate) -> Text {
+  spec is_small = range.low.colonies * 1_000_000_000 < range.low.femtoliters
+  claim if not is_small { result == standard_text(range.whole()) }
+  claim if is_small and range.is_exact() { result == "{range.low.nearest()}" }
+  claim if is_small and not range.is_exact() {
+    result == "{range.low.rounded_down()}–{range.high.rounded_up()}"
+  }
+
+  whole = range.whole()
+  if whole.low >= 1000 { return standard_text(whole) }
+  if range.is_exact() { "{range.low.nearest()}" } else { count_text(whole) }
 }
 
 // A concentration's figure in the same power of ten as a range's, rounded to the nearest.

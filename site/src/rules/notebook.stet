@@ -148,10 +148,10 @@ pub fn answered(take plates: List<Plate>, answers: [Answer]) -> List<Plate> {
 
 // The estimate before any answer, and after each one.
 pub fn history(take plates: List<Plate>, answers: [Answer], countable: Countable) -> List<Span?> {
-  var ranges: List<Span?> = [estimate(tallies(plates), countable)]
+  var ranges: List<Span?> = [estimate(tallies(plates), countable)?.whole()]
   for answer in answers {
     apply(edit plates, answer)
-    ranges.push(estimate(tallies(plates), countable))
+    ranges.push(estimate(tallies(plates), countable)?.whole())
   }
 
   ranges

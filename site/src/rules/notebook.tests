@@ -28,6 +28,6 @@ test "the chart's history is the estimate after each answer" (given: List<(Few, 
   answers = given.map(((plate, blob, colonies)) => answer(1, plate, blob, colonies))
   expect history(plates, answers, countable) == List.filled_by(
     answers.size + 1,
-    n => estimate(tallies(answered(plates, answers[..n])), countable),
+    n => estimate(tallies(answered(plates, answers[..n])), countable)?.whole(),
   )
 }

@@ -1,4 +1,5 @@
 // The working, as a student would write it out.
+import ./concentration { Estimate }
 import ./countable { Countable }
 import ./doubt { stated_doubt }
 import ./estimate { Pool, estimate, usable_pool }
@@ -22,7 +23,7 @@ pub fn steps(plates: [Tally], countable: Countable) -> List<Step> {
   found
 }
 
-fn borderline_step(borderline: [Tally], countable: Countable, range: Span) -> Step {
+fn borderline_step(borderline: [Tally], countable: Countable, range: Estimate) -> Step {
   shares =
     borderline.map(plate => "{term(countable.part_in_range(plate.count))} in {plated(plate)}")
   Step {
@@ -108,7 +109,7 @@ fn doubts(plates: [Tally], countable: Countable, unjudged: Int) -> List<Text> {
   var notes = List<Text>()
   if unjudged > 0 {
     blobs = unjudged.with_noun("unjudged blob", "unjudged blobs")
-    notes.push(match stated_doubt(plates, countable) {
+    notes.push(match stated_doubt(plates, countable, :whole) {
       some(percent) => "The range of ±{percent}% covers every answer on offer for {blobs}."
       none => "This result holds only if {proviso(plates, countable)}, which depends on {blobs}. Otherwise there will be no estimate."
     })

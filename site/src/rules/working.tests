@@ -1,4 +1,5 @@
 import decimal
+import ./concentration { Concentration }
 import ./examples { tally_of }
 
 const usual = Countable { least: 30, most: 300 }
@@ -95,9 +96,9 @@ test "a student who does the sums as they're written gets their outcomes" (small
 
   (colonies, divisor) = dividing.sum.cut_text(" ÷ ")
   expect count_in(colonies) == total and divisor == plating.outcome
-  quotient = Span {
-    low: total.low * 1_000_000_000_000 / shares.sum(),
-    high: total.high * 1_000_000_000_000 / shares.sum(),
+  quotient = Estimate {
+    low: Concentration { colonies: total.low, femtoliters: shares.sum() },
+    high: Concentration { colonies: total.high, femtoliters: shares.sum() },
   }
 
   expect dividing.outcome == "{concentration_text(quotient)} CFU/mL"

@@ -1,9 +1,9 @@
 // The concentration as it stands, and how much doubt is left in it.
 import ../bench
+import ../rules/concentration { Estimate }
 import ../rules/countable { Standing }
 import ../rules/doubt { Target }
 import ../rules/figures { concentration_text, plates_text }
-import ../rules/plate { Span }
 import ../rules/working { proviso }
 import ./funnel { Funnel }
 
@@ -27,7 +27,7 @@ pub view Result() {
   </section>
 }
 
-view Figure(range: Span) {
+view Figure(range: Estimate) {
   <p class="figure">
     <strong>{concentration_text(range)}</strong>
     <small>"colony-forming units (CFU) per mL"</small>

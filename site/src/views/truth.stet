@@ -4,7 +4,7 @@ import widgets/dialog { Dialog }
 import ../bench
 import ../lab/review { Marked, true_count }
 import ../rules/estimate { usable_pool }
-import ../rules/figures { colonies_text, concentration_text, count_text, reads_inside, text_beside }
+import ../rules/figures { colonies_text, count_text, reads_inside, standard_text, text_beside }
 import ../rules/plate { Span }
 import ./closeup { Closeup, Pins }
 
@@ -26,7 +26,7 @@ pub view Truth(marked: [Marked], on.close) {
         <Icon name={icons.x}/>
       </button>
     </header>
-    if bench.range is some(range) { <Comparison range={range}/> }
+    if bench.range is some(range) { <Comparison range={range.whole()}/> }
     if not marked.is_empty() {
       <h3>
         "You got {marked.size - @mistakes.size} of {marked.size.with_noun("blob", "blobs")} right"
@@ -47,7 +47,7 @@ view Comparison(range: Span) {
   <dl class="comparison">
     <div>
       <dt>"Your estimate"</dt>
-      <dd>{concentration_text(range)}<small>" CFU/mL"</small></dd>
+      <dd>{standard_text(range)}<small>" CFU/mL"</small></dd>
       <dd class="count">"You counted {count_text(@counted)} colonies on the usable plates."</dd>
     </div>
     <div class="real">
