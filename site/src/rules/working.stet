@@ -1,5 +1,5 @@
 // The working, as a student would write it out.
-import ./concentration { Estimate }
+import ./concentration { Concentration, Estimate }
 import ./countable { Countable }
 import ./doubt { stated_doubt }
 import ./estimate { Pool, estimate, usable_pool }
@@ -23,19 +23,29 @@ pub fn steps(plates: [Tally], countable: Countable) -> List<Step> {
   found
 }
 
+// The sums for the lowest and the highest that the plates could come to, in or out.
 fn borderline_step(borderline: [Tally], countable: Countable, range: Estimate) -> Step {
-  shares =
-    borderline.map(plate => "{term(countable.part_in_range(plate.count))} in {plated(plate)}")
+  names = plates_text(borderline.map(plate => plate.name))
+  shares = borderline.map(
+    plate => "{plate.name} would add {count_text(countable.part_in_range(plate.count))} colonies in {plated(plate)}"
+  )
+  (lowest, highest) = (division(range.low), division(range.high))
   Step {
-    title: "Allow for {plates_text(borderline.map(plate => plate.name))}, which may be used or left out",
-    sum: "with or without {shares.join(", and ")}",
+    title: "Allow for {names}, which may be used or left out ({shares.join("; ")})",
+    sum: if range.is_exact() { lowest } else { "({lowest}) to ({highest})" },
     outcome: "{concentration_text(range)} CFU/mL",
   }
 }
 
+fn division(concentration: Concentration) -> Text {
+  "{concentration.colonies} ÷ {sample_text(concentration.femtoliters)}"
+}
+
+fn sample_text(femtoliters: Int) -> Text { "{(F64(femtoliters) / 1e12).without_exponent()} mL" }
+
 fn pooling_steps(usable: [Tally], pool: Pool) -> List<Step> {
   concentration = pool.concentration() else return []
-  milliliters = "{(F64(pool.femtoliters) / 1e12).without_exponent()} mL"
+  milliliters = sample_text(pool.femtoliters)
   [
     Step {
       title: "Add up the colonies on {plates_text(usable.map(plate => plate.name))}",

@@ -1,5 +1,4 @@
 import decimal
-import ./concentration { Concentration }
 import ./examples { tally_of }
 
 const usual = Countable { least: 30, most: 300 }
@@ -8,8 +7,9 @@ test "a borderline plate gets a step of its own, which ends in the estimate" {
   plates = [tally_of(100), Tally { ..tally_of(28, [4], dilution: 5), name: "B" }]
   expect steps(plates, usual).map(step => step.outcome)
     == ["100", "0.00001 mL", "1.00 × 10⁷ CFU/mL", "1.00–1.20 × 10⁷ CFU/mL"]
-  expect steps(plates, usual)[3].title.starts_with("Allow for plate B,")
-  expect steps(plates, usual)[3].sum == "with or without (30–32) in 0.1 mL × 10⁻⁵"
+  expect steps(plates, usual)[3].title
+    == "Allow for plate B, which may be used or left out (B would add 30–32 colonies in 0.1 mL × 10⁻⁵)"
+  expect steps(plates, usual)[3].sum == "(100 ÷ 0.00001 mL) to (132 ÷ 0.000011 mL)"
 }
 
 test "a borderline plate by itself has only that step" {
@@ -63,7 +63,9 @@ test "each plate is named once, as used, borderline or left out" (small: [SmallP
     ("Left out for having over 11", letters_where(small, (low, _) => low > 11)),
     ("Left out for having under 4", letters_where(small, (_, high) => high < 4)),
   ] {
-    expect letters_in(lines.filter(line => line.starts_with(opening)).join("")) == expected
+    // The step for borderline plates goes on to say what each would add.
+    naming = lines.filter(line => line.starts_with(opening)).map(line => line.cut_text(", which").0)
+    expect letters_in(naming.join("")) == expected
   }
 }
 
@@ -102,4 +104,21 @@ test "a student who does the sums as they're written gets their outcomes" (small
   }
 
   expect dividing.outcome == "{concentration_text(quotient)} CFU/mL"
+}
+
+// Reads "132 ÷ 0.000011 mL", with or without brackets.
+fn quotient_in(text: Str) -> Concentration {
+  (colonies, divisor) = text.trim_chars(ascii_set("()")).cut_text(" ÷ ")
+  Concentration {
+    colonies: count_in(colonies).low,
+    femtoliters: femtoliters_in(divisor else panic("that can't be read")),
+  }
+}
+
+test "the step for borderline plates is a sum that a student can do" (small: [SmallPlate; 4]) {
+  step = steps(lettered(small), narrow).last() else return
+  if not step.title.starts_with("Allow for") { return }
+  (lowest, highest) = step.sum.cut_text(" to ")
+  range = Estimate { low: quotient_in(lowest), high: quotient_in(highest else lowest) }
+  expect step.outcome == "{concentration_text(range)} CFU/mL"
 }

@@ -11,7 +11,7 @@ pub view Unbroken(text: Str) {
 fn pieces(text: Str) -> List<Text> {
   var found = List<Text>()
   for word in text.split(' ') {
-    is_joined = word == "×" or word == "mL" or word == "CFU/mL"
+    is_joined = word == "×" or word.starts_with("mL") or word == "CFU/mL"
     if edit found.last() is some(last) and (is_joined or last.ends_with("×")) {
       last.add(" {word}")
     } else {

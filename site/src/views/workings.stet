@@ -26,7 +26,7 @@ pub view Workings() {
     <ol>
       for index, step in steps(bench.tallies, bench.countable) key index {
         <li>
-          <span class="title">{step.title}</span>
+          <span class="title"><Unbroken text={step.title}/></span>
           <span class="sum">
             <Unbroken text={step.sum}/>" "<strong>"= "<Unbroken text={step.outcome}/></strong>
           </span>

@@ -54,3 +54,12 @@ test "a sum wraps between its terms, and never inside one" {
     }
   }
 }
+
+test "the step for a borderline plate reads as a sum" {
+  tab = open_tab("/")
+  choose_countable(tab, 100, 100)
+  expect tab.texts(css(".workings ol li > *")) == [
+    "Allow for plate C, which may be used or left out (C would add 100 colonies in 0.1 mL × 10⁻⁴)",
+    "100 ÷ 0.00001 mL = 1.00 × 10⁷ CFU/mL",
+  ]
+}
