@@ -14,6 +14,13 @@ pub fn figure(tab: BrowserTab) -> Text { tab.texts(css(".figure strong")).join("
 pub fn doubt(tab: BrowserTab) -> Text { tab.texts(css(".doubt > span")).join(": ") }
 pub fn standings(tab: BrowserTab) -> List<Text> { tab.texts(css(".standings :is(dt, dd)")) }
 
+pub fn line_to_report(tab: BrowserTab) -> Text { tab.texts(css(".result .to-report strong")).join("") }
+
+pub fn copied_lines(tab: BrowserTab) -> List<Text> {
+  tab.click("Copy")
+  (tab.copied() else "").lines().map(line => "{line}")
+}
+
 // Returns how many questions there were.
 pub fn accept_all(tab: BrowserTab) -> Int {
   var asked = 0

@@ -5,12 +5,12 @@ import ./plate { Dilution, Microliters, Span }
 const raised_digits: List<Text> = ["⁰", "¹", "²", "³", "⁴", "⁵", "⁶", "⁷", "⁸", "⁹"]
 
 // What a reader takes each power to mean, as far as an Int goes.
-const powers: List<Text> = [
+pub const powers: List<Text> = [
   "10⁰", "10¹", "10²", "10³", "10⁴", "10⁵", "10⁶", "10⁷", "10⁸", "10⁹", "10¹⁰", "10¹¹", "10¹²",
   "10¹³", "10¹⁴", "10¹⁵", "10¹⁶", "10¹⁷", "10¹⁸",
 ]
 
-fn power_of_ten(exponent: Int) -> Text {
+pub fn power_of_ten(exponent: Int) -> Text {
   claim if 0 <= exponent < powers.size { result == powers[exponent] }
 
   sign = if exponent < 0 { "⁻" } else { "" }

@@ -4,6 +4,7 @@ import ./countable { Countable }
 import ./doubt { stated_doubt }
 import ./estimate { Pool, estimate, usable_pool }
 import ./figures { concentration_text, count_text, dilution_text, plates_text, volume_text }
+import ./reported { Reported, brackets_note }
 import ./plate { Tally, Span }
 
 pub data Step { title: Text, sum: Text, outcome: Text }
@@ -142,13 +143,26 @@ fn chance_percent(colonies: Span) -> Int {
 }
 
 // The whole of the working as plain text, for a lab notebook.
-pub fn report(title: Str, plates: [Tally], countable: Countable, unjudged: Int) -> Text {
+pub fn report(
+  title: Str,
+  plates: [Tally],
+  countable: Countable,
+  unjudged: Int,
+  reported: Reported?,
+) -> Text {
   counts = plates.map(
     plate => "Plate {plate.name}: {volume_text(plate.volume)} of {dilution_text(plate.dilution)}, {count_text(plate.count)} colonies"
   )
   sums = steps(plates, countable).map(step => "{step.title}: {step.sum} = {step.outcome}")
   heading = "{title}\nCountable range: {countable.least}–{countable.most} colonies"
-  [heading, counts.join("\n"), sums.join("\n"), caveats(plates, countable, unjudged).join("\n")]
+  line = reported.map(it => "{it.line()}\n{brackets_note}") else ""
+  [
+    heading,
+    counts.join("\n"),
+    sums.join("\n"),
+    caveats(plates, countable, unjudged).join("\n"),
+    line,
+  ]
     .filter(part => not part.is_empty())
     .join("\n\n")
 }

@@ -56,7 +56,7 @@ fn letters_where(small: [SmallPlate], is_wanted: fn(Int, Int) -> Bool) -> List<u
 }
 
 test "each plate is named once, as used, borderline or left out" (small: [SmallPlate; 4]) {
-  lines = report("", lettered(small), narrow, 0).lines()
+  lines = report("", lettered(small), narrow, 0, none).lines()
   for (opening, expected) in [
     ("Add up the colonies", letters_where(small, (low, high) => 4 <= low and high <= 11)),
     ("Allow for", letters_where(small, (low, high) => low < 4 <= high or low <= 11 < high)),

@@ -1,5 +1,5 @@
 import test_tabs { BrowserTab, css, open_tab }
-import ../helpers { accept_all, asked_about, choose_sample, counts, figure }
+import ../helpers { accept_all, asked_about, choose_sample, counts, figure, line_to_report }
 import ../lab/sample { Sample }
 
 with test_tabs
@@ -42,6 +42,7 @@ test "judging every blob rightly gives the true count" {
 
   // 331 ÷ 0.000035 mL
   expect figure(tab) == "9.46 × 10⁶"
+  expect line_to_report(tab) == "To report: 9.5 × 10⁶ CFU/mL (8.4 × 10⁶ to 1.1 × 10⁷)"
   tab.click("Check against the truth")
   expect tab.is_visible("You got 42 of 42 blobs right") and tab.count(css(".mistakes figure")) == 0
 

@@ -6,6 +6,7 @@ import ../rules/doubt { Target }
 import ../rules/figures { concentration_text, plates_text }
 import ../rules/working { proviso }
 import ./funnel { Funnel }
+import ./to_report { ToReport }
 
 const targets: List<Target> = [15, 10, 5, 0]
 
@@ -20,6 +21,7 @@ pub view Result() {
           <strong>"No estimate"</strong><small>"Every plate is left out."</small>
         </p>
       }
+      if bench.reported is some(reported) { <ToReport reported={reported}/> }
     </div>
     <Funnel/>
     <Standings/>

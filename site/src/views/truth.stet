@@ -7,6 +7,7 @@ import ../rules/estimate { usable_pool }
 import ../rules/figures { colonies_text, count_text, reads_inside, standard_text, text_beside }
 import ../rules/plate { Span }
 import ./closeup { Closeup, Pins }
+import ./to_report { ToReport }
 
 // A count that's right can still miss, since the plates hold only a random sample of the cells.
 table verdict(is_truth_in_range: Bool, is_count_right: Bool) -> Str {
@@ -27,6 +28,7 @@ pub view Truth(marked: [Marked], on.close) {
       </button>
     </header>
     if bench.range is some(range) { <Comparison range={range.whole()}/> }
+    if bench.reported is some(reported) { <ToReport reported={reported}/> }
     if not marked.is_empty() {
       <h3>
         "You got {marked.size - @mistakes.size} of {marked.size.with_noun("blob", "blobs")} right"

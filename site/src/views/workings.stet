@@ -8,7 +8,8 @@ import ./unbroken { Unbroken }
 action copy_report() {
   skip if running
 
-  if await Clipboard.write(report(bench.title, bench.tallies, bench.countable, bench.in_doubt)) {
+  text = report(bench.title, bench.tallies, bench.countable, bench.in_doubt, bench.reported)
+  if await Clipboard.write(text) {
     toasts.show("The working is copied.", kind: :success)
   } else {
     toasts.show("This browser wouldn't copy it.", kind: :error)
