@@ -12,23 +12,27 @@ pub fn Countable.has(self, colonies: Int) -> Bool {
 }
 
 // A borderline plate could end up inside the range or outside it, depending on its unjudged blobs.
+// Only a student's own plate can be unfinished or spoiled.
 pub table Standing | label: Str {
   usable           | "Used"
   borderline       | "Borderline"
   too_few          | "Left out, too few"
   too_many         | "Left out, too many"
+  unfinished       | "Left out, unfinished"
+  spoiled          | "Left out, spoiled"
 }
 
 pub fn Standing.is_left_out(self) -> Bool {
   claim result == (self != :usable and self != :borderline)
 
-  self is :too_few | :too_many
+  self is :too_few | :too_many | :unfinished | :spoiled
 }
 
 pub fn Countable.standing(self, count: Span) -> Standing {
   claim (result == :usable) == (@has(count.low) and @has(count.high))
   claim (result == :too_few) == (count.high < @least)
   claim (result == :too_many) == (count.low > @most)
+  claim result != :unfinished and result != :spoiled
 
   // A plate is never used while it might be out of range, or left out while it might be in.
   claim every colonies in count.low..=count.high {

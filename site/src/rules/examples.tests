@@ -1,4 +1,5 @@
 // Small plates for the tests of the rules.
+import ./entry { Entry, Letter }
 import ./plate { Blob, Dilution, Microliters, Plate, Tally }
 
 // The plate's first blobs are unjudged, and `unjudged` has the most that each of them could be.
@@ -20,4 +21,8 @@ pub fn tally_of(
   volume: Microliters = 100,
 ) -> Tally {
   plate_of(obvious, unjudged, dilution, volume).tally()
+}
+
+pub fn entry_of(letter: Letter, dilution: Dilution, colonies: Str, volume: Str = "0.1") -> Entry {
+  Entry { letter, dilution, volume, colonies }
 }

@@ -47,7 +47,7 @@ fn column(
 table tone(standing: Standing) -> Literal {
   :usable               => "badge success"
   :borderline           => "badge warning"
-  :too_few or :too_many => "badge"
+  else => "badge"
 }
 
 pub view Ledger() {
