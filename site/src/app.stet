@@ -30,7 +30,7 @@ view Page() {
       <Queue/>
       <Result/>
       <Ledger/>
-      <Workings/>
+      <Workings shown={bench.working}/>
     </main>
     <dialog.ConfirmDialog/>
     <toasts.ToastList/>

@@ -8,7 +8,7 @@ import ./rules/estimate { estimate }
 import ./rules/notebook { Answer, Notebook, SampleNumber, answered, last_sample }
 import ./rules/plate
 import ./rules/queue { Spot, blobs_in_doubt, next_question }
-import ./rules/reported { to_report }
+import ./rules/working { practice_working }
 
 // Earlier versions saved here, and the notebook carries on from what they left.
 live earlier = storage.slot("notebook", Notebook {})
@@ -30,7 +30,7 @@ pub live target = @saved.value.target
 pub live range = estimate(@tallies, @countable)
 pub live doubt = stated_doubt(@tallies, @countable, :whole)
 pub live is_firm = doubt.is_firm(@tallies, @countable, @target, :whole)
-pub live reported = to_report(@tallies, @countable, @target, :whole)
+pub live working = practice_working(@title, @plates, @countable, @target)
 pub live in_doubt = blobs_in_doubt(@plates, @countable)
 
 var skipped: List<Spot> = []

@@ -25,6 +25,12 @@ pub fn dilution_text(dilution: Dilution) -> Text {
 
 pub fn volume_text(volume: Microliters) -> Text { "{F64(volume) / 1000.0} mL" }
 
+// What was spread on a plate, as in "0.1 mL of 10⁻⁴".
+pub fn spread_text(volume: Microliters, dilution: Dilution) -> Text {
+  "{volume_text(volume)} "
+    + if dilution == 0 { "undiluted" } else { "of {dilution_text(dilution)}" }
+}
+
 pub fn count_text(count: Span) -> Text {
   claim result == if count.low == count.high { "{count.high}" } else { "{count.low}–{count.high}" }
 

@@ -1,11 +1,14 @@
 // The working, as a student would write it out.
 import ./concentration { Concentration, Estimate }
 import ./countable { Countable }
-import ./doubt { stated_doubt }
+import ./doubt { Target, stated_doubt }
 import ./estimate { Pool, estimate, usable_pool }
-import ./figures { concentration_text, count_text, dilution_text, plates_text, volume_text }
-import ./reported { Reported, brackets_note }
-import ./plate { Tally, Span }
+import ./figures {
+  concentration_text, count_text, dilution_text, plates_text, spread_text, volume_text,
+}
+import ./plate { Plate, Span, Tally, tallies }
+import ./queue { blobs_in_doubt }
+import ./reported { Reported, brackets_note, to_report }
 
 pub data Step { title: Text, sum: Text, outcome: Text }
 
@@ -94,16 +97,17 @@ pub fn caveats(plates: [Tally], countable: Countable, unjudged: Int) -> List<Tex
       countable.names(plates, :too_few),
     )
     + doubts(plates, countable, unjudged)
+    + luck_notes(plates, countable)
 }
 
-spec fn is_named(name: [u8], reason: [u8], notes: [Text]) -> Bool {
+pub spec fn is_named(name: [u8], reason: [u8], notes: [Text]) -> Bool {
   any note in notes {
     note.bytes.starts_with(reason) and note.bytes[reason.size..].contains(name)
   }
 }
 
 // A note that names some plates, unless there are none.
-fn naming(reason: Str, names: [Text]) -> List<Text> {
+pub fn naming(reason: Str, names: [Text]) -> List<Text> {
   claim every name in names { is_named(name, reason, result) }
 
   if names.is_empty() { [] } else { ["{reason}{plates_text(names)}."] }
@@ -117,23 +121,22 @@ pub fn proviso(plates: [Tally], countable: Countable) -> Text {
 }
 
 fn doubts(plates: [Tally], countable: Countable, unjudged: Int) -> List<Text> {
-  var notes = List<Text>()
-  if unjudged > 0 {
-    blobs = unjudged.with_noun("unjudged blob", "unjudged blobs")
-    notes.push(match stated_doubt(plates, countable, :whole) {
+  if unjudged == 0 { return [] }
+  blobs = unjudged.with_noun("unjudged blob", "unjudged blobs")
+  [
+    match stated_doubt(plates, countable, :whole) {
       some(percent) => "The range of ±{percent}% covers every answer on offer for {blobs}."
       none => "This result holds only if {proviso(plates, countable)}, which depends on {blobs}. Otherwise there will be no estimate."
-    })
-  }
+    },
+  ]
+}
 
+pub fn luck_notes(plates: [Tally], countable: Countable) -> List<Text> {
   colonies = usable_pool(plates, countable).colonies
-  if colonies.low > 0 {
-    notes.push(
-      "Which cells land on a plate is luck. That adds about ±{chance_percent(colonies)}% (19 times in 20), which no judging removes."
-    )
-  }
-
-  notes
+  if colonies.low == 0 { return [] }
+  [
+    "Which cells land on a plate is luck. That adds about ±{chance_percent(colonies)}% (19 times in 20), which no judging removes.",
+  ]
 }
 
 // A count of n varies by about √n, and 95% of counts are within 1.96 times that.
@@ -142,27 +145,43 @@ fn chance_percent(colonies: Span) -> Int {
   (196.0 / middle.sqrt()).round().to_int_clamped()
 }
 
-// The whole of the working as plain text, for a lab notebook.
-pub fn report(
-  title: Str,
-  plates: [Tally],
+pub fn count_line(plate: Tally) -> Text {
+  "Plate {plate.name}: {spread_text(plate.volume, plate.dilution)}, {count_text(plate.count)} colonies"
+}
+
+// `counts` has a line for each plate.
+pub data Working {
+  title: Text,
   countable: Countable,
-  unjudged: Int,
+  counts: List<Text>,
+  steps: List<Step>,
+  notes: List<Text>,
   reported: Reported?,
-) -> Text {
-  counts = plates.map(
-    plate => "Plate {plate.name}: {volume_text(plate.volume)} of {dilution_text(plate.dilution)}, {count_text(plate.count)} colonies"
-  )
-  sums = steps(plates, countable).map(step => "{step.title}: {step.sum} = {step.outcome}")
-  heading = "{title}\nCountable range: {countable.least}–{countable.most} colonies"
-  line = reported.map(it => "{it.line()}\n{brackets_note}") else ""
-  [
-    heading,
-    counts.join("\n"),
-    sums.join("\n"),
-    caveats(plates, countable, unjudged).join("\n"),
-    line,
-  ]
+}
+
+pub fn practice_working(
+  title: Str,
+  plates: [Plate],
+  countable: Countable,
+  target: Target,
+) -> Working {
+  counted = tallies(plates)
+  Working {
+    title,
+    countable,
+    counts: counted.map(count_line),
+    steps: steps(counted, countable),
+    notes: caveats(counted, countable, blobs_in_doubt(plates, countable)),
+    reported: to_report(counted, countable, target, :whole),
+  }
+}
+
+// The whole of the working as plain text, for a lab notebook.
+pub fn Working.text(self) -> Text {
+  heading = "{@title}\nCountable range: {@countable.least}–{@countable.most} colonies"
+  sums = @steps.map(step => "{step.title}: {step.sum} = {step.outcome}")
+  line = @reported.map(it => "{it.line()}\n{brackets_note}") else ""
+  [heading, @counts.join("\n"), sums.join("\n"), @notes.join("\n"), line]
     .filter(part => not part.is_empty())
     .join("\n\n")
 }

@@ -1,5 +1,5 @@
 import decimal
-import ./examples { tally_of }
+import ./examples { plate_of, tally_of }
 
 const usual = Countable { least: 30, most: 300 }
 
@@ -33,9 +33,9 @@ data SmallPlate { obvious: Int, doubtful: Int, dilution: Int, volume: Int }
 
 const narrow = Countable { least: 4, most: 11 }
 
-fn lettered(small: [SmallPlate]) -> List<Tally> {
-  List.filled_by(small.size, i => Tally {
-    ..tally_of(
+fn grown(small: [SmallPlate]) -> List<Plate> {
+  List.filled_by(small.size, i => Plate {
+    ..plate_of(
       small[i].obvious,
       List.filled(small[i].doubtful, 2),
       small[i].dilution,
@@ -44,6 +44,8 @@ fn lettered(small: [SmallPlate]) -> List<Tally> {
     name: "{Char(u8('P' + i))}",
   })
 }
+
+fn lettered(small: [SmallPlate]) -> List<Tally> { tallies(grown(small)) }
 
 // The plates that a sentence names. No other capital from P to S is in one.
 fn letters_in(text: Str) -> List<u8> { text.bytes.filter(byte => byte is 'P'..='S') }
@@ -56,7 +58,8 @@ fn letters_where(small: [SmallPlate], is_wanted: fn(Int, Int) -> Bool) -> List<u
 }
 
 test "each plate is named once, as used, borderline or left out" (small: [SmallPlate; 4]) {
-  lines = report("", lettered(small), narrow, 0, none).lines()
+  text = practice_working("", grown(small), narrow, 10).text()
+  lines = text.lines()
   for (opening, expected) in [
     ("Add up the colonies", letters_where(small, (low, high) => 4 <= low and high <= 11)),
     ("Allow for", letters_where(small, (low, high) => low < 4 <= high or low <= 11 < high)),

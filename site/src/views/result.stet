@@ -21,7 +21,7 @@ pub view Result() {
           <strong>"No estimate"</strong><small>"Every plate is left out."</small>
         </p>
       }
-      if bench.reported is some(reported) { <ToReport reported={reported}/> }
+      if bench.working.reported is some(reported) { <ToReport reported={reported}/> }
     </div>
     <Funnel/>
     <Standings/>

@@ -28,7 +28,7 @@ pub view Truth(marked: [Marked], on.close) {
       </button>
     </header>
     if bench.range is some(range) { <Comparison range={range.whole()}/> }
-    if bench.reported is some(reported) { <ToReport reported={reported}/> }
+    if bench.working.reported is some(reported) { <ToReport reported={reported}/> }
     if not marked.is_empty() {
       <h3>
         "You got {marked.size - @mistakes.size} of {marked.size.with_noun("blob", "blobs")} right"

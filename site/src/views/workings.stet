@@ -1,14 +1,12 @@
 // The working behind the result.
 import icons { Icon }
 import widgets/toasts
-import ../bench
-import ../rules/working { caveats, report, steps }
+import ../rules/working { Working }
 import ./unbroken { Unbroken }
 
-action copy_report() {
+action copy_report(text: Text) {
   skip if running
 
-  text = report(bench.title, bench.tallies, bench.countable, bench.in_doubt, bench.reported)
   if await Clipboard.write(text) {
     toasts.show("The working is copied.", kind: :success)
   } else {
@@ -16,16 +14,16 @@ action copy_report() {
   }
 }
 
-pub view Workings() {
+pub view Workings(shown: Working) {
   <section class="panel workings" aria-labelledby="working-title">
     <header>
       <h2 id="working-title">"The working"</h2>
-      <button class="ghost" on.click={copy_report()}>
+      <button class="ghost" on.click={copy_report(shown.text())}>
         <Icon name={icons.clipboard_copy}/>"Copy"
       </button>
     </header>
     <ol>
-      for index, step in steps(bench.tallies, bench.countable) key index {
+      for index, step in shown.steps key index {
         <li>
           <span class="title"><Unbroken text={step.title}/></span>
           <span class="sum">
@@ -35,7 +33,7 @@ pub view Workings() {
       }
     </ol>
     <ul>
-      for note in caveats(bench.tallies, bench.countable, bench.in_doubt) { <li>{note}</li> }
+      for note in shown.notes { <li>{note}</li> }
     </ul>
   </section>
 }
