@@ -64,6 +64,9 @@ main {
 .viewer { grid-area: viewer; }
 .workings { grid-area: workings; }
 .ledger { grid-area: ledger; }
+.entries { grid-area: entries; }
+
+main.own { grid-template: "entries" "result" "workings" / minmax(0, 1fr); }
 
 @media (max-width: 30rem) {
   .page { padding: 0.75rem 0.625rem 2rem; }
@@ -86,4 +89,11 @@ main {
       "viewer queue queue result"
       "ledger ledger workings workings" / minmax(0, 1.45fr) minmax(0, 0.65fr) minmax(0, 0.3fr) minmax(0, 1fr);
   }
+
+  main.own {
+    grid-template: "entries result" auto "workings result" 1fr / minmax(47rem, 2.4fr) minmax(0, 1fr);
+    align-items: start;
+  }
+
+  .own .result { position: sticky; top: 1rem; }
 }

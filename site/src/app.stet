@@ -3,35 +3,50 @@ import widgets/dialog
 import widgets/toasts
 import ./bench
 import ./keys
+import ./my_plates
 import ./views/dish { Paints }
+import ./views/entries { Entries }
 import ./views/finished { Finished, NothingCountable }
 import ./views/guide { GuideButton }
 import ./views/ledger { Ledger }
 import ./views/question { Question }
-import ./views/result { Result }
+import ./views/result { OwnResult, Result }
 import ./views/samples { SampleButtons }
 import ./views/viewer { Viewer }
 import ./views/workings { Workings }
 
 view Page() {
-  <div class="page" on.keydown={keys.press(event)}>
+  <div class="page" on.keydown={if not my_plates.is_open { keys.press(event) }}>
     <Paints/>
     <header class="masthead">
       <hgroup>
         <h1>"One Colony " <em>"or Two?"</em></h1>
         <p>
-          "How much yeast is in the sample? The obvious colonies are counted. You judge the rest."
+          "How much yeast is in the sample? "
+          if my_plates.is_open {
+            "You count your plates, and the page does the sums."
+          } else {
+            "The obvious colonies are counted. You judge the rest."
+          }
         </p>
       </hgroup>
       <div class="row"><SampleButtons/><GuideButton/></div>
     </header>
-    <main>
-      <Viewer/>
-      <Queue/>
-      <Result/>
-      <Ledger/>
-      <Workings shown={bench.working}/>
-    </main>
+    if my_plates.is_open {
+      <main class="own">
+        <Entries/>
+        <OwnResult/>
+        <Workings shown={my_plates.working}/>
+      </main>
+    } else {
+      <main>
+        <Viewer/>
+        <Queue/>
+        <Result/>
+        <Ledger/>
+        <Workings shown={bench.working}/>
+      </main>
+    }
     <dialog.ConfirmDialog/>
     <toasts.ToastList/>
   </div>

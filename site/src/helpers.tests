@@ -14,7 +14,9 @@ pub fn figure(tab: BrowserTab) -> Text { tab.texts(css(".figure strong")).join("
 pub fn doubt(tab: BrowserTab) -> Text { tab.texts(css(".doubt > span")).join(": ") }
 pub fn standings(tab: BrowserTab) -> List<Text> { tab.texts(css(".standings :is(dt, dd)")) }
 
-pub fn line_to_report(tab: BrowserTab) -> Text { tab.texts(css(".result .to-report strong")).join("") }
+pub fn line_to_report(tab: BrowserTab) -> Text {
+  tab.texts(css(".result .to-report strong")).join("")
+}
 
 pub fn copied_lines(tab: BrowserTab) -> List<Text> {
   tab.click("Copy")
@@ -36,6 +38,24 @@ pub fn choose_sample(tab: BrowserTab, typed: Str) {
   tab.click(css("button.sample"))
   tab.type(css("dialog input"), typed)
   tab.click("Open")
+}
+
+// Adds a plate, which has to get this letter, and fills it in.
+pub fn enter_plate(tab: BrowserTab, letter: Str, dilution: Str, colonies: Str, volume: Str = "0.1") {
+  tab.click("Add a plate")
+  tab.type("Plate {letter} dilution", dilution)
+  tab.type("Plate {letter} volume (mL)", volume)
+  tab.type("Plate {letter} colonies", colonies)
+}
+
+// Opens My plates, and enters a series that has too many on plate A and too few on plate E.
+pub fn enter_series(tab: BrowserTab) {
+  tab.click("My plates")
+  for (letter, dilution, colonies) in [
+    ("A", "10⁻³", "TNTC"), ("B", "10⁻⁴", "232"), ("C", "10⁻⁴", "244"), ("D", "10⁻⁵", "33"), ("E", "10⁻⁵", "28"),
+  ] {
+    enter_plate(tab, letter, dilution, colonies)
+  }
 }
 
 pub fn click_plate(tab: BrowserTab, point: Point) {

@@ -45,9 +45,13 @@ fn column(
 }
 
 table tone(standing: Standing) -> Literal {
-  :usable               => "badge success"
-  :borderline           => "badge warning"
-  else => "badge"
+  :usable     => "badge success"
+  :borderline => "badge warning"
+  else        => "badge"
+}
+
+pub view StandingBadge(standing: Standing) {
+  <span class={tone(standing)}>{standing.label}</span>
 }
 
 pub view Ledger() {
@@ -72,7 +76,7 @@ pub view Ledger() {
     <data_table.Table table={@table} label="Counts by plate">
       view cell(entry, field) {
         match field {
-          "standing" => <span class={tone(entry.standing)}>{entry.standing.label}</span>
+          "standing" => <StandingBadge standing={entry.standing}/>
           "colonies" => <strong>{entry.colonies}</strong>
           else => "{@table.cell_text(entry, field)}"
         }
@@ -81,7 +85,7 @@ pub view Ledger() {
   </section>
 }
 
-view RangeChoice() {
+pub view RangeChoice() {
   var range = Range { low: bench.countable.least, high: bench.countable.most }
 
   // The range can also be changed in another tab.

@@ -3,8 +3,9 @@ p { margin: 0; }
 
 .figure { display: grid; }
 
+/* Plates that are far apart can make a very long range, which is set smaller. */
 .figure strong {
-  font-size: min(2.25rem, 10.5cqi);
+  font-size: min(2.25rem, 10.5cqi, 170cqi / var(--characters, 1));
   font-variant-numeric: tabular-nums;
   line-height: 1.2;
   letter-spacing: -0.02em;

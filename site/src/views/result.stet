@@ -1,9 +1,12 @@
 // The concentration as it stands, and how much doubt is left in it.
 import ../bench
+import ../my_plates
 import ../rules/concentration { Estimate }
 import ../rules/countable { Standing }
 import ../rules/doubt { Target }
 import ../rules/figures { concentration_text, plates_text }
+import ../rules/own_plates
+import ../rules/plate { Tally }
 import ../rules/working { proviso }
 import ./funnel { Funnel }
 import ./to_report { ToReport }
@@ -16,51 +19,97 @@ pub view Result() {
     <div role="status">
       if bench.range is some(range) {
         <Figure range={range}/>
+        <Doubt
+          is_firm={bench.is_firm}
+          percent={bench.doubt}
+          source={bench.in_doubt.with_noun("unjudged blob", "unjudged blobs")}
+          plates={bench.tallies}
+        />
       } else {
-        <p class="figure">
-          <strong>"No estimate"</strong><small>"Every plate is left out."</small>
-        </p>
+        <NoEstimate reason="Every plate is left out."/>
       }
       if bench.working.reported is some(reported) { <ToReport reported={reported}/> }
     </div>
     <Funnel/>
-    <Standings/>
-    <TargetChoice/>
+    <dl class="standings">
+      for standing in Standing.all {
+        <Named standing={standing} names={bench.countable.names(bench.tallies, standing)}/>
+      }
+    </dl>
+    <TargetChoice label="Stop asking at"/>
+  </section>
+}
+
+pub view OwnResult() {
+  live doubtful = own_plates.in_doubt(my_plates.tallies, bench.countable)
+
+  <section class="panel result" aria-labelledby="result-title">
+    <h2 id="result-title">"Yeast in the sample"</h2>
+    <div role="status">
+      if my_plates.range is some(range) {
+        <Figure range={range}/>
+        <Doubt
+          is_firm={my_plates.is_firm}
+          percent={my_plates.doubt}
+          source={@doubtful.size.with_noun("doubtful count", "doubtful counts")}
+          plates={my_plates.tallies}
+        />
+      } else if my_plates.entries.is_empty() {
+        <NoEstimate reason="Add a plate to begin."/>
+      } else {
+        <NoEstimate reason="Every plate is left out."/>
+      }
+      if my_plates.working.reported is some(reported) { <ToReport reported={reported}/> }
+    </div>
+    <dl class="standings">
+      for standing in Standing.all {
+        <Named
+          standing={standing}
+          names={own_plates.names(my_plates.entries, bench.countable, standing)}
+        />
+      }
+    </dl>
+    <TargetChoice label="Call it firm at"/>
   </section>
 }
 
 view Figure(range: Estimate) {
+  live text = concentration_text(range)
+
   <p class="figure">
-    <strong>{concentration_text(range)}</strong>
+    <strong style.--characters="{@text.char_count()}">{@text}</strong>
     <small>"colony-forming units (CFU) per mL"</small>
   </p>
+}
+
+view NoEstimate(reason: Str) {
+  <p class="figure"><strong>"No estimate"</strong><small>{reason}</small></p>
+}
+
+// `source` is what the doubt comes from.
+view Doubt(is_firm: Bool, percent: Int?, source: Str, plates: [Tally]) {
   <p class="doubt">
-    if bench.is_firm {
+    if is_firm {
       <span class="badge success">"Firm"</span>
     } else {
       <span class="badge warning">"Not firm yet"</span>
     }
-    if bench.doubt is some(percent) {
-      <span>"±{percent}% from {bench.in_doubt.with_noun("unjudged blob", "unjudged blobs")}"</span>
+    if percent is some(stated) {
+      <span>"±{stated}% from {source}"</span>
     } else {
-      <span>"Only if {proviso(bench.tallies, bench.countable)}"</span>
+      <span>"Only if {proviso(plates, bench.countable)}"</span>
     }
   </p>
 }
 
-view Standings() {
-  <dl class="standings">
-    for standing in Standing.all {
-      names = bench.countable.names(bench.tallies, standing)
-      if names.is_empty() { continue }
-      <div><dt>{standing.label}</dt><dd>{plates_text(names)}</dd></div>
-    }
-  </dl>
+view Named(standing: Standing, names: [Text]) {
+  if names.is_empty() { return }
+  <div><dt>{standing.label}</dt><dd>{plates_text(names)}</dd></div>
 }
 
-view TargetChoice() {
+view TargetChoice(label: Str) {
   <div class="target">
-    <span id="target-label">"Stop asking at"</span>
+    <span id="target-label">{label}</span>
     <div class="segmented" role="group" aria-labelledby="target-label">
       for percent in targets {
         <button aria-pressed={percent == bench.target} on.click={bench.set_target(percent)}>

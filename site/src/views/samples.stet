@@ -1,7 +1,8 @@
-// Choosing a sample, and starting one over.
+// Choosing a sample or My plates, and starting either over.
 import icons { Icon }
 import widgets/dialog { Dialog }
 import ../bench
+import ../my_plates
 import ../rules/notebook { SampleNumber, last_sample }
 
 action start_over() {
@@ -19,14 +20,48 @@ action start_over() {
   }
 }
 
+action start_my_plates_over() {
+  skip if running
+
+  plates = my_plates.entries.size.with_noun("plate", "plates")
+  if await dialog.confirm(
+    "Start My plates over?",
+    detail: "This clears your {plates}. Your practice answers are kept.",
+    accept: "Clear plates",
+    is_destructive: true,
+  ) {
+    my_plates.clear()
+  }
+}
+
 pub view SampleButtons() {
+  <div class="segmented" role="group" aria-label="Which plates">
+    <button aria-pressed={not my_plates.is_open} on.click={my_plates.set_open(false)}>
+      "Practice"
+    </button>
+    <button aria-pressed={my_plates.is_open} on.click={my_plates.set_open(true)}>
+      "My plates"
+    </button>
+  </div>
+  if my_plates.is_open {
+    <StartOver disabled={my_plates.entries.is_empty()} on.click={start_my_plates_over()}/>
+  } else {
+    <SampleChoice/>
+    <StartOver disabled={bench.answers.is_empty()} on.click={start_over()}/>
+  }
+}
+
+view StartOver(...button) {
+  <button class="ghost" ...>
+    <Icon name={icons.rotate_ccw}/><span class="word">"Start over"</span>
+  </button>
+}
+
+view SampleChoice() {
   var is_choosing = false
 
   <button class="sample" on.click={@is_choosing = true}>
     <Icon name={icons.flask_conical}/>{bench.title}<Icon name={icons.chevron_down}/>
-  </button>
-  <button class="ghost" disabled={bench.answers.is_empty()} on.click={start_over()}>
-    <Icon name={icons.rotate_ccw}/><span class="word">"Start over"</span>
   </button>
   if @is_choosing { <Chooser on.close={@is_choosing = false}/> }
 }

@@ -7,3 +7,4 @@
 }
 
 small { font-size: 0.8125rem; color: var(--muted-foreground); }
+.brackets { display: inline-block; }

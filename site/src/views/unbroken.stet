@@ -11,7 +11,7 @@ pub view Unbroken(text: Str) {
 fn pieces(text: Str) -> List<Text> {
   var found = List<Text>()
   for word in text.split(' ') {
-    is_joined = word == "×" or word.starts_with("mL") or word == "CFU/mL"
+    is_joined = word == "×" or word.starts_with("mL")
     if edit found.last() is some(last) and (is_joined or last.ends_with("×")) {
       last.add(" {word}")
     } else {
@@ -23,4 +23,4 @@ fn pieces(text: Str) -> List<Text> {
 }
 
 expect pieces("0.2 mL × 10⁻⁴ + 1 mL × 10⁰") == ["0.2 mL × 10⁻⁴", "+", "1 mL × 10⁰"]
-expect pieces("= 2.42 × 10⁷ CFU/mL") == ["=", "2.42 × 10⁷ CFU/mL"]
+expect pieces("= 2.42 × 10⁷ CFU/mL") == ["=", "2.42 × 10⁷", "CFU/mL"]

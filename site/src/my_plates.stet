@@ -1,0 +1,26 @@
+// The plates that the student has entered, and what they come to. The countable range and the
+// target are the bench's.
+import storage
+import ./bench
+import ./rules/doubt { stated_doubt }
+import ./rules/entry { Letter }
+import ./rules/estimate { estimate }
+import ./rules/logbook { Change, Logbook }
+import ./rules/own_plates { own_working }
+
+live saved = storage.slot("my-plates", Logbook(), area: :unsent)
+
+pub live is_open = @saved.value.is_open
+pub live entries = @saved.value.entries
+pub live tallies = own_plates.tallies(@entries)
+pub live range = estimate(@tallies, bench.countable)
+pub live doubt = stated_doubt(@tallies, bench.countable, :exact)
+pub live is_firm = doubt.is_firm(@tallies, bench.countable, bench.target, :exact)
+pub live working = own_working(@entries, bench.countable, bench.target)
+
+pub fn set_open(is_wanted: Bool) { @saved.change(book => book.is_open = is_wanted) }
+
+pub fn add() -> Letter? { @saved.change(book => book.add()) }
+pub fn remove(letter: Letter) { @saved.change(book => book.remove(letter)) }
+pub fn change(letter: Letter, made: Change) { @saved.change(book => book.change(letter, made)) }
+pub fn clear() { @saved.change(book => book.start_over()) }

@@ -1,0 +1,11 @@
+header { display: flex; flex-wrap: wrap; gap: 0.5rem 1.5rem; align-items: center; justify-content: space-between; }
+p { margin: 0; }
+footer { display: flex; flex-wrap: wrap; gap: 0.5rem 1rem; align-items: center; }
+
+.entries :global(tr) { --row-background: var(--card); }
+.entries :global(thead th) { background: var(--card); }
+.entries :global(tbody :is(th, td)) { vertical-align: baseline; }
+
+.field { display: grid; gap: 0.125rem; }
+.problem { color: var(--destructive); }
+.problem:empty { display: none; }

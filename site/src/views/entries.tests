@@ -1,0 +1,163 @@
+import test_tabs { BrowserTab, css, open_tab }
+import ../helpers {
+  choose_countable, copied_lines, doubt, enter_plate, enter_series, figure, line_to_report,
+  standings,
+}
+
+with test_tabs
+
+fn letters(tab: BrowserTab) -> Text { tab.texts(css(".entries tbody strong")).join("") }
+fn problems(tab: BrowserTab) -> List<Text> { tab.texts(css(".problem:not(:empty)")) }
+
+test "My plates starts empty, and a new plate has nothing filled in" {
+  tab = open_tab("/")
+  tab.click("My plates")
+  expect tab.is_visible("There are no plates yet.") and figure(tab) == "No estimate"
+  expect tab.count(css(".viewer, .funnel, .queue")) == 0 and tab.is_disabled("Start over")
+
+  tab.click("Add a plate")
+  expect tab.value("Plate A volume (mL)") == "" and tab.value("Plate A colonies") == ""
+  expect problems(tab) == ["Choose the dilution.", "Give the volume.", "Give the count."]
+  expect standings(tab) == ["Left out, unfinished", "plate A"] and figure(tab) == "No estimate"
+}
+
+test "a series comes to a line to report, by the countable range that's chosen" {
+  tab = open_tab("/")
+  enter_series(tab)
+  expect tab.texts(css(".entries .badge"))
+    == ["Left out, too many", "Used", "Used", "Used", "Left out, too few"]
+  expect standings(tab) == [
+    "Used", "plates B, C and D", "Left out, too few", "plate E", "Left out, too many", "plate A",
+  ]
+  expect tab.texts(css(".workings .sum")) == [
+    "232 + 244 + 33 = 509",
+    "0.1 mL × 10⁻⁴ + 0.1 mL × 10⁻⁴ + 0.1 mL × 10⁻⁵ = 0.000021 mL",
+    "509 ÷ 0.000021 mL = 2.42 × 10⁷ CFU/mL",
+  ]
+  line = "To report: 2.4 × 10⁷ CFU/mL (2.2 × 10⁷ to 2.7 × 10⁷)"
+  expect figure(tab) == "2.42 × 10⁷" and doubt(tab) == "Firm: ±0% from 0 doubtful counts"
+  expect line_to_report(tab) == line and copied_lines(tab).has(line) and problems(tab).is_empty()
+
+  choose_countable(tab, 25, 250)
+  expect standings(tab)[..2] == ["Used", "plates B, C, D and E"] and figure(tab) == "2.44 × 10⁷"
+}
+
+test "a borderline plate leaves nothing to report" {
+  tab = open_tab("/")
+  enter_series(tab)
+  tab.type("Plate E colonies", "28-31")
+  expect standings(tab)[2..4] == ["Borderline", "plate E"]
+  expect figure(tab) == "2.42–2.46 × 10⁷"
+    and doubt(tab) == "Not firm yet: ±1% from 1 doubtful count"
+  expect tab.texts(css(".workings .sum"))[3]
+    == "(509 ÷ 0.000021 mL) to (540 ÷ 0.000022 mL) = 2.42–2.46 × 10⁷ CFU/mL"
+  expect line_to_report(tab) == "" and not copied_lines(tab).join("").contains("To report")
+}
+
+test "a bad entry is explained beside its field, leaves its plate out and outlasts a reload" {
+  set_time_limit(120s)
+  tab = open_tab("/")
+  enter_series(tab)
+  for (field, label, good, bad) in [
+    ("colonies", "Plate D colonies", "33", ""),
+    ("colonies", "Plate D colonies", "33", "33.5"),
+    ("colonies", "Plate D colonies", "33", "-3"),
+    ("colonies", "Plate D colonies", "33", "40-35"),
+    ("colonies", "Plate D colonies", "33", "10000"),
+    ("volume", "Plate D volume (mL)", "0.1", ""),
+    ("volume", "Plate D volume (mL)", "0.1", "0"),
+    ("volume", "Plate D volume (mL)", "0.1", "0.0005"),
+    ("volume", "Plate D volume (mL)", "0.1", "1.5"),
+  ] {
+    tab.type(label, bad)
+    expect problems(tab).size == 1 and problems(tab) == tab.texts(css("#{field}-3-problem"))
+    expect tab.attribute(label, "aria-describedby") == "{field}-3-problem"
+    expect standings(tab)[6..] == ["Left out, unfinished", "plate D"]
+      and figure(tab) == "2.38 × 10⁷"
+    shown = tab.texts(css("main"))
+    tab.reload()
+    expect tab.texts(css("main")) == shown and tab.value(label) == bad
+    expect copied_lines(tab).has("Left out as unfinished: plate D.")
+    tab.type(label, good)
+    expect figure(tab) == "2.42 × 10⁷"
+  }
+
+  tab.type("Plate D dilution", "Choose")
+  expect problems(tab) == ["Choose the dilution."] and figure(tab) == "2.38 × 10⁷"
+}
+
+test "plates keep their letters when one is removed, and the next takes its place" {
+  tab = open_tab("/")
+  enter_series(tab)
+  tab.double_click("Remove plate B")
+  expect letters(tab) == "ACDE" and tab.value("Plate C colonies") == "244"
+  tab.click("Add a plate")
+  expect letters(tab) == "ABCDE" and tab.value("Plate B colonies") == ""
+  expect standings(tab)[6..] == ["Left out, unfinished", "plate B"]
+}
+
+test "a spoiled plate is left out while it's marked" {
+  tab = open_tab("/")
+  enter_series(tab)
+  tab.click("Plate D spoiled")
+  expect standings(tab)[6..] == ["Left out, spoiled", "plate D"] and figure(tab) == "2.38 × 10⁷"
+  expect copied_lines(tab).has("Left out as spoiled: plate D.")
+  tab.click("Plate D spoiled")
+  expect figure(tab) == "2.42 × 10⁷"
+}
+
+test "the smallest and the largest results are written rightly" {
+  tab = open_tab("/")
+  tab.click("My plates")
+  for (letter, colonies) in [("A", "30"), ("B", "32"), ("C", "33")] {
+    enter_plate(tab, letter, "Undiluted", colonies, volume: "1")
+  }
+
+  expect figure(tab) == "32" and line_to_report(tab) == "To report: 32 CFU/mL (25 to 39)"
+
+  tab.click("Start over")
+  tab.click("Clear plates")
+  enter_plate(tab, "A", "10⁻⁸", "300", volume: "0.001")
+  expect figure(tab) == "3.00 × 10¹³"
+  expect line_to_report(tab) == "To report: 3.0 × 10¹³ CFU/mL (2.6 × 10¹³ to 3.4 × 10¹³)"
+
+  tab.click("Remove plate A")
+  enter_plate(tab, "A", "10⁻⁴", "199", volume: "0.2")
+  expect figure(tab) == "9.95 × 10⁶"
+  expect line_to_report(tab) == "To report: 1.0 × 10⁷ CFU/mL (8.5 × 10⁶ to 1.2 × 10⁷)"
+}
+
+test "twelve borderline plates give a range with no ±, and there's no thirteenth" {
+  tab = open_tab("/")
+  tab.click("My plates")
+  for letter in "ABCDEFGHIJKL".chars { enter_plate(tab, "{letter}", "10⁻⁴", "25-35") }
+  expect figure(tab) == "3.00–3.50 × 10⁶" and tab.is_disabled("Add a plate")
+  expect doubt(tab)
+    == "Not firm yet: Only if one of plates A, B, C, D, E, F, G, H, I, J, K and L turns out countable"
+}
+
+test "it fits a phone, a tablet and a laptop, even with the longest range and the longest words" {
+  set_time_limit(120s)
+  tab = open_tab("/")
+  tab.click("My plates")
+  enter_plate(tab, "A", "Undiluted", "5-35", volume: "0.03")
+  enter_plate(tab, "B", "10⁻⁸", "290-9999", volume: "0.001")
+  enter_plate(tab, "C", "Choose", "33.5", volume: "0.1234")
+  expect figure(tab) == "1.00–30000000000.00 × 10³"
+  var spilled = List<Text>()
+  for width in [320, 390, 600, 700, 740, 770, 900, 1090, 1400] {
+    tab.resize(width, 800)
+    for part in [
+      "html",
+      ".entries",
+      ".entries div:has(> table)",
+      ".result",
+      ".figure",
+      ".workings",
+    ] {
+      if tab.overflows_horizontally(css(part)) { spilled.push("{part} at {width}") }
+    }
+  }
+
+  expect spilled == []
+}
