@@ -6,6 +6,7 @@ import ./estimate { usable_pool }
 import ./figures { plates_text, spread_text }
 import ./plate { Tally }
 import ./reported { to_report }
+import ./second_look { warning }
 import ./working { Working, count_line, is_named, luck_notes, naming, proviso, steps }
 
 // The plates that have a count, which are all that the sums see.
@@ -97,6 +98,7 @@ pub fn own_working(entries: [Entry], countable: Countable, target: Target) -> Wo
     counts: entries.map(entry => entry_line(entry, countable)),
     steps: steps(plates, countable),
     notes: left_out(entries, countable) + doubts(plates, countable) + luck_notes(plates, countable),
+    warning: warning(plates, countable),
     reported: to_report(plates, countable, target, :exact),
   }
 }

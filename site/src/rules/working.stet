@@ -156,6 +156,7 @@ pub data Working {
   counts: List<Text>,
   steps: List<Step>,
   notes: List<Text>,
+  warning: Text? = none,
   reported: Reported?,
 }
 
@@ -181,7 +182,7 @@ pub fn Working.text(self) -> Text {
   heading = "{@title}\nCountable range: {@countable.least}–{@countable.most} colonies"
   sums = @steps.map(step => "{step.title}: {step.sum} = {step.outcome}")
   line = @reported.map(it => "{it.line()}\n{brackets_note}") else ""
-  [heading, @counts.join("\n"), sums.join("\n"), @notes.join("\n"), line]
+  [heading, @counts.join("\n"), sums.join("\n"), @notes.join("\n"), @warning else "", line]
     .filter(part => not part.is_empty())
     .join("\n\n")
 }

@@ -7,6 +7,8 @@ import ../helpers {
 with test_tabs
 
 fn letters(tab: BrowserTab) -> Text { tab.texts(css(".entries tbody strong")).join("") }
+fn to_look_at(tab: BrowserTab) -> List<Text> { tab.texts(css(".look-again strong")) }
+fn warnings(tab: BrowserTab) -> List<Text> { tab.texts(css(".result .alert")) }
 fn problems(tab: BrowserTab) -> List<Text> { tab.texts(css(".problem:not(:empty)")) }
 
 test "My plates starts empty, and a new plate has nothing filled in" {
@@ -37,6 +39,7 @@ test "a series comes to a line to report, by the countable range that's chosen" 
   line = "To report: 2.4 × 10⁷ CFU/mL (2.2 × 10⁷ to 2.7 × 10⁷)"
   expect figure(tab) == "2.42 × 10⁷" and doubt(tab) == "Firm: ±0% from 0 doubtful counts"
   expect line_to_report(tab) == line and copied_lines(tab).has(line) and problems(tab).is_empty()
+  expect warnings(tab).is_empty() and to_look_at(tab).is_empty()
 
   choose_countable(tab, 25, 250)
   expect standings(tab)[..2] == ["Used", "plates B, C, D and E"] and figure(tab) == "2.44 × 10⁷"
@@ -46,7 +49,7 @@ test "a borderline plate leaves nothing to report" {
   tab = open_tab("/")
   enter_series(tab)
   tab.type("Plate E colonies", "28-31")
-  expect standings(tab)[2..4] == ["Borderline", "plate E"]
+  expect standings(tab)[2..4] == ["Borderline", "plate E"] and to_look_at(tab) == ["plate E"]
   expect figure(tab) == "2.42–2.46 × 10⁷"
     and doubt(tab) == "Not firm yet: ±1% from 1 doubtful count"
   expect tab.texts(css(".workings .sum"))[3]
@@ -106,6 +109,34 @@ test "a spoiled plate is left out while it's marked" {
   expect figure(tab) == "2.42 × 10⁷"
 }
 
+test "plates that disagree are named, on the page and in Copy, until one is marked spoiled" {
+  tab = open_tab("/")
+  enter_series(tab)
+  tab.type("Plate D dilution", "10⁻⁶")
+  warning = "Plates B and D disagree: D gives more than twice the concentration that B does. Check for a mislabeled tube. Both are still in the sum."
+  expect figure(tab) == "2.53 × 10⁷"
+    and warnings(tab) == [warning]
+    and copied_lines(tab).has(warning)
+
+  tab.click("Plate D spoiled")
+  expect warnings(tab).is_empty() and not copied_lines(tab).has(warning)
+  expect line_to_report(tab) == "To report: 2.4 × 10⁷ CFU/mL (2.1 × 10⁷ to 2.6 × 10⁷)"
+}
+
+test "the widest count is to be looked at again, until the target allows for it" {
+  tab = open_tab("/")
+  tab.click("My plates")
+  enter_plate(tab, "A", "10⁻⁷", "40-60")
+  enter_plate(tab, "B", "10⁻⁷", "90-105", volume: "0.2")
+  expect figure(tab) == "4.33–5.50 × 10⁹"
+    and doubt(tab) == "Not firm yet: ±12% from 2 doubtful counts"
+  expect to_look_at(tab) == ["plate A"] and line_to_report(tab) == ""
+
+  tab.click("±15%")
+  expect doubt(tab).starts_with("Firm: ±12%") and to_look_at(tab).is_empty()
+  expect line_to_report(tab) == "To report: 4.9 × 10⁹ CFU/mL (3.5 × 10⁹ to 6.4 × 10⁹)"
+}
+
 test "the smallest and the largest results are written rightly" {
   tab = open_tab("/")
   tab.click("My plates")
@@ -132,6 +163,7 @@ test "twelve borderline plates give a range with no ±, and there's no thirteent
   tab.click("My plates")
   for letter in "ABCDEFGHIJKL".chars { enter_plate(tab, "{letter}", "10⁻⁴", "25-35") }
   expect figure(tab) == "3.00–3.50 × 10⁶" and tab.is_disabled("Add a plate")
+  expect to_look_at(tab) == ["plate A"]
   expect doubt(tab)
     == "Not firm yet: Only if one of plates A, B, C, D, E, F, G, H, I, J, K and L turns out countable"
 }
