@@ -18,7 +18,9 @@ pub live range = estimate(@tallies, bench.countable)
 pub live doubt = stated_doubt(@tallies, bench.countable, :exact)
 pub live is_firm = doubt.is_firm(@tallies, bench.countable, bench.target, :exact)
 pub live working = own_working(@entries, bench.countable, bench.target)
-pub live to_look_at = look_again(@tallies, bench.countable, bench.target).map(place => @tallies[place].name)
+
+pub live to_look_at =
+  look_again(@tallies, bench.countable, bench.target).map(place => @tallies[place].name)
 
 pub fn set_open(is_wanted: Bool) { @saved.change(book => book.is_open = is_wanted) }
 

@@ -68,6 +68,10 @@ view Guide() {
   <p>
     "A sparse plate is mostly luck, and on a crowded one the colonies run together, so the usual rule is to count plates with 30 to 300. A borderline plate could still end up on either side of that, so its blobs go to the front of the queue."
   </p>
+  <h3>"Your own plates"</h3>
+  <p>
+    "My plates does the same sums for real plates that you've counted. There and in practice, a firm estimate comes with a line for your lab report, whose brackets allow for the luck of which cells landed on the plates as well as for the doubtful blobs."
+  </p>
 }
 
 view Specimen(name: Str, clue: Str, specks: [Speck]) {

@@ -1,0 +1,128 @@
+import test_tabs { BrowserTab, css, open_tab }
+import ./helpers {
+  asked_about, choose_countable, counts, enter_plate, enter_series, figure, standings,
+}
+
+with test_tabs
+
+// As the page saved them before it had My plates.
+const three_answers = `{"sample":1,"answers":[{"sample":1,"spot":{"plate":3,"blob":2},"colonies":4},{"sample":1,"spot":{"plate":1,"blob":0},"colonies":2},{"sample":1,"spot":{"plate":2,"blob":8},"colonies":0}],"target":10,"countable":{"least":30,"most":300}}`
+
+fn practiced_tab() -> BrowserTab {
+  tab = open_tab("/")
+  tab.store(:unsent, "notebook", three_answers)
+  tab.reload()
+  tab
+}
+
+fn entered(tab: BrowserTab) -> List<Text> {
+  ["A", "B", "C", "D", "E"].map(letter => tab.value("Plate {letter} colonies"))
+}
+
+test "nothing that's done in My plates changes a practice answer" {
+  tab = practiced_tab()
+  (question, before) = (asked_about(tab), counts(tab))
+  enter_series(tab)
+  tab.focus("Add a plate")
+  for key in ["2", "b", "s", "n", "u"] {
+    tab.press(key)
+    expect tab.stored(:unsent, "notebook") == three_answers
+  }
+
+  // A skip or a pick would show only before a reload.
+  tab.click("Practice")
+  expect asked_about(tab) == question
+  tab.click("My plates")
+
+  tab.reload()
+  for shown in [tab, open_tab("/")] {
+    expect entered(shown) == ["TNTC", "232", "244", "33", "28"] and figure(shown) == "2.42 × 10⁷"
+  }
+
+  tab.click("Start over")
+  tab.click("Cancel")
+  expect figure(tab) == "2.42 × 10⁷"
+  tab.click("Start over")
+  tab.click("Clear plates")
+  expect tab.is_visible("There are no plates yet.")
+  tab.click("Practice")
+  expect tab.is_visible("3 answers so far") and counts(tab) == before
+}
+
+test "nothing that's done in practice changes My plates" {
+  tab = practiced_tab()
+  enter_series(tab)
+  tab.click("Practice")
+  tab.press("2")
+  expect tab.is_visible("4 answers so far")
+  tab.click("Start over")
+  tab.click("Clear answers")
+  expect tab.is_visible("0 answers so far")
+  tab.click("My plates")
+  expect entered(tab) == ["TNTC", "232", "244", "33", "28"] and figure(tab) == "2.42 × 10⁷"
+}
+
+test "the countable range and the target are shared with practice" {
+  tab = open_tab("/")
+  tab.click("±5%")
+  tab.click("My plates")
+  expect tab.texts(css(".target [aria-pressed=true]")) == ["±5%"]
+  choose_countable(tab, 25, 250)
+  tab.click("Practice")
+  expect tab.is_visible("25–250 colonies")
+}
+
+test "My plates is saved where a browser that's killed won't lose it" {
+  tab = open_tab("/")
+  enter_series(tab)
+  expect tab.stored_keys(:unsent) == ["my-plates"] and tab.stored_keys(:local).is_empty()
+}
+
+test "two tabs work on the same plates" {
+  (left, right) = (open_tab("/"), open_tab("/"))
+  left.click("My plates")
+  enter_plate(right, "A", "10⁻⁴", "100")
+  enter_plate(left, "B", "10⁻⁴", "120")
+  left.type("Plate A colonies", "60")
+  right.type("Plate A volume (mL)", "0.05")
+  right.type("Plate B dilution", "10⁻⁵")
+  left.click("Plate B spoiled")
+  for tab in [left, right] {
+    expect tab.value("Plate A colonies") == "60" and tab.value("Plate A volume (mL)") == "0.05"
+    expect tab.value("Plate B dilution") == "5" and tab.is_checked("Plate B spoiled")
+    expect figure(tab) == "1.20 × 10⁷"
+  }
+
+  right.click("Practice")
+  expect asked_about(left) == "Plate D, blob 3"
+}
+
+test "a question about starting over keeps its meaning when another tab switches" {
+  left = practiced_tab()
+  enter_series(left)
+  left.click("Start over")
+  open_tab("/").click("Practice")
+  left.click("Clear plates")
+  expect left.is_visible("3 answers so far")
+}
+
+test "a keyboard alone can enter a plate, spoil it and remove it" {
+  tab = open_tab("/")
+  tab.press_in("My plates", "enter")
+  expect tab.is_focused("My plates")
+  tab.press_in("Add a plate", "enter")
+  expect tab.is_focused("Plate A dilution")
+  for key in ["down", "down", "tab", ".", "5", "tab", "4", "0", "-", "4", "4"] { tab.press(key) }
+  expect figure(tab) == "800–880"
+  for key in ["tab", "space"] { tab.press(key) }
+  expect standings(tab) == ["Left out, spoiled", "plate A"]
+  for key in ["tab", "enter"] { tab.press(key) }
+  expect tab.is_visible("There are no plates yet.") and tab.is_focused(css(".entries"))
+}
+
+test "random use never breaks My plates" {
+  set_time_limit(120s)
+  tab = open_tab("/")
+  enter_series(tab)
+  tab.run_random_steps(60)
+}
