@@ -41,7 +41,13 @@ pub fn choose_sample(tab: BrowserTab, typed: Str) {
 }
 
 // Adds a plate, which has to get this letter, and fills it in.
-pub fn enter_plate(tab: BrowserTab, letter: Str, dilution: Str, colonies: Str, volume: Str = "0.1") {
+pub fn enter_plate(
+  tab: BrowserTab,
+  letter: Str,
+  dilution: Str,
+  colonies: Str,
+  volume: Str = "0.1",
+) {
   tab.click("Add a plate")
   tab.type("Plate {letter} dilution", dilution)
   tab.type("Plate {letter} volume (mL)", volume)
@@ -52,7 +58,8 @@ pub fn enter_plate(tab: BrowserTab, letter: Str, dilution: Str, colonies: Str, v
 pub fn enter_series(tab: BrowserTab) {
   tab.click("My plates")
   for (letter, dilution, colonies) in [
-    ("A", "10⁻³", "TNTC"), ("B", "10⁻⁴", "232"), ("C", "10⁻⁴", "244"), ("D", "10⁻⁵", "33"), ("E", "10⁻⁵", "28"),
+    ("A", "10⁻³", "TNTC"), ("B", "10⁻⁴", "232"), ("C", "10⁻⁴", "244"), ("D", "10⁻⁵", "33"),
+    ("E", "10⁻⁵", "28"),
   ] {
     enter_plate(tab, letter, dilution, colonies)
   }

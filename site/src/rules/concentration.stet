@@ -17,6 +17,20 @@ pub fn Concentration.is_at_most(self, other: Concentration) -> Bool {
   i128(@colonies) * other.femtoliters <= i128(other.colonies) * @femtoliters
 }
 
+// If a ÷ b is at most c ÷ d, and that's at most e ÷ f, then the first is at most the last.
+pub proof fn fractions_chain(a: Int, b: Int, c: Int, d: Int, e: Int, f: Int) {
+  require b >= 1 and d >= 1 and f >= 1
+  claim if a * d <= c * b and c * f <= e * d { a * f <= e * b }
+  claim if a * d <= c * b and c * f < e * d { a * f < e * b }
+  claim if a * d < c * b and c * f <= e * d { a * f < e * b }
+}
+
+pub proof fn order_chains(a: Concentration, b: Concentration, c: Concentration) {
+  claim if a.is_at_most(b) and b.is_at_most(c) { a.is_at_most(c) }
+
+  fractions_chain(a.colonies, a.femtoliters, b.colonies, b.femtoliters, c.colonies, c.femtoliters)
+}
+
 // These three give whole CFU per milliliter.
 pub fn Concentration.rounded_down(self) -> Int {
   claim result * @femtoliters <= @colonies * 1_000_000_000_000 < (result + 1) * @femtoliters

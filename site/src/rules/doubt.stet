@@ -1,5 +1,5 @@
 // How much doubt is left in an estimate, and whether that's little enough.
-import ./concentration { Concentration, Estimate }
+import ./concentration { Concentration, Estimate, fractions_chain }
 import ./countable { Countable }
 import ./estimate {
   could_end_as, covers_every_outcome, estimate, total_colonies, total_femtoliters,
@@ -67,6 +67,64 @@ spec fn Precision.finds_near(
   is_near(colonies * 1_000_000_000_000 / femtoliters, 1_000_000_000_000, @ends(range), percent)
 }
 
+// Whatever a range holds is as near its middle as its ends are.
+proof fn held_is_near(colonies: Int, femtoliters: Int, range: Estimate, percent: Int) {
+  require femtoliters >= 1 and range.holds(colonies, femtoliters) and is_within(range, percent)
+  claim is_near(colonies, femtoliters, range, percent)
+
+  outcome = colonies * range.low.femtoliters * range.high.femtoliters
+  low = range.low.colonies * range.high.femtoliters * femtoliters
+  high = range.high.colonies * range.low.femtoliters * femtoliters
+  prove low <= outcome
+  prove outcome <= high
+  prove 100 * (high - low) <= percent * (high + low)
+}
+
+// Rounding down keeps things in order.
+proof fn whole_holds(colonies: Int, femtoliters: Int, range: Estimate) {
+  require femtoliters >= 1 and colonies >= 0 and range.holds(colonies, femtoliters)
+  claim range.low.rounded_down()
+    <= colonies * 1_000_000_000_000 / femtoliters
+    <= range.high.rounded_down()
+
+  (low, high) = (range.low, range.high)
+  (milliliter, whole) = (1_000_000_000_000, colonies * 1_000_000_000_000 / femtoliters)
+  fractions_chain(
+    low.rounded_down(),
+    milliliter,
+    low.colonies,
+    low.femtoliters,
+    colonies,
+    femtoliters,
+  )
+  fractions_chain(whole, milliliter, colonies, femtoliters, high.colonies, high.femtoliters)
+}
+
+proof fn held_is_found_near(
+  colonies: Int,
+  femtoliters: Int,
+  range: Estimate,
+  percent: Int,
+  precision: Precision,
+) {
+  require femtoliters >= 1
+    and range.holds(colonies, femtoliters)
+    and is_within(precision.ends(range), percent)
+  claim precision.finds_near(colonies, femtoliters, range, percent)
+
+  if precision == :exact {
+    held_is_near(colonies, femtoliters, range, percent)
+  } else {
+    whole_holds(colonies, femtoliters, range)
+    held_is_near(
+      colonies * 1_000_000_000_000 / femtoliters,
+      1_000_000_000_000,
+      precision.ends(range),
+      percent,
+    )
+  }
+}
+
 // The doubt that the page states, as a percentage either side of the range's middle. It's none
 // until a plate is sure to be used, since the answers to come could leave no estimate at all.
 pub fn stated_doubt(plates: [Tally], countable: Countable, precision: Precision) -> Int? {
@@ -96,6 +154,9 @@ pub proof fn stated_doubt_covers_every_outcome(
     and precision.finds_near(total_colonies(counts, countable), femtoliters, range, percent)
 
   covers_every_outcome(plates, countable, counts)
+  (some(held), some(stated)) =
+    (estimate(plates, countable), stated_doubt(plates, countable, precision)) else return
+  held_is_found_near(total_colonies(counts, countable), femtoliters, held, stated, precision)
 }
 
 // The estimate is firm once its range is narrow enough, and every plate is known to be in or out.
@@ -138,4 +199,6 @@ pub proof fn firm_is_near_every_outcome(
     and precision.finds_near(total_colonies(counts, countable), femtoliters, range, target)
 
   covers_every_outcome(plates, countable, counts)
+  held = estimate(plates, countable) else return
+  held_is_found_near(total_colonies(counts, countable), femtoliters, held, target, precision)
 }

@@ -1,5 +1,5 @@
 // From the plates' counts to a concentration, in colony-forming units (CFU) per milliliter.
-import ./concentration { Concentration, Estimate }
+import ./concentration { Concentration, Estimate, fractions_chain }
 import ./countable { Countable }
 import ./plate { Tally, Span }
 
@@ -24,7 +24,7 @@ pub fn Pool.concentration(self) -> Estimate? {
   }
 }
 
-spec fn is_usable(plate: Tally, countable: Countable) -> Bool {
+pub spec fn is_usable(plate: Tally, countable: Countable) -> Bool {
   countable.least <= plate.count.low <= countable.most
     and countable.least <= plate.count.high <= countable.most
 }
@@ -115,6 +115,38 @@ fn covering(first: Estimate?, second: Estimate?) -> Estimate? {
   }
 }
 
+proof fn covering_holds_both(first: Estimate?, second: Estimate?, colonies: Int, femtoliters: Int) {
+  require femtoliters >= 1
+  claim if (first is some(a) and a.holds(colonies, femtoliters))
+      or (second is some(b) and b.holds(colonies, femtoliters)) {
+    covering(first, second) is some(range) and range.holds(colonies, femtoliters)
+  }
+
+  (some(a), some(b)) = (first, second) else return
+  wider_ends_hold(a, b, colonies, femtoliters)
+  wider_ends_hold(b, a, colonies, femtoliters)
+}
+
+proof fn wider_ends_hold(inner: Estimate, outer: Estimate, colonies: Int, femtoliters: Int) {
+  require femtoliters >= 1
+  claim if inner.holds(colonies, femtoliters) and outer.low.is_at_most(inner.low) {
+    outer.low.colonies * femtoliters <= colonies * outer.low.femtoliters
+  }
+
+  claim if inner.holds(colonies, femtoliters) and inner.high.is_at_most(outer.high) {
+    colonies * outer.high.femtoliters <= outer.high.colonies * femtoliters
+  }
+
+  fractions_chain(
+    outer.low.colonies, outer.low.femtoliters, inner.low.colonies, inner.low.femtoliters, colonies,
+    femtoliters,
+  )
+  fractions_chain(
+    colonies, femtoliters, inner.high.colonies, inner.high.femtoliters, outer.high.colonies,
+    outer.high.femtoliters,
+  )
+}
+
 // The textbook's sum, given each plate's final count: the colonies on the countable plates, and the
 // undiluted sample that those plates got.
 pub spec fn total_colonies(counts: [Int], countable: Countable) -> Int {
@@ -164,6 +196,19 @@ proof fn covers_with(
 
   if plates.is_empty() { return }
   count = plates[0].count
+  if countable.standing(count) == :borderline and pool.femtoliters + femtoliters > 0 {
+    covering_holds_both(
+      estimate_with(
+        pool.plus(countable.part_in_range(count), plates[0].femtoliters()),
+        plates[1..],
+        countable,
+      ),
+      estimate_with(pool, plates[1..], countable),
+      pooled + colonies,
+      pool.femtoliters + femtoliters,
+    )
+  }
+
   if countable.has(counts[0]) {
     in_range = countable.part_in_range(count)
     covers_with(

@@ -2,7 +2,7 @@
 import ./countable { Countable, Standing }
 import ./doubt { Target, stated_doubt }
 import ./entry { Entry, read_volume }
-import ./estimate { usable_pool }
+import ./estimate { is_usable, usable_pool }
 import ./figures { plates_text, spread_text }
 import ./plate { Tally }
 import ./reported { to_report }
@@ -20,6 +20,37 @@ pub proof fn used_plates_are_summed_once(entries: [Entry], countable: Countable)
   claim pool.colonies.low == used.sum(entry => entry.tally()?.count.low else 0)
   claim pool.colonies.high == used.sum(entry => entry.tally()?.count.high else 0)
   claim pool.femtoliters == used.sum(entry => entry.tally()?.femtoliters() else 0)
+
+  usable_tallies_are_the_used(entries, countable)
+}
+
+proof fn usable_tallies_are_the_used(entries: [Entry], countable: Countable) {
+  usable = entries.filter_map(entry => entry.tally()).filter(plate => is_usable(plate, countable))
+  used = entries.filter(entry => entry.standing(countable) == :usable)
+  claim usable.sum(plate => plate.count.low) == used.sum(entry => entry.tally()?.count.low else 0)
+  claim usable.sum(plate => plate.count.high) == used.sum(entry => entry.tally()?.count.high else 0)
+  claim usable.sum(plate => plate.femtoliters())
+    == used.sum(entry => entry.tally()?.femtoliters() else 0)
+
+  if entries.is_empty() { return }
+  usable_tallies_are_the_used(entries[1..], countable)
+  all = entries.filter_map(entry => entry.tally())
+  rest = entries[1..].filter_map(entry => entry.tally())
+  usable_rest = rest.filter(plate => is_usable(plate, countable))
+  used_rest = entries[1..].filter(entry => entry.standing(countable) == :usable)
+  if entries[0].tally() is some(first) {
+    prove all == [first] + rest
+    prove is_usable(first, countable) == (entries[0].standing(countable) == :usable)
+    if is_usable(first, countable) {
+      prove usable == [first] + usable_rest
+      prove used == [entries[0]] + used_rest
+    } else {
+      prove usable == usable_rest and used == used_rest
+    }
+  } else {
+    prove all == rest
+    prove usable == usable_rest and used == used_rest
+  }
 }
 
 // The names of the plates that have this standing.

@@ -1,7 +1,7 @@
 // The line for a lab report: one figure, and brackets that allow for both doubt and luck.
-import ./concentration { Concentration, femtoliters_in_milliliter }
+import ./concentration { Concentration, femtoliters_in_milliliter, fractions_chain }
 import ./countable { Countable }
-import ./doubt { Precision, Target, is_firm }
+import ./doubt { Precision, Target, firm_is_near_every_outcome, is_firm }
 import ./estimate {
   could_end_as, covers_every_outcome, estimate, total_colonies, total_femtoliters, usable_pool,
 }
@@ -16,6 +16,9 @@ pub type Reported { pub readonly figure: Int, pub readonly low: Int, pub readonl
   claim @low <= @figure <= @high
 
 pub fn Reported.line(self) -> Text {
+  claim result
+    == "To report: {two_figures.text(@figure)} CFU/mL ({two_figures.text(@low)} to {two_figures.text(@high)})"
+
   (figure, low, high) = (two_figures.text(@figure), two_figures.text(@low), two_figures.text(@high))
   "To report: {figure} CFU/mL ({low} to {high})"
 }
@@ -44,8 +47,16 @@ fn luck(colonies: Int) -> Int {
   enough
 }
 
+proof fn luck_is_least(trillionths: Int, colonies: Int) {
+  require 0 <= colonies <= Int.max_value()
+  claim covers_luck(trillionths, colonies) == (trillionths >= luck(colonies))
+}
+
 fn Reported.of(colonies: Span, femtoliters: Int) -> Reported {
   require femtoliters >= 1
+
+  // The figure is the round number that's nearest (L + H) ÷ 2 ÷ V.
+  claim two_figures.is_nearest(result.figure, colonies.low + colonies.high, 2 * femtoliters)
 
   // The brackets are at or beyond (L − 1.96√L) ÷ V and (H + 1.96√H) ÷ V.
   spec fewest = colonies.low * 1_000_000_000_000
@@ -53,10 +64,46 @@ fn Reported.of(colonies: Span, femtoliters: Int) -> Reported {
   claim result.low == 0 or covers_luck(fewest - result.low * femtoliters, colonies.low)
   claim covers_luck(result.high * femtoliters - most, colonies.high)
 
+  // And they're the nearest round numbers that are.
+  claim every other: Int {
+    if has_two_figures(other) and covers_luck(fewest - other * femtoliters, colonies.low) {
+      other <= result.low
+    }
+  }
+
+  claim every other: Int {
+    if has_two_figures(other) and covers_luck(other * femtoliters - most, colonies.high) {
+      other >= result.high
+    }
+  }
+
   // Luck would take a count of under 4 below nothing.
   unlucky = max(0, colonies.low * femtoliters_in_milliliter - luck(colonies.low))
   lucky = colonies.high * femtoliters_in_milliliter + luck(colonies.high)
   middle = Concentration { colonies: colonies.low + colonies.high, femtoliters: 2 * femtoliters }
+  spec below = unlucky / femtoliters
+  spec above = lucky.ceil_div(femtoliters)
+  prove every other: Int {
+    if has_two_figures(other) and covers_luck(fewest - other * femtoliters, colonies.low) {
+      other <= two_figures.down(below)
+    }
+  } by {
+    luck_is_least(fewest - other * femtoliters, colonies.low)
+    if has_two_figures(other) { two_figures.none_is_passed(below, other) }
+  }
+
+  prove every other: Int {
+    if has_two_figures(other) and covers_luck(other * femtoliters - most, colonies.high) {
+      other >= two_figures.up(above)
+    }
+  } by {
+    luck_is_least(other * femtoliters - most, colonies.high)
+    if has_two_figures(other) { two_figures.none_is_passed(above, other) }
+  }
+
+  proof luck_is_least(fewest - two_figures.down(below) * femtoliters, colonies.low)
+  proof luck_is_least(two_figures.up(above) * femtoliters - most, colonies.high)
+  prove two_figures.down(below) * middle.femtoliters <= middle.colonies * 1_000_000_000_000
   Reported {
     figure: two_figures.nearest(middle),
     low: two_figures.down(unlucky / femtoliters),
@@ -71,6 +118,14 @@ pub fn to_report(
   precision: Precision,
 ) -> Reported? {
   claim (result is not none) == is_firm(plates, countable, target, precision)
+
+  // It's the line for the plates that are used, which are all that a firm estimate comes from.
+  spec used = usable_pool(plates, countable)
+  claim if result is some(reported) {
+    used.femtoliters >= 1
+      and reported == Reported.of(used.colonies, used.femtoliters)
+      and estimate(plates, countable) == used.concentration()
+  }
 
   if not is_firm(plates, countable, target, precision) { return none }
   pool = usable_pool(plates, countable)
@@ -94,5 +149,24 @@ pub proof fn brackets_hold_every_outcome(
       and reported.low * femtoliters <= colonies * 1_000_000_000_000 <= reported.high * femtoliters
   }
 
+  written = to_report(plates, countable, target, precision) else return
   covers_every_outcome(plates, countable, counts)
+  firm_is_near_every_outcome(plates, countable, target, precision, counts)
+  pool = usable_pool(plates, countable)
+  fractions_chain(
+    written.low,
+    1_000_000_000_000,
+    pool.colonies.low,
+    pool.femtoliters,
+    colonies,
+    femtoliters,
+  )
+  fractions_chain(
+    colonies,
+    femtoliters,
+    pool.colonies.high,
+    pool.femtoliters,
+    written.high,
+    1_000_000_000_000,
+  )
 }

@@ -1,6 +1,6 @@
 // Which of a student's own plates deserve a second look. They're given in the order of their
 // letters, so a tie goes to the earlier place.
-import ./concentration { Concentration }
+import ./concentration { Concentration, fractions_chain, order_chains }
 import ./countable { Countable, Standing }
 import ./doubt { Target, is_firm }
 import ./estimate { estimate }
@@ -16,14 +16,13 @@ pub fn look_again(plates: [Tally], countable: Countable, target: Target) -> Size
   // It's the borderline plate with the widest count, or else the used one with the widest.
   spec has_borderline = any plate in plates { countable.standing(plate.count) == :borderline }
   claim if result is some(place) {
-    place < plates.size
-      and countable.standing(plates[place].count)
-        == (if has_borderline { :borderline } else { :usable })
-      and every other, plate in plates {
-        countable.standing(plate.count) != countable.standing(plates[place].count)
-          or width(plate) < width(plates[place])
-          or (width(plate) == width(plates[place]) and place <= other)
-      }
+    is_widest(
+      place,
+      plates,
+      plates.size,
+      countable,
+      if has_borderline { :borderline } else { :usable },
+    )
   }
 
   // Nobody is sent back to a plate that has no doubt in it.
@@ -33,9 +32,36 @@ pub fn look_again(plates: [Tally], countable: Countable, target: Target) -> Size
   widest(plates, countable, :borderline) else widest(plates, countable, :usable)
 }
 
+// Of the first so many plates, whether this is the first of the widest that have a standing.
+spec fn is_widest(
+  place: Int,
+  plates: [Tally],
+  among: Int,
+  countable: Countable,
+  standing: Standing,
+) -> Bool {
+  0 <= place < among <= plates.size
+    and countable.standing(plates[place].count) == standing
+    and every other in 0..among {
+      countable.standing(plates[other].count) != standing
+        or width(plates[other]) < width(plates[place])
+        or (width(plates[other]) == width(plates[place]) and place <= other)
+    }
+}
+
 fn widest(plates: [Tally], countable: Countable, standing: Standing) -> Size? {
+  claim match result {
+    some(place) => is_widest(place, plates, plates.size, countable, standing)
+    none => every plate in plates { countable.standing(plate.count) != standing }
+  }
+
   var found: Size? = none
   for place, plate in plates {
+    invariant match found {
+      some(best) => is_widest(best, plates, place, countable, standing)
+      none => every other in 0..place { countable.standing(plates[other].count) != standing }
+    }
+
     if countable.standing(plate.count) != standing { continue }
     if found is some(best) and width(plate) <= width(plates[best]) { continue }
     found = place
@@ -60,22 +86,46 @@ spec fn is_over_twice(higher: Tally, lower: Tally) -> Bool {
   higher.count.low * lower.femtoliters() > 2 * lower.count.high * higher.femtoliters()
 }
 
-pub fn disagreement(plates: [Tally], countable: Countable) -> Disagreement? {
-  // There's a warning just when some used plate is sure to give over twice what another does.
-  claim if result is some(pair) {
-    pair.higher < plates.size
-      and pair.lower < plates.size
-      and countable.standing(plates[pair.higher].count) == :usable
-      and countable.standing(plates[pair.lower].count) == :usable
-      and is_over_twice(plates[pair.higher], plates[pair.lower])
+spec fn is_used(place: Int, plates: [Tally], countable: Countable) -> Bool {
+  0 <= place < plates.size and countable.standing(plates[place].count) == :usable
+}
+
+// Whether a pair of used plates reach as far as another does, and further if that one is earlier.
+spec fn outreach(
+  higher: Int,
+  lower: Int,
+  other: Int,
+  plates: [Tally],
+  countable: Countable,
+) -> Bool {
+  if not is_used(higher, plates, countable) or not is_used(lower, plates, countable) {
+    return false
   }
 
+  if not is_used(other, plates, countable) { return true }
+  (top, bottom, plate) = (plates[higher], plates[lower], plates[other])
+  over = top.count.low * plate.femtoliters() - plate.count.low * top.femtoliters()
+  under = plate.count.high * bottom.femtoliters() - bottom.count.high * plate.femtoliters()
+  (over > 0 or (over == 0 and higher <= other)) and (under > 0 or (under == 0 and lower <= other))
+}
+
+pub fn disagreement(plates: [Tally], countable: Countable) -> Disagreement? {
+  claim if result is some(pair) {
+    is_used(pair.higher, plates, countable)
+      and is_used(pair.lower, plates, countable)
+      and is_over_twice(plates[pair.higher], plates[pair.lower])
+      and every other in 0..plates.size {
+        outreach(pair.higher, pair.lower, other, plates, countable)
+      }
+  }
+
+  // No used plate can be sure to give over twice what another does without a warning.
   claim if result is none {
-    every a in plates {
-      every b in plates {
-        countable.standing(a.count) != :usable
-          or countable.standing(b.count) != :usable
-          or not is_over_twice(a, b)
+    every a in 0..plates.size {
+      every b in 0..plates.size {
+        not (is_used(a, plates, countable)
+          and is_used(b, plates, countable)
+          and is_over_twice(plates[a], plates[b]))
       }
     }
   }
@@ -83,16 +133,76 @@ pub fn disagreement(plates: [Tally], countable: Countable) -> Disagreement? {
   pair = try furthest_apart(plates, countable)
   lowest = high_end(plates[pair.lower])
   doubled = Concentration { ..lowest, colonies: 2 * lowest.colonies }
-  if low_end(plates[pair.higher]).is_at_most(doubled) { none } else { pair }
+  if not low_end(plates[pair.higher]).is_at_most(doubled) { return pair }
+
+  prove every a in 0..plates.size {
+    every b in 0..plates.size {
+      not (is_used(a, plates, countable)
+        and is_used(b, plates, countable)
+        and is_over_twice(plates[a], plates[b]))
+    }
+  } by {
+    prove outreach(pair.higher, pair.lower, a, plates, countable)
+    prove outreach(pair.higher, pair.lower, b, plates, countable)
+    nearer_agree(plates[pair.higher], plates[pair.lower], plates[a], plates[b])
+  }
+
+  none
+}
+
+// If two plates agree, then so do any that are no further apart.
+proof fn nearer_agree(higher: Tally, lower: Tally, a: Tally, b: Tally) {
+  claim if not is_over_twice(higher, lower)
+      and a.count.low * higher.femtoliters() <= higher.count.low * a.femtoliters()
+      and lower.count.high * b.femtoliters() <= b.count.high * lower.femtoliters() {
+    not is_over_twice(a, b)
+  }
+
+  fractions_chain(
+    a.count.low,
+    a.femtoliters(),
+    higher.count.low,
+    higher.femtoliters(),
+    2 * lower.count.high,
+    lower.femtoliters(),
+  )
+  fractions_chain(
+    a.count.low,
+    a.femtoliters(),
+    2 * lower.count.high,
+    lower.femtoliters(),
+    2 * b.count.high,
+    b.femtoliters(),
+  )
 }
 
 fn furthest_apart(plates: [Tally], countable: Countable) -> Disagreement? {
+  claim match result {
+    some(pair) => is_used(pair.higher, plates, countable)
+      and is_used(pair.lower, plates, countable)
+      and every other in 0..plates.size {
+        outreach(pair.higher, pair.lower, other, plates, countable)
+      }
+    none => every place in 0..plates.size { not is_used(place, plates, countable) }
+  }
+
   first = try plates.find_where(plate => countable.standing(plate.count) == :usable)
   var higher = first, lower = first
   for place, plate in plates {
+    invariant is_used(higher, plates, countable) and is_used(lower, plates, countable)
+    invariant higher <= max(first, place) and lower <= max(first, place)
+    invariant every other in 0..place { outreach(higher, lower, other, plates, countable) }
+
     if countable.standing(plate.count) != :usable { continue }
+    spec was_higher = higher
+    spec was_lower = lower
     if not low_end(plate).is_at_most(low_end(plates[higher])) { higher = place }
     if not high_end(plates[lower]).is_at_most(high_end(plate)) { lower = place }
+    prove every other in 0..place { outreach(higher, lower, other, plates, countable) } by {
+      prove outreach(was_higher, was_lower, other, plates, countable)
+      order_chains(low_end(plate), low_end(plates[other]), low_end(plates[was_higher]))
+      order_chains(high_end(plates[was_lower]), high_end(plates[other]), high_end(plate))
+    }
   }
 
   Disagreement { higher, lower }

@@ -32,17 +32,54 @@ pub proof fn none_is_passed(number: Int, other: Int) {
   }
 }
 
+// Whether no round number is nearer a concentration than this one is, and none above it as near.
+pub spec fn is_nearest(number: Int, colonies: Int, femtoliters: Int) -> Bool {
+  every other: Int {
+    not has_two_figures(other) or beats(number, other, colonies * 1_000_000_000_000, femtoliters)
+  }
+}
+
+spec fn beats(number: Int, other: Int, top: Int, bottom: Int) -> Bool {
+  (gap, other_gap) = ((number * bottom - top).abs(), (other * bottom - top).abs())
+  gap < other_gap or (gap == other_gap and number >= other)
+}
+
 // A half goes up.
 pub fn nearest(concentration: Concentration) -> Int {
-  spec lower = down(concentration.rounded_down())
-  spec higher = up(concentration.rounded_up())
-  spec is_under_half =
-    2 * concentration.colonies * 1_000_000_000_000 < (lower + higher) * concentration.femtoliters
-  claim result == if is_under_half { lower } else { higher }
+  claim has_two_figures(result)
+    and is_nearest(result, concentration.colonies, concentration.femtoliters)
+
+  // So it's between any two round numbers that the concentration is between.
+  claim every other: Int {
+    if has_two_figures(other) {
+      (other <= result
+          or other * concentration.femtoliters > concentration.colonies * 1_000_000_000_000)
+        and (other >= result
+          or other * concentration.femtoliters < concentration.colonies * 1_000_000_000_000)
+    }
+  }
 
   (below, above) = (down(concentration.rounded_down()), up(concentration.rounded_up()))
   doubled = Concentration { ..concentration, colonies: 2 * concentration.colonies }
-  if Concentration.per_milliliter(below + above).is_at_most(doubled) { above } else { below }
+  chosen = if Concentration.per_milliliter(below + above).is_at_most(doubled) {
+    above
+  } else {
+    below
+  }
+
+  spec top = concentration.colonies * 1_000_000_000_000
+  prove below * concentration.femtoliters <= top <= above * concentration.femtoliters
+  prove every other: Int {
+    not has_two_figures(other) or beats(chosen, other, top, concentration.femtoliters)
+  } by {
+    if has_two_figures(other) {
+      none_is_passed(concentration.rounded_down(), other)
+      none_is_passed(concentration.rounded_up(), other)
+      prove other <= below or other >= above
+    }
+  }
+
+  chosen
 }
 
 // A number's two figures, and how many zeros follow them.
@@ -71,5 +108,7 @@ pub fn text(number: Int) -> Text {
 
   if number < 1000 { return "{number}" }
   (figures, zeros) = split(number)
+  prove 2 <= zeros <= 17
+  prove figures * 10.power(zeros + 1 - 1) == number
   "{figures / 10}.{figures % 10} × {power_of_ten(zeros + 1)}"
 }

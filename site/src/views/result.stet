@@ -60,7 +60,9 @@ pub view OwnResult() {
         <NoEstimate reason="Every plate is left out."/>
       }
       if my_plates.to_look_at is some(name) {
-        <p class="look-again">"Look again at "<strong>"plate {name}"</strong>", and narrow its count."</p>
+        <p class="look-again">
+          "Look again at "<strong>"plate {name}"</strong>", and narrow its count."
+        </p>
       }
       if my_plates.working.warning is some(warning) { <p class="alert warning">{warning}</p> }
       if my_plates.working.reported is some(reported) { <ToReport reported={reported}/> }
