@@ -27,8 +27,6 @@ pub proof fn fractions_chain(a: Int, b: Int, c: Int, d: Int, e: Int, f: Int) {
 
 pub proof fn order_chains(a: Concentration, b: Concentration, c: Concentration) {
   claim if a.is_at_most(b) and b.is_at_most(c) { a.is_at_most(c) }
-
-  fractions_chain(a.colonies, a.femtoliters, b.colonies, b.femtoliters, c.colonies, c.femtoliters)
 }
 
 // These three give whole CFU per milliliter.

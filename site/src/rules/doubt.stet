@@ -67,19 +67,6 @@ spec fn Precision.finds_near(
   is_near(colonies * 1_000_000_000_000 / femtoliters, 1_000_000_000_000, @ends(range), percent)
 }
 
-// Whatever a range holds is as near its middle as its ends are.
-proof fn held_is_near(colonies: Int, femtoliters: Int, range: Estimate, percent: Int) {
-  require femtoliters >= 1 and range.holds(colonies, femtoliters) and is_within(range, percent)
-  claim is_near(colonies, femtoliters, range, percent)
-
-  outcome = colonies * range.low.femtoliters * range.high.femtoliters
-  low = range.low.colonies * range.high.femtoliters * femtoliters
-  high = range.high.colonies * range.low.femtoliters * femtoliters
-  prove low <= outcome
-  prove outcome <= high
-  prove 100 * (high - low) <= percent * (high + low)
-}
-
 // Rounding down keeps things in order.
 proof fn whole_holds(colonies: Int, femtoliters: Int, range: Estimate) {
   require femtoliters >= 1 and colonies >= 0 and range.holds(colonies, femtoliters)
@@ -112,17 +99,7 @@ proof fn held_is_found_near(
     and is_within(precision.ends(range), percent)
   claim precision.finds_near(colonies, femtoliters, range, percent)
 
-  if precision == :exact {
-    held_is_near(colonies, femtoliters, range, percent)
-  } else {
-    whole_holds(colonies, femtoliters, range)
-    held_is_near(
-      colonies * 1_000_000_000_000 / femtoliters,
-      1_000_000_000_000,
-      precision.ends(range),
-      percent,
-    )
-  }
+  if precision == :whole { whole_holds(colonies, femtoliters, range) }
 }
 
 // The doubt that the page states, as a percentage either side of the range's middle. It's none

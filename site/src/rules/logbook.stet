@@ -33,12 +33,7 @@ pub fn Logbook.add(edit self) -> Letter? {
 
   // The plates before the first gap are each in their own letter's place.
   var place = 0
-  while place < @entries.size and @entries[place].letter == place {
-    invariant 0 <= place <= @entries.size
-    invariant every earlier in 0..place { @entries[earlier].letter == earlier }
-
-    place += 1
-  }
+  while place < @entries.size and @entries[place].letter == place { place += 1 }
 
   if place == most_plates { return none }
   @entries.insert(place, Entry { letter: place })

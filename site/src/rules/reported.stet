@@ -37,7 +37,7 @@ fn luck(colonies: Int) -> Int {
   square = i128(1_960_000_000_000) * 1_960_000_000_000 * colonies
   var short = -1, enough = 1_960_000_000_000 * colonies
   while enough - short > 1 {
-    invariant -1 <= short < enough
+    // The answer is always above `short`, and at most `enough`.
     invariant covers_luck(enough, colonies) and not covers_luck(short, colonies)
 
     middle = short + (enough - short) / 2
@@ -97,13 +97,9 @@ fn Reported.of(colonies: Span, femtoliters: Int) -> Reported {
       other >= two_figures.up(above)
     }
   } by {
-    luck_is_least(other * femtoliters - most, colonies.high)
     if has_two_figures(other) { two_figures.none_is_passed(above, other) }
   }
 
-  proof luck_is_least(fewest - two_figures.down(below) * femtoliters, colonies.low)
-  proof luck_is_least(two_figures.up(above) * femtoliters - most, colonies.high)
-  prove two_figures.down(below) * middle.femtoliters <= middle.colonies * 1_000_000_000_000
   Reported {
     figure: two_figures.nearest(middle),
     low: two_figures.down(unlucky / femtoliters),

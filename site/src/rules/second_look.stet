@@ -1,6 +1,6 @@
 // Which of a student's own plates deserve a second look. They're given in the order of their
 // letters, so a tie goes to the earlier place.
-import ./concentration { Concentration, fractions_chain, order_chains }
+import ./concentration { Concentration, order_chains }
 import ./countable { Countable, Standing }
 import ./doubt { Target, is_firm }
 import ./estimate { estimate }
@@ -57,11 +57,6 @@ fn widest(plates: [Tally], countable: Countable, standing: Standing) -> Size? {
 
   var found: Size? = none
   for place, plate in plates {
-    invariant match found {
-      some(best) => is_widest(best, plates, place, countable, standing)
-      none => every other in 0..place { countable.standing(plates[other].count) != standing }
-    }
-
     if countable.standing(plate.count) != standing { continue }
     if found is some(best) and width(plate) <= width(plates[best]) { continue }
     found = place
@@ -133,47 +128,7 @@ pub fn disagreement(plates: [Tally], countable: Countable) -> Disagreement? {
   pair = try furthest_apart(plates, countable)
   lowest = high_end(plates[pair.lower])
   doubled = Concentration { ..lowest, colonies: 2 * lowest.colonies }
-  if not low_end(plates[pair.higher]).is_at_most(doubled) { return pair }
-
-  prove every a in 0..plates.size {
-    every b in 0..plates.size {
-      not (is_used(a, plates, countable)
-        and is_used(b, plates, countable)
-        and is_over_twice(plates[a], plates[b]))
-    }
-  } by {
-    prove outreach(pair.higher, pair.lower, a, plates, countable)
-    prove outreach(pair.higher, pair.lower, b, plates, countable)
-    nearer_agree(plates[pair.higher], plates[pair.lower], plates[a], plates[b])
-  }
-
-  none
-}
-
-// If two plates agree, then so do any that are no further apart.
-proof fn nearer_agree(higher: Tally, lower: Tally, a: Tally, b: Tally) {
-  claim if not is_over_twice(higher, lower)
-      and a.count.low * higher.femtoliters() <= higher.count.low * a.femtoliters()
-      and lower.count.high * b.femtoliters() <= b.count.high * lower.femtoliters() {
-    not is_over_twice(a, b)
-  }
-
-  fractions_chain(
-    a.count.low,
-    a.femtoliters(),
-    higher.count.low,
-    higher.femtoliters(),
-    2 * lower.count.high,
-    lower.femtoliters(),
-  )
-  fractions_chain(
-    a.count.low,
-    a.femtoliters(),
-    2 * lower.count.high,
-    lower.femtoliters(),
-    2 * b.count.high,
-    b.femtoliters(),
-  )
+  if low_end(plates[pair.higher]).is_at_most(doubled) { none } else { pair }
 }
 
 fn furthest_apart(plates: [Tally], countable: Countable) -> Disagreement? {

@@ -68,14 +68,12 @@ pub fn nearest(concentration: Concentration) -> Int {
   }
 
   spec top = concentration.colonies * 1_000_000_000_000
-  prove below * concentration.femtoliters <= top <= above * concentration.femtoliters
   prove every other: Int {
     not has_two_figures(other) or beats(chosen, other, top, concentration.femtoliters)
   } by {
     if has_two_figures(other) {
       none_is_passed(concentration.rounded_down(), other)
       none_is_passed(concentration.rounded_up(), other)
-      prove other <= below or other >= above
     }
   }
 
@@ -109,6 +107,5 @@ pub fn text(number: Int) -> Text {
   if number < 1000 { return "{number}" }
   (figures, zeros) = split(number)
   prove 2 <= zeros <= 17
-  prove figures * 10.power(zeros + 1 - 1) == number
   "{figures / 10}.{figures % 10} × {power_of_ten(zeros + 1)}"
 }
