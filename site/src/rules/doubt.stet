@@ -22,6 +22,14 @@ fn Precision.of(self, concentration: Concentration) -> Concentration {
 }
 
 pub fn Precision.ends(self, range: Estimate) -> Estimate {
+  claim if self == :exact { result == range }
+  claim if self == :whole {
+    result.low
+        == Concentration { colonies: range.low.rounded_down(), femtoliters: 1_000_000_000_000 }
+      and result.high
+        == Concentration { colonies: range.high.rounded_down(), femtoliters: 1_000_000_000_000 }
+  }
+
   Estimate { low: @of(range.low), high: @of(range.high) }
 }
 
@@ -148,9 +156,10 @@ pub fn is_firm(
       and is_within(precision.ends(range), target)
       and every plate in plates { is_in_or_out(plate, countable) })
 
-  estimate(plates, countable) is some(range)
+  // Borderline plates are looked for first, since they're what makes an estimate slow.
+  plates.all(plate => countable.standing(plate.count) != :borderline)
+    and estimate(plates, countable) is some(range)
     and doubt_percent(precision.ends(range)) <= target
-    and plates.all(plate => countable.standing(plate.count) != :borderline)
 }
 
 spec fn is_in_or_out(plate: Tally, countable: Countable) -> Bool {
