@@ -9,12 +9,16 @@ Practice at estimating how much yeast is in a sample. The page grows six plates 
 
 It's written in Stet, whose pages are experimental. It has only been tried in Chromium.
 
+## Questions for the owner
+- **Should practice work out its ± exactly, as My plates does?** Practice has always rounded a range's ends down to whole CFU per mL first, so a range of just ±10% can read as ±11%, and cost one more question. The ticket didn't ask to change that, so it stays. Changing it would remove `Precision` from rules/doubt.stet.
+- **Is TNTC with no dilution or volume "too many", or "unfinished"?** It's unfinished today, so that the student fills them in. It's left out either way.
+
 ## Using it
 - Say whether each blob is a bubble, one colony or several. The suggested split is often wrong about ovals and clinging bubbles. The keys are B, 1 to 9, S to skip and U to undo.
 - Click any blob on a plate to judge it, even one that the page has counted. The keys N and P go to the plate's next and previous blob, from top to bottom, and can be held down.
 - Choose how much doubt you'll accept, and the countable range. They start at ±10% and 30–300.
 - A sample's number decides its plates, so a class can share one. Your answers are kept in the browser, even if it crashes. Its tabs all show the same sample.
-- In My plates, add up to 12 plates. Give each its dilution (undiluted to 10⁻⁸), its volume (0.001 to 1 mL, in whole thousandths) and its colonies (0 to 9999, a range such as 48-52, or TNTC). The countable range and the target are shared with practice, and the judging keys do nothing.
+- In My plates, add up to 12 plates. Give each its dilution (undiluted to 10⁻⁸), its volume (0.001 to 1 mL, in whole thousandths) and its colonies (0 to 9999, a range such as 48-52, or TNTC). A volume may have a decimal comma, as some phones' number pads do. The countable range and the target are shared with practice, and the judging keys do nothing.
 
 ## Its rules
 **Each blob counts exactly once.** A new answer replaces the old one, and Undo brings the old one back. Each sample keeps its own answers.
@@ -27,7 +31,7 @@ It's written in Stet, whose pages are experimental. It has only been tried in Ch
 
 **It asks only until the estimate is firm.** That's when no plate is borderline, and half the range is within the target, as a share of its middle. So a borderline plate keeps the questions going, and "firm" leaves out luck.
 
-**There's a line to report exactly when the estimate is firm.** With L to H colonies from V mL of undiluted sample, its figure is (L + H) ÷ 2 ÷ V, to the nearest, halves up. Its brackets run from (L − 1.96√L) ÷ V, rounded down, to (H + 1.96√H) ÷ V, rounded up. Each has two significant figures, or is a whole number below 10, and is in standard form from 1,000 up. As written, the brackets hold the figure and every concentration that the doubtful blobs could give.
+**There's a line to report exactly when the estimate is firm.** With L to H colonies from V mL of undiluted sample, its figure is (L + H) ÷ 2 ÷ V, to the nearest, halves up. Its brackets run from (L − 1.96√L) ÷ V, rounded down, to (H + 1.96√H) ÷ V, rounded up. Each has two significant figures, or is a whole number below 10, and is in standard form from 1,000 up, once rounded. As written, the brackets hold the figure and every concentration that the doubtful blobs could give.
 
 **A careful student can be right.** On every plate, each obvious blob really is one colony and each doubtful one has the right answer on offer.
 
@@ -40,7 +44,7 @@ It's written in Stet, whose pages are experimental. It has only been tried in Ch
 
 **An estimate that isn't firm names one plate to look at again.** That's the borderline plate with the widest count, or else the used one with the widest. Ties go to the earlier letter.
 
-**Used plates that disagree get a warning, and stay in the sum.** They disagree if the highest low end of their own concentrations is more than twice the lowest high end. The warning names those two plates, with ties as above.
+**Used plates that disagree get a warning, and stay in the sum.** They disagree if the highest low end of their own concentrations is more than twice the lowest high end. The warning names those two plates, with ties as above. Practice has no such warning, since none of its tubes is mislabeled.
 
 **Work in My plates never changes a practice answer, nor the reverse.** The plates are saved as they were typed, with whether My plates is open, and show in other tabs. Start over there asks first, and clears only those plates.
 
@@ -54,11 +58,15 @@ These hold for every input, unless a number overflows. They're about the functio
 | Answers | A blob stands for its latest answer alone. An answer goes on the end of its sample's list, Undo takes the last one off, and starting over empties it. None of those, nor a change of sample, alters another sample's answers. | Saving and loading, two tabs, and the chart's history. |
 | Choices | The answers on offer for an unjudged blob are just those that the range allows for, and each is accepted. | Making buttons and keys of them. |
 | Leaving plates out | A plate is never called usable while it might be out of range, or left out while it might be in. The working's notes name each plate that's left out, with the right reason. | That the notes name no other plate, and that Copy includes them. |
-| The range | Whatever the counts turn out to be, if any plate is countable, the textbook concentration (rounded down to a whole CFU per mL) is inside the range. Each plate's dilution and volume are applied in that. With no borderline plate, its ends are exactly the sums for the fewest and the most colonies, so it's a single number once the usable plates are all judged. | That it's no wider than it has to be while a plate is borderline. |
-| The doubt | A ± is given exactly when a plate is sure to be used. Judging every blob would then give a concentration, within that ± of the range's middle. | What the page says when it gives none. |
+| The range | Whatever the counts turn out to be, if any plate is countable, the textbook concentration is inside the range. Each plate's dilution and volume are applied in that. With no borderline plate, its ends are exactly the sums for the fewest and the most colonies, so it's a single number once the usable plates are all judged. | That it's no wider than it has to be while a plate is borderline. |
+| The doubt | A ± is given exactly when a plate is sure to be used. Judging every blob would then give a concentration, within that ± of the range's middle. In practice, that's with each rounded down to a whole CFU per mL. | What the page says when it gives none. |
 | The working | It ends in the same figure as the headline. | Its other words and sums, the number of blobs in doubt, and the allowance for luck. |
-| Figures | Read back with its power of ten, a written range has the true one inside it, with under one in the last figure to spare at each end. An exact figure is rounded to the nearest. The doubt is rounded up to the next whole percent. The truth is rounded to the nearest too, and is said to be in the range exactly when its written figure is. | Volumes, and the verdict's words. |
-| Firm | It means what the rule above says. Once it's firm, judging every blob would give a concentration within the target of the range's middle. | |
+| Figures | Read back with its power of ten, a written range has the true one inside it, with under one in the last figure to spare at each end. An exact figure is rounded to the nearest. A result that starts under 1,000 is in whole numbers, rounded in the same ways. The doubt is rounded up to the next whole percent. The truth is rounded to the nearest too, and is said to be in the range exactly when its written figure is. | Volumes, and the verdict's words. |
+| Firm | It means what the rule above says. Once it's firm, judging every blob would give a concentration within the target of the range's middle. In practice, both are with the same rounding as the doubt. | |
+| The line to report | There's one exactly when the estimate is firm, and it comes from the used plates. Its three numbers are those that the rule above gives, and are written without further rounding. The brackets hold the figure, and the concentration from any way of settling the doubtful blobs. | That Copy includes it. |
+| My plates' letters | No two plates share a letter, and there are at most 12. A new one is blank, and takes the first free letter. Adding, changing or removing one leaves the rest as they were. | Which field a change sets. Saving and loading, and two tabs. That practice and My plates leave each other alone. |
+| My plates' sum | The plates that stand as used are each in the sum once, with the dilution, volume and count that were read from their entries, and no other is. A plate is spoiled just when it's marked so, and otherwise unfinished just when a field has a problem to show. A finished TNTC is too many. There's a note that names each plate that's left out, with the right reason. | Reading numbers from what was typed, and the words for a bad entry. That the working includes those notes, and names the borderline plates. |
+| A second look | A plate is picked to look at again exactly when there's an estimate that isn't firm. It's the one that the rule above gives, and its count is never a single number. Two plates are found to disagree exactly when some used plate's low end is over twice another's high end, and they're the two that the rule gives. | That the plates come to these in the order of their letters, and the warning's words. |
 | The queue | It asks only about unjudged blobs on plates that aren't left out, and borderline plates come first unless their blobs were skipped. It stops exactly when the estimate is firm or there is none. | The rest of its order. |
 | Fair plates | No sample has an unfair plate. Correcting plate A moves no blob, and takes away none of its answers. | Which blob a colony is really in, and that each is in just one. |
 
@@ -69,17 +77,19 @@ These hold for every input, unless a number overflows. They're about the functio
 ## What's only tested
 Besides the table's last column, there's growing the plates, the check against the truth, and all that the page draws and does.
 - bench.tests follows runs of answers, Undo, reloads and changes of sample in two tabs, against a plain list of what was said.
+- my_plates.tests checks that neither kind of work changes the other, and tries two tabs and a keyboard alone. The two are saved under different keys.
 - That answers outlast a crash was tried by hand, by killing Chromium. The tests only check where they're saved.
 - lab/fingerprint.tests has a record of 21 samples' plates, and fails if one changes. `stet run slow/samples.stet` does the same for all 9,999. That takes a minute or two, so `stet test` leaves it out. Run it after any change in lab/.
 
 ## The code
 | In site/src | What it has |
 |-|-|
-| rules/ | Counts, the countable range, the estimate, the queue, the working and what's saved |
+| rules/ | Counts, the countable range, the estimate, the queue, the working, the line to report, a student's own entries and what's saved |
 | lab/ | The practice plates, and the blob finder, which sees only their pixels |
-| bench.stet, keys.stet | The page's state, and its keys |
+| bench.stet, keys.stet | Practice's state, and its keys. The bench also has the countable range and the target |
+| my_plates.stet | The state of My plates |
 | app.stet, views/ | What it draws |
 
 A change in lab/ that moves a blob to another place, or takes away one of its answers, needs a new storage key for both slots in bench.stet.
 
-It uses Stet's look, icons, data table, zoomable, tabs, range slider, dialogs, toasts and shortcuts. It leaves out extra/undo, since the saved list of answers already gives an Undo that outlasts a reload, and the shortcuts' help sheet, since the keys fit on a line under the buttons and another under the plate.
+It uses Stet's look, icons, data table, zoomable, tabs, range slider, dialogs, toasts and shortcuts. It leaves out extra/undo, since the saved list of answers already gives an Undo that outlasts a reload, and the shortcuts' help sheet, since the keys fit on a line under the buttons and another under the plate. The switch between Practice and My plates is the look's segmented buttons and not tabs, since it also changes the buttons beside it, and the plates' own tabs would be nested in it.
