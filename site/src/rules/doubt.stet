@@ -157,9 +157,17 @@ pub fn is_firm(
       and every plate in plates { is_in_or_out(plate, countable) })
 
   // Borderline plates are looked for first, since they're what makes an estimate slow.
-  plates.all(plate => countable.standing(plate.count) != :borderline)
-    and estimate(plates, countable) is some(range)
-    and doubt_percent(precision.ends(range)) <= target
+  if plates.any(plate => countable.standing(plate.count) == :borderline) { return false }
+  ends = precision.ends(estimate(plates, countable) else return false)
+  percent = doubt_percent(ends)
+  proof within_from_least(ends, percent, target)
+  percent <= target
+}
+
+proof fn within_from_least(range: Estimate, least: Int, percent: Int) {
+  require is_within(range, least) and (least == 0 or not is_within(range, least - 1))
+  require percent >= 0
+  claim is_within(range, percent) == (least <= percent)
 }
 
 spec fn is_in_or_out(plate: Tally, countable: Countable) -> Bool {

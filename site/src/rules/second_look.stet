@@ -3,15 +3,15 @@
 import ./concentration { Concentration, order_chains }
 import ./countable { Countable, Standing }
 import ./doubt { Target, is_firm }
-import ./estimate { estimate }
 import ./plate { Tally }
 
 fn width(plate: Tally) -> Int { plate.count.high - plate.count.low }
 
 // The place of the plate whose count is most worth narrowing.
 pub fn look_again(plates: [Tally], countable: Countable, target: Target) -> Size? {
-  claim (result is none)
-    == (estimate(plates, countable) is none or is_firm(plates, countable, target, :exact))
+  // There's no estimate just when every plate is left out.
+  spec has_no_estimate = every plate in plates { countable.standing(plate.count).is_left_out() }
+  claim (result is none) == (has_no_estimate or is_firm(plates, countable, target, :exact))
 
   // It's the borderline plate with the widest count, or else the used one with the widest.
   spec has_borderline = any plate in plates { countable.standing(plate.count) == :borderline }
