@@ -10,8 +10,8 @@ Practice at estimating how much yeast is in a sample. The page grows six plates 
 It's written in Stet, whose pages are experimental. It has only been tried in Chromium.
 
 ## Questions for the owner
-- **Should practice work out its ± exactly, as My plates does?** Practice has always rounded a range's ends down to whole CFU per mL first, so a range of just ±10% can read as ±11%, and cost one more question. The ticket didn't ask to change that, so it stays. Changing it would remove `Precision` from rules/doubt.stet.
-- **Is TNTC with no dilution or volume "too many", or "unfinished"?** It's unfinished today, so that the student fills them in. It's left out either way.
+- **Which letter should a removed plate come back with, if another plate has its own by then?** A plate keeps its letter and no two share one, so today the returning plate takes the first free letter.
+- **Should a removed plate be able to take another's place when there are already 12?** Today it can't come back then. Removing a plate doesn't make room for it, since that one is offered first. So the page shows the offered plate's entries, to be typed over another's, but not those of plates that were removed before it.
 
 ## Using it
 - Say whether each blob is a bubble, one colony or several. The suggested split is often wrong about ovals and clinging bubbles. The keys are B, 1 to 9, S to skip and U to undo.
@@ -29,7 +29,7 @@ It's written in Stet, whose pages are experimental. It has only been tried in Ch
 
 **Unjudged blobs appear as a range.** Each may be anything from a bubble to the largest number on its buttons. The range covers all of those, and a borderline plate both in and out. While no plate is sure to be used, the answers to come could leave no estimate, so the page says that in place of a ±. It doesn't include the luck of which cells landed on a plate, which the working gives separately.
 
-**It asks only until the estimate is firm.** That's when no plate is borderline, and half the range is within the target, as a share of its middle. So a borderline plate keeps the questions going, and "firm" leaves out luck.
+**It asks only until the estimate is firm.** That's when no plate is borderline, and half the range is within the target, as a share of its middle. So a borderline plate keeps the questions going, and "firm" leaves out luck. The ± and firmness are worked out exactly, so the same counts get the same answer in practice and in My plates.
 
 **There's a line to report exactly when the estimate is firm.** With L to H colonies from V mL of undiluted sample, its figure is (L + H) ÷ 2 ÷ V, to the nearest, halves up. Its brackets run from (L − 1.96√L) ÷ V, rounded down, to (H + 1.96√H) ÷ V, rounded up. Each has two significant figures, or is a whole number below 10, and is in standard form from 1,000 up, once rounded. As written, the brackets hold the figure and every concentration that the doubtful blobs could give.
 
@@ -38,7 +38,11 @@ It's written in Stet, whose pages are experimental. It has only been tried in Ch
 **A saved answer always lands on the same blob.** It refers to that blob by its place, so a sample's plates mustn't change.
 
 ### My plates
-**Each plate is in the sum once, with the dilution and volume shown for it, or is named as borderline or left out, with the reason.** A plate that's marked *spoiled* is left out as that, whatever its entries. Otherwise one with a missing or bad entry is *unfinished*, and TNTC is too many for any countable range. A new plate takes the first free letter, and keeps it.
+**Each plate is in the sum once, with the dilution and volume shown for it, or is named as borderline or left out, with the reason.** A plate that's marked *spoiled* is left out as that, whatever its entries. Otherwise one with a missing or bad entry is *unfinished*, even if it's TNTC, and a finished TNTC is too many for any countable range. A missing entry is prompted for in a quiet color, and a bad one is explained in red. A new plate takes the first free letter, and keeps it.
+
+**A removed plate comes back with just the entries that it had,** bad ones included, and changes no other plate. Removing doesn't ask first. The last 12 to be removed are saved, and the latest is on offer, in any tab, until it's brought back or the student starts over. Until then it's in neither the result nor Copy. If its letter has been taken, it gets the first free one, and the page says which beforehand. While there are 12 plates, the button is disabled and the plate's entries are shown beside it.
+
+**With no doubtful count among the plates that could be used, the result says "No doubtful counts"** in place of a ±.
 
 **A result that starts under 1,000 CFU/mL is in plain whole numbers.** A range is rounded outward, and an exact one to the nearest.
 
@@ -46,7 +50,7 @@ It's written in Stet, whose pages are experimental. It has only been tried in Ch
 
 **Used plates that disagree get a warning, and stay in the sum.** They disagree if the highest low end of their own concentrations is more than twice the lowest high end. The warning names those two plates, with ties as above. Practice has no such warning, since none of its tubes is mislabeled.
 
-**Work in My plates never changes a practice answer, nor the reverse.** The plates are saved as they were typed, with whether My plates is open, and show in other tabs. Start over there asks first, and clears only those plates.
+**Work in My plates never changes a practice answer, nor the reverse.** The plates are saved as they were typed, with whether My plates is open, and show in other tabs. Start over there asks first, and clears only those plates, with the removed ones.
 
 ## What's proved
 These hold for every input, unless a number overflows. They're about the functions in rules/ and lab/. That the page calls those with the right values, and shows what they give, is only tested.
