@@ -63,10 +63,10 @@ These hold for every input, unless a number overflows. They're about the functio
 | Choices | The answers on offer for an unjudged blob are just those that the range allows for, and each is accepted. | Making buttons and keys of them. |
 | Leaving plates out | A plate is never called usable while it might be out of range, or left out while it might be in. The working's notes name each plate that's left out, with the right reason. | That the notes name no other plate, and that Copy includes them. |
 | The range | Whatever the counts turn out to be, if any plate is countable, the textbook concentration is inside the range. Each plate's dilution and volume are applied in that. With no borderline plate, its ends are exactly the sums for the fewest and the most colonies, so it's a single number once the usable plates are all judged. | That it's no wider than it has to be while a plate is borderline. |
-| The doubt | A ± is given exactly when a plate is sure to be used. Judging every blob would then give a concentration, within that ± of the range's middle. In practice, that's with each rounded down to a whole CFU per mL. | What the page says when it gives none. |
+| The doubt | A ± is given exactly when a plate is sure to be used. Judging every blob would then give a concentration, within that ± of the range's middle. | What the page says when it gives none. |
 | The working | It ends in the same figure as the headline. | Its other words and sums, the number of blobs in doubt, and the allowance for luck. |
 | Figures | Read back with its power of ten, a written range has the true one inside it, with under one in the last figure to spare at each end. An exact figure is rounded to the nearest. A result that starts under 1,000 is in whole numbers, rounded in the same ways. The doubt is rounded up to the next whole percent. The truth is rounded to the nearest too, and is said to be in the range exactly when its written figure is. | Volumes, and the verdict's words. |
-| Firm | It means what the rule above says. Once it's firm, judging every blob would give a concentration within the target of the range's middle. In practice, both are with the same rounding as the doubt. | |
+| Firm | It means what the rule above says. Once it's firm, judging every blob would give a concentration within the target of the range's middle. | |
 | The line to report | There's one exactly when the estimate is firm, and it comes from the used plates. Its three numbers are those that the rule above gives, and are written without further rounding. The brackets hold the figure, and the concentration from any way of settling the doubtful blobs. | That Copy includes it. |
 | My plates' letters | No two plates share a letter, and there are at most 12. A new one is blank, and takes the first free letter. Adding, changing or removing one leaves the rest as they were. | Which field a change sets. Saving and loading, and two tabs. That practice and My plates leave each other alone. |
 | My plates' sum | The plates that stand as used are each in the sum once, with the dilution, volume and count that were read from their entries, and no other is. A plate is spoiled just when it's marked so, and otherwise unfinished just when a field has a problem to show. A finished TNTC is too many. There's a note that names each plate that's left out, with the right reason. | Reading numbers from what was typed, and the words for a bad entry. That the working includes those notes, and names the borderline plates. |

@@ -28,8 +28,8 @@ pub live tallies = plate.tallies(@plates)
 pub live countable = @saved.value.countable
 pub live target = @saved.value.target
 pub live range = estimate(@tallies, @countable)
-pub live doubt = stated_doubt(@tallies, @countable, :whole)
-pub live is_firm = doubt.is_firm(@tallies, @countable, @target, :whole)
+pub live doubt = stated_doubt(@tallies, @countable)
+pub live is_firm = doubt.is_firm(@tallies, @countable, @target)
 pub live working = practice_working(@title, @plates, @countable, @target)
 pub live in_doubt = blobs_in_doubt(@plates, @countable)
 

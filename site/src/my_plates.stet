@@ -15,8 +15,8 @@ pub live is_open = @saved.value.is_open
 pub live entries = @saved.value.entries
 pub live tallies = own_plates.tallies(@entries)
 pub live range = estimate(@tallies, bench.countable)
-pub live doubt = stated_doubt(@tallies, bench.countable, :exact)
-pub live is_firm = doubt.is_firm(@tallies, bench.countable, bench.target, :exact)
+pub live doubt = stated_doubt(@tallies, bench.countable)
+pub live is_firm = doubt.is_firm(@tallies, bench.countable, bench.target)
 pub live working = own_working(@entries, bench.countable, bench.target)
 
 pub live to_look_at =

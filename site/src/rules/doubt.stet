@@ -1,5 +1,5 @@
 // How much doubt is left in an estimate, and whether that's little enough.
-import ./concentration { Concentration, Estimate, fractions_chain }
+import ./concentration { Estimate }
 import ./countable { Countable }
 import ./estimate {
   could_end_as, covers_every_outcome, estimate, total_colonies, total_femtoliters,
@@ -8,30 +8,6 @@ import ./plate { Tally }
 
 // The most doubt that the student will accept, as a percentage either side of the range's middle.
 pub type Target = Int where 0 <= it <= 100
-
-// How a range's ends are taken when its doubt is worked out. Practice rounds them down to whole CFU
-// per mL, of which it has tens of thousands. A student's own plates may have few, so theirs are
-// exact.
-pub type Precision = whole | exact
-
-fn Precision.of(self, concentration: Concentration) -> Concentration {
-  match self {
-    :whole => Concentration.per_milliliter(concentration.rounded_down())
-    :exact => concentration
-  }
-}
-
-pub fn Precision.ends(self, range: Estimate) -> Estimate {
-  claim if self == :exact { result == range }
-  claim if self == :whole {
-    result.low
-        == Concentration { colonies: range.low.rounded_down(), femtoliters: 1_000_000_000_000 }
-      and result.high
-        == Concentration { colonies: range.high.rounded_down(), femtoliters: 1_000_000_000_000 }
-  }
-
-  Estimate { low: @of(range.low), high: @of(range.high) }
-}
 
 // Whether half the range is within this percentage of its middle.
 spec fn is_within(range: Estimate, percent: Int) -> Bool {
@@ -62,64 +38,21 @@ spec fn is_near(colonies: Int, femtoliters: Int, range: Estimate, percent: Int) 
   100 * (2 * outcome - low - high).abs() <= percent * (low + high)
 }
 
-// The same, with all three taken to one precision.
-spec fn Precision.finds_near(
-  self,
-  colonies: Int,
-  femtoliters: Int,
-  range: Estimate,
-  percent: Int,
-) -> Bool {
-  if self == :exact { return is_near(colonies, femtoliters, range, percent) }
-  if femtoliters <= 0 { return false }
-  is_near(colonies * 1_000_000_000_000 / femtoliters, 1_000_000_000_000, @ends(range), percent)
-}
-
-// Rounding down keeps things in order.
-proof fn whole_holds(colonies: Int, femtoliters: Int, range: Estimate) {
-  require femtoliters >= 1 and colonies >= 0 and range.holds(colonies, femtoliters)
-  claim range.low.rounded_down()
-    <= colonies * 1_000_000_000_000 / femtoliters
-    <= range.high.rounded_down()
-
-  (low, high) = (range.low, range.high)
-  (milliliter, whole) = (1_000_000_000_000, colonies * 1_000_000_000_000 / femtoliters)
-  fractions_chain(
-    low.rounded_down(),
-    milliliter,
-    low.colonies,
-    low.femtoliters,
-    colonies,
-    femtoliters,
-  )
-  fractions_chain(whole, milliliter, colonies, femtoliters, high.colonies, high.femtoliters)
-}
-
-proof fn held_is_found_near(
-  colonies: Int,
-  femtoliters: Int,
-  range: Estimate,
-  percent: Int,
-  precision: Precision,
-) {
-  require femtoliters >= 1
-    and range.holds(colonies, femtoliters)
-    and is_within(precision.ends(range), percent)
-  claim precision.finds_near(colonies, femtoliters, range, percent)
-
-  if precision == :whole { whole_holds(colonies, femtoliters, range) }
+proof fn held_is_near(colonies: Int, femtoliters: Int, range: Estimate, percent: Int) {
+  require femtoliters >= 1 and range.holds(colonies, femtoliters) and is_within(range, percent)
+  claim is_near(colonies, femtoliters, range, percent)
 }
 
 // The doubt that the page states, as a percentage either side of the range's middle. It's none
 // until a plate is sure to be used, since the answers to come could leave no estimate at all.
-pub fn stated_doubt(plates: [Tally], countable: Countable, precision: Precision) -> Int? {
+pub fn stated_doubt(plates: [Tally], countable: Countable) -> Int? {
   claim (result is none) == every plate in plates { countable.standing(plate.count) != :usable }
   claim if result is some(percent) {
-    estimate(plates, countable) is some(range) and percent == doubt_percent(precision.ends(range))
+    estimate(plates, countable) is some(range) and percent == doubt_percent(range)
   }
 
   if not plates.any(plate => countable.standing(plate.count) == :usable) { return none }
-  doubt_percent(precision.ends(try estimate(plates, countable)))
+  doubt_percent(try estimate(plates, countable))
 }
 
 // A student can rely on the doubt that's stated. However the blobs are judged, there will be a
@@ -127,40 +60,34 @@ pub fn stated_doubt(plates: [Tally], countable: Countable, precision: Precision)
 pub proof fn stated_doubt_covers_every_outcome(
   plates: [Tally],
   countable: Countable,
-  precision: Precision,
   counts: [Int],
 ) {
-  require could_end_as(plates, counts) and stated_doubt(plates, countable, precision) is not none
+  require could_end_as(plates, counts) and stated_doubt(plates, countable) is not none
 
   femtoliters = total_femtoliters(plates, counts, countable)
   claim femtoliters > 0
   claim estimate(plates, countable) is some(range)
-    and stated_doubt(plates, countable, precision) is some(percent)
-    and precision.finds_near(total_colonies(counts, countable), femtoliters, range, percent)
+    and stated_doubt(plates, countable) is some(percent)
+    and is_near(total_colonies(counts, countable), femtoliters, range, percent)
 
   covers_every_outcome(plates, countable, counts)
   (some(held), some(stated)) =
-    (estimate(plates, countable), stated_doubt(plates, countable, precision)) else return
-  held_is_found_near(total_colonies(counts, countable), femtoliters, held, stated, precision)
+    (estimate(plates, countable), stated_doubt(plates, countable)) else return
+  held_is_near(total_colonies(counts, countable), femtoliters, held, stated)
 }
 
 // The estimate is firm once its range is narrow enough, and every plate is known to be in or out.
-pub fn is_firm(
-  plates: [Tally],
-  countable: Countable,
-  target: Target,
-  precision: Precision,
-) -> Bool {
+pub fn is_firm(plates: [Tally], countable: Countable, target: Target) -> Bool {
   claim result
     == (estimate(plates, countable) is some(range)
-      and is_within(precision.ends(range), target)
+      and is_within(range, target)
       and every plate in plates { is_in_or_out(plate, countable) })
 
   // Borderline plates are looked for first, since they're what makes an estimate slow.
   if plates.any(plate => countable.standing(plate.count) == :borderline) { return false }
-  ends = precision.ends(estimate(plates, countable) else return false)
-  percent = doubt_percent(ends)
-  proof within_from_least(ends, percent, target)
+  range = estimate(plates, countable) else return false
+  percent = doubt_percent(range)
+  proof within_from_least(range, percent, target)
   percent <= target
 }
 
@@ -182,17 +109,16 @@ pub proof fn firm_is_near_every_outcome(
   plates: [Tally],
   countable: Countable,
   target: Target,
-  precision: Precision,
   counts: [Int],
 ) {
-  require could_end_as(plates, counts) and is_firm(plates, countable, target, precision)
+  require could_end_as(plates, counts) and is_firm(plates, countable, target)
 
   femtoliters = total_femtoliters(plates, counts, countable)
   claim femtoliters > 0
   claim estimate(plates, countable) is some(range)
-    and precision.finds_near(total_colonies(counts, countable), femtoliters, range, target)
+    and is_near(total_colonies(counts, countable), femtoliters, range, target)
 
   covers_every_outcome(plates, countable, counts)
   held = estimate(plates, countable) else return
-  held_is_found_near(total_colonies(counts, countable), femtoliters, held, target, precision)
+  held_is_near(total_colonies(counts, countable), femtoliters, held, target)
 }

@@ -1,3 +1,4 @@
+import ./concentration { Concentration }
 import ./examples { tally_of }
 import ./plate { Span }
 
@@ -19,11 +20,10 @@ test "doubt is half the range as a share of its middle, rounded up" {
 test "doubt that comes to less than one CFU per mL is still doubt" {
   plate = tally_of(30, dilution: 0, volume: 1000)
   plates = [plate, plate, Tally { ..plate, count: Span { low: 30, high: 31 } }]
-  expect stated_doubt(plates, usual, :exact) == 1 and not is_firm(plates, usual, 0, :exact)
+  expect stated_doubt(plates, usual) == 1 and not is_firm(plates, usual, 0)
 }
 
-test "a range of just 10% meets that target, unless its ends are rounded down first" {
+test "a range of just 10% meets that target, even if its ends aren't whole numbers" {
   plates = [tally_of(45, [10], volume: 130)]
-  expect stated_doubt(plates, usual, :exact) == 10 and is_firm(plates, usual, 10, :exact)
-  expect stated_doubt(plates, usual, :whole) == 11
+  expect stated_doubt(plates, usual) == 10 and is_firm(plates, usual, 10)
 }

@@ -103,7 +103,7 @@ fn doubts(plates: [Tally], countable: Countable) -> List<Text> {
   doubtful = in_doubt(plates, countable)
   if doubtful.is_empty() { return [] }
   [
-    match stated_doubt(plates, countable, :exact) {
+    match stated_doubt(plates, countable) {
       some(percent) =>
         "The range of ±{percent}% covers every count that you allowed for {plates_text(doubtful)}."
       none => "This result holds only if {proviso(plates, countable)}. Otherwise there will be no estimate."
@@ -130,6 +130,6 @@ pub fn own_working(entries: [Entry], countable: Countable, target: Target) -> Wo
     steps: steps(plates, countable),
     notes: left_out(entries, countable) + doubts(plates, countable) + luck_notes(plates, countable),
     warning: warning(plates, countable),
-    reported: to_report(plates, countable, target, :exact),
+    reported: to_report(plates, countable, target),
   }
 }

@@ -1,6 +1,6 @@
 // Which blobs to ask about, and when to stop asking.
 import ./countable { Countable, Standing }
-import ./doubt { Precision, Target, doubt_percent, is_firm }
+import ./doubt { Target, doubt_percent, is_firm }
 import ./estimate { estimate }
 import ./plate { Plate, tallies }
 
@@ -39,8 +39,7 @@ pub fn next_question(
 
   // The student is neither kept working after the estimate is firm, nor let go before it is.
   claim (result is none)
-    == (is_firm(tallies(plates), countable, target, :whole)
-      or estimate(tallies(plates), countable) is none)
+    == (is_firm(tallies(plates), countable, target) or estimate(tallies(plates), countable) is none)
 
   // A borderline plate comes first, unless the student has put its blobs off.
   claim every spot: Spot {
@@ -55,7 +54,7 @@ pub fn next_question(
   standings = plates.map(plate => countable.standing(plate.count()))
 
   // Borderline plates come first, and then the blobs that could be the most colonies.
-  waiting(plates, standings, doubt_percent(Precision.whole.ends(range)) > target).min_by(
+  waiting(plates, standings, doubt_percent(range) > target).min_by(
     spot => (
       skipped.find(spot) else -1,
       standings[spot.plate] != :borderline,

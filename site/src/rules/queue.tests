@@ -31,6 +31,5 @@ test "skipped blobs come back last, in the order that they were skipped" {
 
 test "there's nothing to ask when no plate is countable" {
   plates = [plate_of(5, [3]), plate_of(400, [3])]
-  expect next_question(plates, usual, 10, []) is none
-    and not is_firm(tallies(plates), usual, 10, :whole)
+  expect next_question(plates, usual, 10, []) is none and not is_firm(tallies(plates), usual, 10)
 }

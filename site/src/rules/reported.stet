@@ -1,7 +1,7 @@
 // The line for a lab report: one figure, and brackets that allow for both doubt and luck.
 import ./concentration { Concentration, femtoliters_in_milliliter, fractions_chain }
 import ./countable { Countable }
-import ./doubt { Precision, Target, firm_is_near_every_outcome, is_firm }
+import ./doubt { Target, firm_is_near_every_outcome, is_firm }
 import ./estimate {
   could_end_as, covers_every_outcome, estimate, total_colonies, total_femtoliters, usable_pool,
 }
@@ -107,13 +107,8 @@ fn Reported.of(colonies: Span, femtoliters: Int) -> Reported {
   }
 }
 
-pub fn to_report(
-  plates: [Tally],
-  countable: Countable,
-  target: Target,
-  precision: Precision,
-) -> Reported? {
-  claim (result is not none) == is_firm(plates, countable, target, precision)
+pub fn to_report(plates: [Tally], countable: Countable, target: Target) -> Reported? {
+  claim (result is not none) == is_firm(plates, countable, target)
 
   // It's the line for the plates that are used, which are all that a firm estimate comes from.
   spec used = usable_pool(plates, countable)
@@ -123,7 +118,7 @@ pub fn to_report(
       and estimate(plates, countable) == used.concentration()
   }
 
-  if not is_firm(plates, countable, target, precision) { return none }
+  if not is_firm(plates, countable, target) { return none }
   pool = usable_pool(plates, countable)
   Reported.of(pool.colonies, pool.femtoliters)
 }
@@ -133,21 +128,20 @@ pub proof fn brackets_hold_every_outcome(
   plates: [Tally],
   countable: Countable,
   target: Target,
-  precision: Precision,
   counts: [Int],
 ) {
   require could_end_as(plates, counts)
 
   femtoliters = total_femtoliters(plates, counts, countable)
   colonies = total_colonies(counts, countable)
-  claim if to_report(plates, countable, target, precision) is some(reported) {
+  claim if to_report(plates, countable, target) is some(reported) {
     femtoliters > 0
       and reported.low * femtoliters <= colonies * 1_000_000_000_000 <= reported.high * femtoliters
   }
 
-  written = to_report(plates, countable, target, precision) else return
+  written = to_report(plates, countable, target) else return
   covers_every_outcome(plates, countable, counts)
-  firm_is_near_every_outcome(plates, countable, target, precision, counts)
+  firm_is_near_every_outcome(plates, countable, target, counts)
   pool = usable_pool(plates, countable)
   fractions_chain(
     written.low,

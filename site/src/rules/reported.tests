@@ -3,7 +3,7 @@ import ./examples { tally_of }
 const usual = Countable { least: 30, most: 300 }
 
 fn line_for(plates: [Tally], target: Target = 10) -> Text? {
-  to_report(plates, usual, target, :exact)?.line()
+  to_report(plates, usual, target)?.line()
 }
 
 test "the figure is the middle of the range, and the brackets add luck to each end" {

@@ -11,7 +11,7 @@ fn width(plate: Tally) -> Int { plate.count.high - plate.count.low }
 pub fn look_again(plates: [Tally], countable: Countable, target: Target) -> Size? {
   // There's no estimate just when every plate is left out.
   spec has_no_estimate = every plate in plates { countable.standing(plate.count).is_left_out() }
-  claim (result is none) == (has_no_estimate or is_firm(plates, countable, target, :exact))
+  claim (result is none) == (has_no_estimate or is_firm(plates, countable, target))
 
   // It's the borderline plate with the widest count, or else the used one with the widest.
   spec has_borderline = any plate in plates { countable.standing(plate.count) == :borderline }
@@ -28,7 +28,7 @@ pub fn look_again(plates: [Tally], countable: Countable, target: Target) -> Size
   // Nobody is sent back to a plate that has no doubt in it.
   claim if result is some(place) { place < plates.size and not plates[place].count.is_exact() }
 
-  if is_firm(plates, countable, target, :exact) { return none }
+  if is_firm(plates, countable, target) { return none }
   widest(plates, countable, :borderline) else widest(plates, countable, :usable)
 }
 

@@ -124,7 +124,7 @@ fn doubts(plates: [Tally], countable: Countable, unjudged: Int) -> List<Text> {
   if unjudged == 0 { return [] }
   blobs = unjudged.with_noun("unjudged blob", "unjudged blobs")
   [
-    match stated_doubt(plates, countable, :whole) {
+    match stated_doubt(plates, countable) {
       some(percent) => "The range of ±{percent}% covers every answer on offer for {blobs}."
       none => "This result holds only if {proviso(plates, countable)}, which depends on {blobs}. Otherwise there will be no estimate."
     },
@@ -173,7 +173,7 @@ pub fn practice_working(
     counts: counted.map(count_line),
     steps: steps(counted, countable),
     notes: caveats(counted, countable, blobs_in_doubt(plates, countable)),
-    reported: to_report(counted, countable, target, :whole),
+    reported: to_report(counted, countable, target),
   }
 }
 
