@@ -37,7 +37,7 @@ test "a series comes to a line to report, by the countable range that's chosen" 
     "509 ÷ 0.000021 mL = 2.42 × 10⁷ CFU/mL",
   ]
   line = "To report: 2.4 × 10⁷ CFU/mL (2.2 × 10⁷ to 2.7 × 10⁷)"
-  expect figure(tab) == "2.42 × 10⁷" and doubt(tab) == "Firm: ±0% from 0 doubtful counts"
+  expect figure(tab) == "2.42 × 10⁷" and doubt(tab) == "Firm: No doubtful counts"
   expect line_to_report(tab) == line and copied_lines(tab).has(line) and problems(tab).is_empty()
   expect warnings(tab).is_empty() and to_look_at(tab).is_empty()
 
@@ -55,6 +55,16 @@ test "a borderline plate leaves nothing to report" {
   expect tab.texts(css(".workings .sum"))[3]
     == "(509 ÷ 0.000021 mL) to (540 ÷ 0.000022 mL) = 2.42–2.46 × 10⁷ CFU/mL"
   expect line_to_report(tab) == "" and not copied_lines(tab).join("").contains("To report")
+}
+
+test "a doubtful count is one that could be used, even if it comes to ±0%" {
+  tab = open_tab("/")
+  tab.click("My plates")
+  enter_plate(tab, "A", "10⁻⁴", "30")
+  enter_plate(tab, "B", "10⁻⁴", "28-29")
+  expect doubt(tab) == "Firm: No doubtful counts"
+  tab.type("Plate B colonies", "28-30")
+  expect doubt(tab) == "Not firm yet: ±0% from 1 doubtful count"
 }
 
 test "a bad entry is explained beside its field, leaves its plate out and outlasts a reload" {

@@ -52,6 +52,7 @@ pub view OwnResult() {
           is_firm={my_plates.is_firm}
           percent={my_plates.doubt}
           source={@doubtful.size.with_noun("doubtful count", "doubtful counts")}
+          no_doubt={if @doubtful.is_empty() { "No doubtful counts" } else { none }}
           plates={my_plates.tallies}
         />
       } else if my_plates.entries.is_empty() {
@@ -92,15 +93,18 @@ view NoEstimate(reason: Str) {
   <p class="figure"><strong>"No estimate"</strong><small>{reason}</small></p>
 }
 
-// `source` is what the doubt comes from.
-view Doubt(is_firm: Bool, percent: Int?, source: Str, plates: [Tally]) {
+// `source` is what the doubt comes from. `no_doubt` is said in place of a ±0%, which could be read
+// as no error at all.
+view Doubt(is_firm: Bool, percent: Int?, source: Str, plates: [Tally], no_doubt: Text? = none) {
   <p class="doubt">
     if is_firm {
       <span class="badge success">"Firm"</span>
     } else {
       <span class="badge warning">"Not firm yet"</span>
     }
-    if percent is some(stated) {
+    if no_doubt is some(words) {
+      <span>{words}</span>
+    } else if percent is some(stated) {
       <span>"±{stated}% from {source}"</span>
     } else {
       <span>"Only if {proviso(plates, bench.countable)}"</span>
