@@ -14,6 +14,10 @@ pub fn figure(tab: BrowserTab) -> Text { tab.texts(css(".figure strong")).join("
 pub fn doubt(tab: BrowserTab) -> Text { tab.texts(css(".doubt > span")).join(": ") }
 pub fn standings(tab: BrowserTab) -> List<Text> { tab.texts(css(".standings :is(dt, dd)")) }
 
+// What's said beside My plates' fields, and the part of it that's in red.
+pub fn problems(tab: BrowserTab) -> List<Text> { tab.texts(css(".problem:not(:empty)")) }
+pub fn in_red(tab: BrowserTab) -> List<Text> { tab.texts(css(".problem.bad")) }
+
 pub fn line_to_report(tab: BrowserTab) -> Text {
   tab.texts(css(".result .to-report strong")).join("")
 }

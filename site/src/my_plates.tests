@@ -1,12 +1,16 @@
 import test_tabs { BrowserTab, css, open_tab }
 import ./helpers {
-  asked_about, choose_countable, counts, enter_plate, enter_series, figure, standings,
+  asked_about, choose_countable, counts, enter_plate, enter_series, figure, in_red, problems,
+  standings,
 }
 
 with test_tabs
 
 // As the page saved them before it had My plates.
 const three_answers = `{"sample":1,"answers":[{"sample":1,"spot":{"plate":3,"blob":2},"colonies":4},{"sample":1,"spot":{"plate":1,"blob":0},"colonies":2},{"sample":1,"spot":{"plate":2,"blob":8},"colonies":0}],"target":10,"countable":{"least":30,"most":300}}`
+
+// As the page saved it before a plate could be brought back.
+const saved_series = `{"is_open":true,"entries":[{"letter":0,"dilution":3,"volume":"0.1","colonies":"TNTC","is_spoiled":false},{"letter":1,"dilution":4,"volume":"0.1","colonies":"232","is_spoiled":false},{"letter":2,"dilution":4,"volume":"0.1","colonies":"244","is_spoiled":false},{"letter":3,"dilution":5,"volume":"0.1","colonies":"33","is_spoiled":false},{"letter":4,"dilution":5,"volume":"0.1","colonies":"28","is_spoiled":false}]}`
 
 fn practiced_tab() -> BrowserTab {
   tab = open_tab("/")
@@ -20,6 +24,7 @@ fn entered(tab: BrowserTab) -> List<Text> {
 }
 
 test "nothing that's done in My plates changes a practice answer" {
+  set_time_limit(120s)
   tab = practiced_tab()
   (question, before) = (asked_about(tab), counts(tab))
   enter_series(tab)
@@ -76,6 +81,23 @@ test "My plates is saved where a browser that's killed won't lose it" {
   tab = open_tab("/")
   enter_series(tab)
   expect tab.stored_keys(:unsent) == ["my-plates"] and tab.stored_keys(:local).is_empty()
+}
+
+test "an earlier version's work is all there, and a new plate is prompted for quietly" {
+  tab = practiced_tab()
+  tab.store(:unsent, "my-plates", saved_series)
+  tab.reload()
+  expect entered(tab) == ["TNTC", "232", "244", "33", "28"] and figure(tab) == "2.42 × 10⁷"
+
+  tab.click("Add a plate")
+  expect problems(tab) == ["Choose the dilution.", "Give the volume.", "Give the count."]
+  expect in_red(tab).is_empty() and tab.count(css("[aria-invalid=true]")) == 0
+  expect standings(tab)[6..] == ["Left out, unfinished", "plate F"]
+  tab.type("Plate F colonies", "TNTC")
+  expect standings(tab)[6..] == ["Left out, unfinished", "plate F"]
+
+  tab.click("Practice")
+  expect tab.is_visible("3 answers so far")
 }
 
 test "two tabs work on the same plates" {

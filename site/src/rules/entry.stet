@@ -49,27 +49,38 @@ pub fn read_colonies(typed: Str) -> Colonies? {
   if low <= high <= most_colonies { :counted(Span { low, high }) } else { none }
 }
 
-// What to say beside each field, if anything is wrong with it.
-pub fn Entry.dilution_problem(self) -> Text? {
-  if @dilution is none { "Choose the dilution." } else { none }
+// What to say beside a field. An entry that's only missing isn't yet a mistake.
+pub type Problem = missing(Text) | bad(Text)
+
+pub fn Entry.dilution_problem(self) -> Problem? {
+  if @dilution is none { :missing("Choose the dilution.") } else { none }
 }
 
-pub fn Entry.volume_problem(self) -> Text? {
+pub fn Entry.volume_problem(self) -> Problem? {
+  claim if result is some(problem) { (problem is :missing(_)) == @volume.is_blank() }
+
   if read_volume(@volume) is not none { return none }
-  if @volume.is_blank() { return "Give the volume." }
-  milliliters = as_decimal(@volume).to_float() else return "Use just a number, such as 0.1."
-  if 0.001 <= milliliters <= 1.0 { "Use whole thousandths of a mL." } else { "Use 0.001 to 1 mL." }
+  if @volume.is_blank() { return :missing("Give the volume.") }
+  milliliters = as_decimal(@volume).to_float() else return :bad("Use just a number, such as 0.1.")
+  if 0.001 <= milliliters <= 1.0 {
+    :bad("Use whole thousandths of a mL.")
+  } else {
+    :bad("Use 0.001 to 1 mL.")
+  }
 }
 
-pub fn Entry.colonies_problem(self) -> Text? {
+pub fn Entry.colonies_problem(self) -> Problem? {
+  claim if result is some(problem) { (problem is :missing(_)) == @colonies.is_blank() }
+
   if read_colonies(@colonies) is not none { return none }
-  if @colonies.is_blank() { return "Give the count." }
-  (low, high) = read_ends(@colonies)
-    else return "Use a whole number from 0 to {most_colonies}, a range such as 48-52, or TNTC."
+  if @colonies.is_blank() { return :missing("Give the count.") }
+  (low, high) = read_ends(@colonies) else return :bad(
+    "Use a whole number from 0 to {most_colonies}, a range such as 48-52, or TNTC."
+  )
   if max(low, high) > most_colonies {
-    "The most is {most_colonies}. For more, write TNTC."
+    :bad("The most is {most_colonies}. For more, write TNTC.")
   } else {
-    "Put the smaller number first."
+    :bad("Put the smaller number first.")
   }
 }
 

@@ -22,12 +22,12 @@ test "colonies are a number, a range or TNTC" {
 
 test "a bad volume is explained, and leaves the plate unfinished" {
   for (typed, problem) in [
-    (["", " "], "Give the volume."),
-    (["0", "-0.1"], "Use 0.001 to 1 mL."),
-    (["0.0005", "1.5"], "Use 0.001 to 1 mL."),
-    (["1.001", "99999999999999999999"], "Use 0.001 to 1 mL."),
-    (["0.0015", "0.1234"], "Use whole thousandths of a mL."),
-    (["0.1 mL", "0.1.2"], "Use just a number, such as 0.1."),
+    (["", " "], Problem.missing("Give the volume.")),
+    (["0", "-0.1"], Problem.bad("Use 0.001 to 1 mL.")),
+    (["0.0005", "1.5"], Problem.bad("Use 0.001 to 1 mL.")),
+    (["1.001", "99999999999999999999"], Problem.bad("Use 0.001 to 1 mL.")),
+    (["0.0015", "0.1234"], Problem.bad("Use whole thousandths of a mL.")),
+    (["0.1 mL", "0.1.2"], Problem.bad("Use just a number, such as 0.1.")),
   ] {
     for volume in typed {
       entry = entry_of(0, 4, "100", volume: volume)
@@ -38,14 +38,14 @@ test "a bad volume is explained, and leaves the plate unfinished" {
 }
 
 test "a bad count is explained, and leaves the plate unfinished" {
-  hint = "Use a whole number from 0 to 9999, a range such as 48-52, or TNTC."
+  hint = Problem.bad("Use a whole number from 0 to 9999, a range such as 48-52, or TNTC.")
   for (typed, problem) in [
-    (["", " "], "Give the count."),
+    (["", " "], Problem.missing("Give the count.")),
     (["33.5", "-3"], hint),
     (["48-", "1-2-3"], hint),
     (["1,000", "4 8"], hint),
-    (["40-35", "1-0"], "Put the smaller number first."),
-    (["10000", "50-10000"], "The most is 9999. For more, write TNTC."),
+    (["40-35", "1-0"], Problem.bad("Put the smaller number first.")),
+    (["10000", "50-10000"], Problem.bad("The most is 9999. For more, write TNTC.")),
   ] {
     for colonies in typed {
       entry = entry_of(0, 4, colonies)

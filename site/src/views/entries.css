@@ -7,5 +7,6 @@ footer { display: flex; flex-wrap: wrap; gap: 0.5rem 1rem; align-items: center; 
 .entries :global(tbody :is(th, td)) { vertical-align: baseline; }
 
 .field { display: grid; gap: 0.125rem; }
-.problem { color: var(--destructive); }
+.problem { color: var(--muted-foreground); }
+.problem.bad { color: var(--destructive); }
 .problem:empty { display: none; }

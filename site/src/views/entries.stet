@@ -4,7 +4,7 @@ import icons { Icon }
 import extra/data_table
 import ../bench
 import ../my_plates
-import ../rules/entry { Entry, most_plates }
+import ../rules/entry { Entry, Problem, most_plates }
 import ../rules/figures { dilution_text }
 import ./ledger { RangeChoice, StandingBadge }
 
@@ -85,7 +85,7 @@ view Cell(plate: Entry, field: Str) {
       <select
         id="dilution-{@letter}"
         aria-label="{@name} dilution"
-        aria-invalid={plate.dilution_problem() is not none}
+        aria-invalid={plate.dilution_problem() is some(:bad(_))}
         aria-describedby="dilution-{@letter}-problem"
         value={plate.dilution}
         on.change={my_plates.change(@letter, :dilution(value))}
@@ -102,7 +102,7 @@ view Cell(plate: Entry, field: Str) {
         inputmode="decimal"
         autocomplete="off"
         aria-label="{@name} volume (mL)"
-        aria-invalid={plate.volume_problem() is not none}
+        aria-invalid={plate.volume_problem() is some(:bad(_))}
         aria-describedby="volume-{@letter}-problem"
         value={plate.volume}
         on.input={my_plates.change(@letter, :volume(value))}
@@ -115,7 +115,7 @@ view Cell(plate: Entry, field: Str) {
         autocapitalize="characters"
         spellcheck="false"
         aria-label="{@name} colonies"
-        aria-invalid={plate.colonies_problem() is not none}
+        aria-invalid={plate.colonies_problem() is some(:bad(_))}
         aria-describedby="colonies-{@letter}-problem"
         value={plate.colonies}
         on.input={my_plates.change(@letter, :colonies(value))}
@@ -141,9 +141,11 @@ view Cell(plate: Entry, field: Str) {
 }
 
 // A field, with whatever is wrong with it.
-view Explained(id: HtmlName, problem: Text?, children: view()) {
+view Explained(id: HtmlName, problem: Problem?, children: view()) {
   <div class="field">
     children()
-    <small id={id} class="problem">{problem else ""}</small>
+    <small id={id} class="problem" class.bad={problem is some(:bad(_))}>
+      if problem is some(:missing(words) | :bad(words)) { {words} }
+    </small>
   </div>
 }

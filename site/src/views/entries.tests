@@ -1,7 +1,7 @@
 import test_tabs { BrowserTab, css, open_tab }
 import ../helpers {
-  choose_countable, copied_lines, doubt, enter_plate, enter_series, figure, line_to_report,
-  standings,
+  choose_countable, copied_lines, doubt, enter_plate, enter_series, figure, in_red, line_to_report,
+  problems, standings,
 }
 
 with test_tabs
@@ -9,7 +9,6 @@ with test_tabs
 fn letters(tab: BrowserTab) -> Text { tab.texts(css(".entries tbody strong")).join("") }
 fn to_look_at(tab: BrowserTab) -> List<Text> { tab.texts(css(".look-again strong")) }
 fn warnings(tab: BrowserTab) -> List<Text> { tab.texts(css(".result .alert")) }
-fn problems(tab: BrowserTab) -> List<Text> { tab.texts(css(".problem:not(:empty)")) }
 
 test "My plates starts empty, and a new plate has nothing filled in" {
   tab = open_tab("/")
@@ -84,6 +83,8 @@ test "a bad entry is explained beside its field, leaves its plate out and outlas
   ] {
     tab.type(label, bad)
     expect problems(tab).size == 1 and problems(tab) == tab.texts(css("#{field}-3-problem"))
+    expect in_red(tab) == if bad == "" { [] } else { problems(tab) }
+    expect tab.attribute(label, "aria-invalid") == "{bad != ""}"
     expect tab.attribute(label, "aria-describedby") == "{field}-3-problem"
     expect standings(tab)[6..] == ["Left out, unfinished", "plate D"]
       and figure(tab) == "2.38 × 10⁷"
