@@ -3,12 +3,20 @@ import json { Json }
 import ./entry { Entry, Letter, most_plates }
 import ./plate { Dilution }
 
-pub type Logbook { pub is_open: Bool = false, pub readonly entries: List<Entry> = [] }
+const most_removed = 12
+
+// `removed` has the plates that can be brought back, latest last. Those may share a letter.
+pub type Logbook {
+  pub is_open: Bool = false,
+  pub readonly entries: List<Entry> = [],
+  pub readonly removed: List<Entry> = [],
+}
   // No two plates share a letter, and an earlier plate has an earlier one.
   // allow(slow-guard): It stops at the first repeat, which is by the thirteenth plate.
   claim every later in 0..@entries.size {
     every earlier in 0..later { @entries[earlier].letter < @entries[later].letter }
   }
+  claim @removed.size <= most_removed
 
 pub Logbook is Json
 
@@ -18,9 +26,17 @@ pub spec fn Logbook.has(self, letter: Int) -> Bool {
   any entry in @entries { entry.letter == letter }
 }
 
+fn Logbook.first_free_letter(self) -> Letter? {
+  // The plates before the first gap are each in their own letter's place.
+  var place = 0
+  while place < @entries.size and @entries[place].letter == place { place += 1 }
+
+  if place == most_plates { none } else { place }
+}
+
 // Adds a blank plate with the first free letter. It's none if all of them are taken.
 pub fn Logbook.add(edit self) -> Letter? {
-  claim @is_open == old @is_open
+  claim @is_open == old @is_open and @removed == old @removed
   claim every letter in 0..(result else 12) { (old self).has(letter) }
   claim match result {
     some(letter) => not (old self).has(letter)
@@ -31,26 +47,91 @@ pub fn Logbook.add(edit self) -> Letter? {
     none => @entries == old @entries
   }
 
-  // The plates before the first gap are each in their own letter's place.
-  var place = 0
-  while place < @entries.size and @entries[place].letter == place { place += 1 }
-
-  if place == most_plates { return none }
-  @entries.insert(place, Entry { letter: place })
-  place
+  letter = try @first_free_letter()
+  @entries.insert(letter, Entry { letter })
+  letter
 }
 
+// A plate that has already gone leaves nothing more to bring back.
 pub fn Logbook.remove(edit self, letter: Letter) {
   claim @is_open == old @is_open
   claim @entries == (old @entries).filter(entry => entry.letter != letter)
 
+  // The plate is kept as it was, and the oldest is forgotten only to make room for a thirteenth.
+  spec kept = if old @removed.size == 12 { (old @removed)[1..] } else { (old @removed)[..] }
+  claim every entry in old @entries {
+    if entry.letter == letter { @removed == kept + [entry] }
+  }
+
+  claim if not (old self).has(letter) { @removed == old @removed }
+
+  place = @entries.find_where(entry => entry.letter == letter) else return
+  if @removed.size == most_removed { _ = @removed.remove(0) }
+  @removed.push(@entries[place])
   @entries.retain(entry => entry.letter != letter)
 }
 
+// The letter that a removed plate would come back with. It's none if there's no room.
+pub fn Logbook.letter_for(self, plate: Entry) -> Letter? {
+  claim if not @has(plate.letter) { result == plate.letter }
+  claim if @has(plate.letter) {
+    every letter in 0..(result else 12) { @has(letter) }
+  }
+
+  claim if result is some(letter) { not @has(letter) }
+
+  if @entries.any(entry => entry.letter == plate.letter) {
+    @first_free_letter()
+  } else {
+    plate.letter
+  }
+}
+
+// Puts back the latest plate to be removed, and gives its letter. It does nothing if there's no
+// room, or if that's no longer the plate that was offered, as when another tab got there first.
+pub fn Logbook.bring_back(edit self, offered: Entry) -> Letter? {
+  claim @is_open == old @is_open
+  claim result == if old @removed.last() == offered { (old self).letter_for(offered) } else { none }
+  claim match result {
+    some(letter) => @entries.has(Entry { ..offered, letter })
+      and @entries.size == old @entries.size + 1
+      and @removed + [offered] == old @removed
+    none => self == old self
+  }
+
+  // No plate is written over.
+  claim every entry in old @entries { @entries.has(entry) }
+
+  if @removed.last() != offered { return none }
+  letter = try @letter_for(offered)
+  place = @entries.find_where(entry => entry.letter > letter) else @entries.size
+  @entries.insert(place, Entry { ..offered, letter })
+  _ = @removed.pop()
+  letter
+}
+
+// A slip of the finger costs nothing. Even with twelve plates, the one that has just been removed
+// can be brought back, and then the plates are as they were.
+pub proof fn removal_can_be_undone(before: Logbook, plate: Entry) {
+  require before.entries.has(plate)
+
+  after = removed_and_brought_back(before, plate)
+  claim every entry in before.entries { after.entries.has(entry) }
+  claim every entry in after.entries { before.entries.has(entry) }
+}
+
+spec fn removed_and_brought_back(before: Logbook, plate: Entry) -> Logbook {
+  var logbook = before
+  logbook.remove(plate.letter)
+  _ = logbook.bring_back(plate)
+  logbook
+}
+
 pub fn Logbook.start_over(edit self) {
-  claim @is_open == old @is_open and @entries.is_empty()
+  claim @is_open == old @is_open and @entries.is_empty() and @removed.is_empty()
 
   @entries.clear()
+  @removed.clear()
 }
 
 // A change names one field, so that it leaves another tab's work on the rest alone.
@@ -67,7 +148,8 @@ fn changed(entry: Entry, change: Change) -> Entry {
 
 // It does nothing if the plate has gone.
 pub fn Logbook.change(edit self, letter: Letter, change: Change) {
-  claim @is_open == old @is_open and @entries.size == old @entries.size
+  claim @is_open == old @is_open and @removed == old @removed
+  claim @entries.size == old @entries.size
   claim every place, before in old @entries {
     @entries[place].letter == before.letter
       and @entries[place] == if before.letter == letter { changed(before, change) } else { before }

@@ -27,3 +27,65 @@ test "saved text in which two plates share a letter isn't read" {
   expect json.try_decode<Logbook>(`{"entries":[{"letter":0},{"letter":1}]}`) is not none
   expect json.try_decode<Logbook>(`{"entries":[{"letter":1},{"letter":1}]}`) is none
 }
+
+// Each plate's colonies are its first letter's number, so that it can be told from the rest.
+fn numbered(plates: Int) -> Logbook {
+  var logbook = Logbook()
+  for letter in 0..plates {
+    _ = logbook.add()
+    logbook.change(letter, :colonies("{letter}"))
+  }
+
+  logbook
+}
+
+fn bring_back_latest(edit logbook: Logbook) -> Letter? {
+  offered = copy (try logbook.removed.last())
+  logbook.bring_back(offered)
+}
+
+test "plates come back to their own places, latest first" {
+  var logbook = numbered(5)
+  for letter in [3, 0, 4, 1] { logbook.remove(letter) }
+  for letter in [1, 4, 0, 3] { expect bring_back_latest(edit logbook) == letter }
+  expect logbook == numbered(5)
+}
+
+test "a plate whose letter has been taken comes back with the first free one" {
+  var logbook = numbered(3)
+  logbook.remove(1)
+  _ = logbook.add()
+  expect bring_back_latest(edit logbook) == 3
+  expect logbook.entries.map(entry => entry.colonies) == ["0", "", "2", "1"]
+}
+
+test "a plate stays on offer while there's no room for it" {
+  var logbook = numbered(12)
+  logbook.remove(1)
+  _ = logbook.add()
+  before = copy logbook
+  expect bring_back_latest(edit logbook) is none and logbook == before
+}
+
+test "only the last twelve removals are kept, and they're saved even if they share a letter" {
+  var logbook = Logbook()
+  for count in 1..=13 {
+    _ = logbook.add()
+    logbook.change(0, :colonies("{count}"))
+    logbook.remove(0)
+  }
+
+  expect json.try_decode<Logbook>(json.encode(logbook)) == logbook
+  for letter in 0..12 { expect bring_back_latest(edit logbook) == letter }
+  expect logbook.entries.map(entry => entry.colonies).join(" ") == "13 12 11 10 9 8 7 6 5 4 3 2"
+  expect logbook.removed.is_empty()
+}
+
+test "two tabs that press the same button at once remove one plate, or bring back one" {
+  var logbook = numbered(3)
+  for letter in [0, 1, 1] { logbook.remove(letter) }
+  expect logbook.removed.size == 2
+  offered = copy logbook.removed[1]
+  expect logbook.bring_back(offered) == 1
+  expect logbook.bring_back(offered) is none and names(logbook) == "BC"
+}
