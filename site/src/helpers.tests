@@ -14,6 +14,11 @@ pub fn figure(tab: BrowserTab) -> Text { tab.texts(css(".figure strong")).join("
 pub fn doubt(tab: BrowserTab) -> Text { tab.texts(css(".doubt > span")).join(": ") }
 pub fn standings(tab: BrowserTab) -> List<Text> { tab.texts(css(".standings :is(dt, dd)")) }
 
+// The button that brings back a removed plate, or "" if there's none.
+pub fn offer(tab: BrowserTab) -> Text { tab.texts(css(".entries footer button"))[1..].join("") }
+
+pub fn letters(tab: BrowserTab) -> Text { tab.texts(css(".entries tbody strong")).join("") }
+
 // What's said beside My plates' fields, and the part of it that's in red.
 pub fn problems(tab: BrowserTab) -> List<Text> { tab.texts(css(".problem:not(:empty)")) }
 pub fn in_red(tab: BrowserTab) -> List<Text> { tab.texts(css(".problem.bad")) }

@@ -3,7 +3,7 @@
 import storage
 import ./bench
 import ./rules/doubt { stated_doubt }
-import ./rules/entry { Letter }
+import ./rules/entry { Entry, Letter }
 import ./rules/estimate { estimate }
 import ./rules/logbook { Change, Logbook }
 import ./rules/own_plates { own_working }
@@ -13,6 +13,7 @@ live saved = storage.slot("my-plates", Logbook(), area: :unsent)
 
 pub live is_open = @saved.value.is_open
 pub live entries = @saved.value.entries
+pub live removed = @saved.value.removed
 pub live tallies = own_plates.tallies(@entries)
 pub live range = estimate(@tallies, bench.countable)
 pub live doubt = stated_doubt(@tallies, bench.countable)
@@ -26,5 +27,6 @@ pub fn set_open(is_wanted: Bool) { @saved.change(book => book.is_open = is_wante
 
 pub fn add() -> Letter? { @saved.change(book => book.add()) }
 pub fn remove(letter: Letter) { @saved.change(book => book.remove(letter)) }
+pub fn bring_back(offered: Entry) -> Letter? { @saved.change(book => book.bring_back(offered)) }
 pub fn change(letter: Letter, made: Change) { @saved.change(book => book.change(letter, made)) }
 pub fn clear() { @saved.change(book => book.start_over()) }

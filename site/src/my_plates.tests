@@ -1,6 +1,6 @@
 import test_tabs { BrowserTab, css, open_tab }
 import ./helpers {
-  asked_about, choose_countable, counts, enter_plate, enter_series, figure, in_red, problems,
+  asked_about, choose_countable, counts, enter_plate, enter_series, figure, in_red, offer, problems,
   standings,
 }
 
@@ -57,6 +57,7 @@ test "nothing that's done in My plates changes a practice answer" {
 test "nothing that's done in practice changes My plates" {
   tab = practiced_tab()
   enter_series(tab)
+  tab.click("Remove plate B")
   tab.click("Practice")
   tab.press("2")
   expect tab.is_visible("4 answers so far")
@@ -64,6 +65,7 @@ test "nothing that's done in practice changes My plates" {
   tab.click("Clear answers")
   expect tab.is_visible("0 answers so far")
   tab.click("My plates")
+  tab.click("Bring back plate B")
   expect entered(tab) == ["TNTC", "232", "244", "33", "28"] and figure(tab) == "2.42 × 10⁷"
 }
 
@@ -88,6 +90,7 @@ test "an earlier version's work is all there, and a new plate is prompted for qu
   tab.store(:unsent, "my-plates", saved_series)
   tab.reload()
   expect entered(tab) == ["TNTC", "232", "244", "33", "28"] and figure(tab) == "2.42 × 10⁷"
+  expect offer(tab) == ""
 
   tab.click("Add a plate")
   expect problems(tab) == ["Choose the dilution.", "Give the volume.", "Give the count."]
@@ -119,6 +122,30 @@ test "two tabs work on the same plates" {
   expect asked_about(left) == "Plate D, blob 3"
 }
 
+test "a removed plate outlasts other work and a reload, and another tab can bring it back" {
+  set_time_limit(120s)
+  first = open_tab("/")
+  enter_series(first)
+  first.click("Remove plate B")
+  first.type("Plate C colonies", "250")
+  expect figure(first) == "2.57 × 10⁷"
+  first.click("Practice")
+  first.click("One colony")
+  first.click("My plates")
+  first.reload()
+
+  second = open_tab("/")
+  expect offer(first) == "Bring back plate B" and offer(second) == "Bring back plate B"
+  second.click("Bring back plate B")
+  for tab in [first, second] {
+    expect entered(tab) == ["TNTC", "232", "250", "33", "28"]
+    expect figure(tab) == "2.45 × 10⁷" and offer(tab) == ""
+  }
+
+  first.click("Practice")
+  expect first.is_visible("1 answer so far")
+}
+
 test "a question about starting over keeps its meaning when another tab switches" {
   left = practiced_tab()
   enter_series(left)
@@ -140,6 +167,19 @@ test "a keyboard alone can enter a plate, spoil it and remove it" {
   expect standings(tab) == ["Left out, spoiled", "plate A"]
   for key in ["tab", "enter"] { tab.press(key) }
   expect tab.is_visible("There are no plates yet.") and tab.is_focused(css(".entries"))
+}
+
+test "a keyboard alone can bring plates back, and is left at the last of them" {
+  tab = open_tab("/")
+  enter_series(tab)
+  for letter in ["D", "B"] { tab.press_in("Remove plate {letter}", "enter") }
+  tab.press_in("Add a plate", "tab")
+  tab.press("enter")
+  expect tab.is_focused("Bring back plate D")
+  tab.press("space")
+  expect figure(tab) == "2.42 × 10⁷" and tab.is_focused(css("strong", text: "D"))
+  tab.press("tab")
+  expect tab.is_focused("Plate D dilution")
 }
 
 test "random use never breaks My plates" {

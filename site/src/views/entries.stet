@@ -34,6 +34,14 @@ fn add_plate() {
   Window.focus("dilution-{letter}")
 }
 
+// The button keeps the focus while it can be pressed again, and then hands it to the plate.
+fn bring_back(offered: Entry) {
+  letter = my_plates.bring_back(offered) else return
+  if my_plates.removed.is_empty() or my_plates.entries.size == most_plates {
+    Window.focus("plate-{letter}")
+  }
+}
+
 pub view Entries() {
   live rows = my_plates.entries.map(it => Row { name: it.name(), entry: it })
   live is_full = @rows.size == most_plates
@@ -68,6 +76,7 @@ pub view Entries() {
       <button class="primary" disabled={@is_full} on.click={add_plate()}>
         <Icon name={icons.plus}/>"Add a plate"
       </button>
+      if my_plates.removed.last() is some(offered) { <BringBack plate={offered}/> }
       if @is_full {
         <span class="muted">"My plates holds up to {most_plates}."</span>
       }
@@ -75,12 +84,22 @@ pub view Entries() {
   </section>
 }
 
+// The second half of a double click would bring back a plate whose name nobody had seen.
+view BringBack(plate: Entry) {
+  <button
+    disabled={my_plates.entries.size == most_plates}
+    on.click={if event.click_count <= 1 { bring_back(plate) }}
+  >
+    <Icon name={icons.undo_2}/>"Bring back plate {plate.name()}"
+  </button>
+}
+
 view Cell(plate: Entry, field: Str) {
   live letter = plate.letter
   live name = "Plate {plate.name()}"
 
   match field {
-    "name" => <strong>{plate.name()}</strong>
+    "name" => <strong id="plate-{@letter}" tabindex="-1">{plate.name()}</strong>
     "dilution" => <Explained id="dilution-{@letter}-problem" problem={plate.dilution_problem()}>
       <select
         id="dilution-{@letter}"

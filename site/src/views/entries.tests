@@ -1,12 +1,11 @@
-import test_tabs { BrowserTab, css, open_tab }
+import test_tabs { BrowserTab, css, open_tab, wait }
 import ../helpers {
-  choose_countable, copied_lines, doubt, enter_plate, enter_series, figure, in_red, line_to_report,
-  problems, standings,
+  choose_countable, copied_lines, doubt, enter_plate, enter_series, figure, in_red, letters,
+  line_to_report, offer, problems, standings,
 }
 
 with test_tabs
 
-fn letters(tab: BrowserTab) -> Text { tab.texts(css(".entries tbody strong")).join("") }
 fn to_look_at(tab: BrowserTab) -> List<Text> { tab.texts(css(".look-again strong")) }
 fn warnings(tab: BrowserTab) -> List<Text> { tab.texts(css(".result .alert")) }
 
@@ -108,6 +107,72 @@ test "plates keep their letters when one is removed, and the next takes its plac
   tab.click("Add a plate")
   expect letters(tab) == "ABCDE" and tab.value("Plate B colonies") == ""
   expect standings(tab)[6..] == ["Left out, unfinished", "plate B"]
+}
+
+test "a removed plate is in neither the result nor Copy, until it's brought back" {
+  tab = open_tab("/")
+  enter_series(tab)
+  at_first = copied_lines(tab)
+  expect offer(tab) == "" and at_first.any(line => line.has('B'))
+  tab.click("Remove plate B")
+  expect figure(tab) == "2.52 × 10⁷" and not copied_lines(tab).any(line => line.has('B'))
+
+  wait(24h)
+  tab.click("Bring back plate B")
+  expect letters(tab) == "ABCDE" and figure(tab) == "2.42 × 10⁷"
+  expect copied_lines(tab) == at_first and offer(tab) == ""
+}
+
+test "the latest plate to be removed is offered first, and a double click brings back one" {
+  tab = open_tab("/")
+  enter_series(tab)
+  for letter in ["D", "B"] { tab.click("Remove plate {letter}") }
+  expect figure(tab) == "2.44 × 10⁷" and offer(tab) == "Bring back plate B"
+  tab.double_click("Bring back plate B")
+  expect figure(tab) == "2.38 × 10⁷" and offer(tab) == "Bring back plate D"
+  tab.click("Bring back plate D")
+  expect figure(tab) == "2.42 × 10⁷" and offer(tab) == ""
+}
+
+test "a plate comes back with its bad entries and its spoiled mark" {
+  tab = open_tab("/")
+  enter_series(tab)
+  tab.type("Plate D volume (mL)", "1.5")
+  tab.type("Plate D colonies", "40-35")
+  for press in ["Plate D spoiled", "Remove plate D", "Bring back plate D"] {
+    tab.click(press)
+    expect figure(tab) == "2.38 × 10⁷"
+  }
+
+  expect tab.value("Plate D dilution") == "5" and tab.is_checked("Plate D spoiled")
+  expect tab.value("Plate D volume (mL)") == "1.5" and tab.value("Plate D colonies") == "40-35"
+  expect in_red(tab) == ["Use 0.001 to 1 mL.", "Put the smaller number first."]
+  expect standings(tab)[6..] == ["Left out, spoiled", "plate D"]
+}
+
+test "every plate can be brought back, until Start over forgets them" {
+  set_time_limit(120s)
+  tab = open_tab("/")
+  enter_series(tab)
+  for letter in "ABCDE".chars { tab.click("Remove plate {letter}") }
+  expect figure(tab) == "No estimate"
+  for letter in "EDCBA".chars { tab.click("Bring back plate {letter}") }
+  expect letters(tab) == "ABCDE" and figure(tab) == "2.42 × 10⁷"
+
+  for letter in "ABCD".chars { tab.click("Remove plate {letter}") }
+  tab.click("Start over")
+  expect tab.is_visible(
+    "This clears your 1 plate, and forgets 4 removed plates. Your practice answers are kept."
+  )
+  tab.click("Cancel")
+  tab.click("Remove plate E")
+  tab.click("Start over")
+  expect tab.is_visible("This forgets 5 removed plates. Your practice answers are kept.")
+  expect offer(tab) == "Bring back plate E"
+  tab.click("Clear plates")
+  expect offer(tab) == ""
+  tab.reload()
+  expect offer(tab) == "" and tab.is_disabled("Start over")
 }
 
 test "a spoiled plate is left out while it's marked" {

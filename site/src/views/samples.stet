@@ -23,10 +23,13 @@ action start_over() {
 action start_my_plates_over() {
   skip if running
 
-  plates = my_plates.entries.size.with_noun("plate", "plates")
+  (kept, removed) = (my_plates.entries.size, my_plates.removed.size)
+  var losses = List<Text>()
+  if kept > 0 { losses.push("clears your {kept.with_noun("plate", "plates")}") }
+  if removed > 0 { losses.push("forgets {removed.with_noun("removed plate", "removed plates")}") }
   if await dialog.confirm(
     "Start My plates over?",
-    detail: "This clears your {plates}. Your practice answers are kept.",
+    detail: "This {losses.join(", and ")}. Your practice answers are kept.",
     accept: "Clear plates",
     is_destructive: true,
   ) {
@@ -44,7 +47,10 @@ pub view SampleButtons() {
     </button>
   </div>
   if my_plates.is_open {
-    <StartOver disabled={my_plates.entries.is_empty()} on.click={start_my_plates_over()}/>
+    <StartOver
+      disabled={my_plates.entries.is_empty() and my_plates.removed.is_empty()}
+      on.click={start_my_plates_over()}
+    />
   } else {
     <SampleChoice/>
     <StartOver disabled={bench.answers.is_empty()} on.click={start_over()}/>
