@@ -14,6 +14,7 @@ live saved = storage.slot("my-plates", Logbook(), area: :unsent)
 pub live is_open = @saved.value.is_open
 pub live entries = @saved.value.entries
 pub live removed = @saved.value.removed
+pub live returning_letter = @saved.value.letter_for(try @removed.last())
 pub live tallies = own_plates.tallies(@entries)
 pub live range = estimate(@tallies, bench.countable)
 pub live doubt = stated_doubt(@tallies, bench.countable)

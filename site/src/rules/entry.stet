@@ -21,7 +21,8 @@ pub data Entry {
 
 const letters: List<Text> = ["A", "B", "C", "D", "E", "F", "G", "H", "I", "J", "K", "L"]
 
-pub fn Entry.name(self) -> Text { letters[@letter] }
+pub fn letter_name(letter: Letter) -> Text { letters[letter] }
+pub fn Entry.name(self) -> Text { letter_name(@letter) }
 
 // Some phones' number pads have a comma in place of the point.
 fn as_decimal(typed: Str) -> Text { unicode.trim(typed).replace(",", ".") }

@@ -4,7 +4,7 @@ import icons { Icon }
 import extra/data_table
 import ../bench
 import ../my_plates
-import ../rules/entry { Entry, Problem, most_plates }
+import ../rules/entry { Entry, Problem, letter_name, most_plates }
 import ../rules/figures { dilution_text }
 import ./ledger { RangeChoice, StandingBadge }
 
@@ -84,14 +84,39 @@ pub view Entries() {
   </section>
 }
 
-// The second half of a double click would bring back a plate whose name nobody had seen.
 view BringBack(plate: Entry) {
+  // The second half of a double click would bring back a plate whose name nobody had seen.
   <button
-    disabled={my_plates.entries.size == most_plates}
+    disabled={my_plates.returning_letter is none}
+    aria-describedby="bring-back-note"
     on.click={if event.click_count <= 1 { bring_back(plate) }}
   >
     <Icon name={icons.undo_2}/>"Bring back plate {plate.name()}"
   </button>
+  <span id="bring-back-note" class="muted note">
+    match my_plates.returning_letter {
+      some(letter) => if letter != plate.letter {
+        "There's another plate {plate.name()} now, so it will come back as plate {letter_name(letter)}."
+      }
+
+      // Removing a plate wouldn't make room, since that one would be offered first.
+      none => "There's no room for the removed plate, but you can type its entries over another plate's: {as_typed(plate)}."
+    }
+  </span>
+}
+
+fn as_typed(plate: Entry) -> Text {
+  var parts: List<Text> = [
+    match plate.dilution {
+      none => "no dilution"
+      some(0) => "undiluted"
+      some(dilution) => "dilution {dilution_text(dilution)}"
+    },
+    if plate.volume.is_blank() { "no volume" } else { "volume {plate.volume}" },
+    if plate.colonies.is_blank() { "no count" } else { "colonies {plate.colonies}" },
+  ]
+  if plate.is_spoiled { parts.push("spoiled") }
+  parts.join(", ")
 }
 
 view Cell(plate: Entry, field: Str) {

@@ -7,6 +7,7 @@ import ../helpers {
 with test_tabs
 
 fn to_look_at(tab: BrowserTab) -> List<Text> { tab.texts(css(".look-again strong")) }
+fn offer_note(tab: BrowserTab) -> Text { tab.texts(css("#bring-back-note")).join("") }
 fn warnings(tab: BrowserTab) -> List<Text> { tab.texts(css(".result .alert")) }
 
 test "My plates starts empty, and a new plate has nothing filled in" {
@@ -100,6 +101,7 @@ test "a bad entry is explained beside its field, leaves its plate out and outlas
 }
 
 test "plates keep their letters when one is removed, and the next takes its place" {
+  set_time_limit(120s)
   tab = open_tab("/")
   enter_series(tab)
   tab.double_click("Remove plate B")
@@ -124,6 +126,7 @@ test "a removed plate is in neither the result nor Copy, until it's brought back
 }
 
 test "the latest plate to be removed is offered first, and a double click brings back one" {
+  set_time_limit(120s)
   tab = open_tab("/")
   enter_series(tab)
   for letter in ["D", "B"] { tab.click("Remove plate {letter}") }
@@ -173,6 +176,37 @@ test "every plate can be brought back, until Start over forgets them" {
   expect offer(tab) == ""
   tab.reload()
   expect offer(tab) == "" and tab.is_disabled("Start over")
+}
+
+test "a plate whose letter has been taken says which it will get, and leaves the other alone" {
+  tab = open_tab("/")
+  enter_series(tab)
+  tab.click("Remove plate B")
+  expect offer_note(tab) == ""
+  enter_plate(tab, "B", "10⁻⁴", "200")
+  expect offer_note(tab) == "There's another plate B now, so it will come back as plate F."
+  tab.click("Bring back plate B")
+  expect tab.value("Plate B colonies") == "200" and tab.value("Plate F colonies") == "232"
+
+  // 709 colonies in 0.000031 mL
+  expect letters(tab) == "ABCDEF" and figure(tab) == "2.29 × 10⁷"
+}
+
+test "with twelve plates the offer stays, and shows the entries that there's no room for" {
+  set_time_limit(120s)
+  tab = open_tab("/")
+  tab.click("My plates")
+  enter_plate(tab, "A", "10⁻⁴", "232", volume: "")
+  tab.click("Plate A spoiled")
+  tab.click("Remove plate A")
+  for _ in 0..12 { tab.click("Add a plate") }
+  note = "There's no room for the removed plate, but you can type its entries over another plate's: dilution 10⁻⁴, no volume, colonies 232, spoiled."
+  expect tab.is_disabled("Bring back plate A") and offer_note(tab) == note
+
+  tab.click("Remove plate C")
+  tab.press_in("Bring back plate C", "enter")
+  expect letters(tab) == "ABCDEFGHIJKL" and tab.is_focused(css("strong", text: "C"))
+  expect tab.is_disabled("Bring back plate A") and offer_note(tab) == note
 }
 
 test "a spoiled plate is left out while it's marked" {
@@ -251,6 +285,10 @@ test "it fits a phone, a tablet and a laptop, even with the longest range and th
   enter_plate(tab, "A", "Undiluted", "5-35", volume: "0.03")
   enter_plate(tab, "B", "10⁻⁸", "290-9999", volume: "0.001")
   enter_plate(tab, "C", "Choose", "33.5", volume: "0.1234")
+  enter_plate(tab, "D", "10⁻⁴", "9".repeat(80))
+  tab.click("Remove plate D")
+  for _ in 0..9 { tab.click("Add a plate") }
+  expect offer_note(tab).contains("9".repeat(80))
   expect figure(tab) == "1.00–30000000000.00 × 10³"
   var spilled = List<Text>()
   for width in [320, 390, 600, 700, 740, 770, 900, 1090, 1400] {

@@ -25,8 +25,14 @@ action start_my_plates_over() {
 
   (kept, removed) = (my_plates.entries.size, my_plates.removed.size)
   var losses = List<Text>()
-  if kept > 0 { losses.push("clears your {kept.with_noun("plate", "plates")}") }
-  if removed > 0 { losses.push("forgets {removed.with_noun("removed plate", "removed plates")}") }
+  if kept > 0 {
+    losses.push("clears your {kept.with_noun("plate", "plates")}")
+  }
+
+  if removed > 0 {
+    losses.push("forgets {removed.with_noun("removed plate", "removed plates")}")
+  }
+
   if await dialog.confirm(
     "Start My plates over?",
     detail: "This {losses.join(", and ")}. Your practice answers are kept.",
