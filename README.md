@@ -69,7 +69,8 @@ These hold for every input, unless a number overflows. They're about the functio
 | Firm | It means what the rule above says. Once it's firm, judging every blob would give a concentration within the target of the range's middle. | |
 | The line to report | There's one exactly when the estimate is firm, and it comes from the used plates. Its three numbers are those that the rule above gives, and are written without further rounding. The brackets hold the figure, and the concentration from any way of settling the doubtful blobs. | That Copy includes it. |
 | My plates' letters | No two plates share a letter, and there are at most 12. A new one is blank, and takes the first free letter. Adding, changing or removing one leaves the rest as they were. | Which field a change sets. Saving and loading, and two tabs. That practice and My plates leave each other alone. |
-| My plates' sum | The plates that stand as used are each in the sum once, with the dilution, volume and count that were read from their entries, and no other is. A plate is spoiled just when it's marked so, and otherwise unfinished just when a field has a problem to show. A finished TNTC is too many. There's a note that names each plate that's left out, with the right reason. | Reading numbers from what was typed, and the words for a bad entry. That the working includes those notes, and names the borderline plates. |
+| Bringing a plate back | A removed plate is kept just as it was, and the oldest is forgotten only when there are already 12. Adding or changing a plate leaves the removed ones alone, and starting over empties them. The latest comes back whenever there's room, with just its entries and the letter that the rule gives, and every other plate stays as it was. Otherwise nothing changes. Removing a plate and bringing it straight back leaves the same plates. | Saving and loading, and two tabs. That the result and Copy leave out the removed plates. The button, its note and the focus. |
+| My plates' sum | The plates that stand as used are each in the sum once, with the dilution, volume and count that were read from their entries, and no other is. A plate is spoiled just when it's marked so, and otherwise unfinished just when a field has a problem to show. A problem with the volume or the colonies counts as missing, and not bad, just when the field is blank. A finished TNTC is too many. There's a note that names each plate that's left out, with the right reason. | Reading numbers from what was typed, and the words and the color for a bad entry. That the working includes those notes, and names the borderline plates. |
 | A second look | A plate is picked to look at again exactly when there's an estimate that isn't firm. It's the one that the rule above gives, and its count is never a single number. Two plates are found to disagree exactly when some used plate's low end is over twice another's high end, and they're the two that the rule gives. | That the plates come to these in the order of their letters, and the warning's words. |
 | The queue | It asks only about unjudged blobs on plates that aren't left out, and borderline plates come first unless their blobs were skipped. It stops exactly when the estimate is firm or there is none. | The rest of its order. |
 | Fair plates | No sample has an unfair plate. Correcting plate A moves no blob, and takes away none of its answers. | Which blob a colony is really in, and that each is in just one. |
@@ -81,7 +82,7 @@ These hold for every input, unless a number overflows. They're about the functio
 ## What's only tested
 Besides the table's last column, there's growing the plates, the check against the truth, and all that the page draws and does.
 - bench.tests follows runs of answers, Undo, reloads and changes of sample in two tabs, against a plain list of what was said.
-- my_plates.tests checks that neither kind of work changes the other, and tries two tabs and a keyboard alone. The two are saved under different keys.
+- my_plates.tests checks that neither kind of work changes the other, and tries two tabs, a keyboard alone and what earlier versions saved. The two are saved under different keys.
 - That answers outlast a crash was tried by hand, by killing Chromium. The tests only check where they're saved.
 - lab/fingerprint.tests has a record of 21 samples' plates, and fails if one changes. `stet run slow/samples.stet` does the same for all 9,999. That takes a minute or two, so `stet test` leaves it out. Run it after any change in lab/.
 
@@ -96,4 +97,4 @@ Besides the table's last column, there's growing the plates, the check against t
 
 A change in lab/ that moves a blob to another place, or takes away one of its answers, needs a new storage key for both slots in bench.stet.
 
-It uses Stet's look, icons, data table, zoomable, tabs, range slider, dialogs, toasts and shortcuts. It leaves out extra/undo, since the saved list of answers already gives an Undo that outlasts a reload, and the shortcuts' help sheet, since the keys fit on a line under the buttons and another under the plate. The switch between Practice and My plates is the look's segmented buttons and not tabs, since it also changes the buttons beside it, and the plates' own tabs would be nested in it.
+It uses Stet's look, icons, data table, zoomable, tabs, range slider, dialogs, toasts and shortcuts. It leaves out extra/undo, since the saved list of answers already gives an Undo that outlasts a reload, and a removed plate has to come back without undoing what was done since. It also leaves out the shortcuts' help sheet, since the keys fit on a line under the buttons and another under the plate. The switch between Practice and My plates is the look's segmented buttons and not tabs, since it also changes the buttons beside it, and the plates' own tabs would be nested in it.
