@@ -53,27 +53,32 @@ It's written in Stet, whose pages are experimental. It has only been tried in Ch
 **Work in My plates never changes a practice answer, nor the reverse.** The plates are saved as they were typed, with whether My plates is open, and show in other tabs. Start over there asks first, and clears only those plates, with the removed ones.
 
 ## What's proved
-These hold for every input, unless a number overflows. They're about the functions in rules/ and lab/. That the page calls those with the right values, and shows what they give, is only tested.
+The proofs are about the functions in rules/ and lab/, and hold for every input, unless a number overflows. A range or a ± covers only the doubtful blobs that are left. It takes the obvious blobs and the student's answers so far as right, so changing one of those can take the result outside it.
 
-| Rule | What's proved | Where the proof stops, and tests take over |
+For every rule below, these parts are only tested:
+- That the page gives those functions the right values, and shows what they return.
+- That the proved steps, notes, warning and line to report are the ones put into the working and Copy.
+- Saving, loading and two tabs.
+
+| Rule | What's proved | What's only tested |
 |-|-|-|
-| Finding blobs | When lit pixels are grouped into patches, each goes into exactly one. Each patch becomes one blob on its plate. | Which pixels are lit, where they are and which belong together. Which blobs are obvious, and the suggested splits. |
-| Counting | An obvious blob adds 1, a judged one its answer, and an unjudged one anything from 0 to its most. A plate's count adds up each blob once. An answer changes only its own blob, and one to an unjudged blob keeps the count inside its earlier range. | The table's columns for who counted what. |
-| Answers | A blob stands for its latest answer alone. An answer goes on the end of its sample's list, Undo takes the last one off, and starting over empties it. None of those, nor a change of sample, alters another sample's answers. | Saving and loading, two tabs, and the chart's history. |
-| Choices | The answers on offer for an unjudged blob are just those that the range allows for, and each is accepted. | Making buttons and keys of them. |
-| Leaving plates out | A plate is never called usable while it might be out of range, or left out while it might be in. The working's notes name each plate that's left out, with the right reason. | That the notes name no other plate, and that Copy includes them. |
-| The range | Whatever the counts turn out to be, if any plate is countable, the textbook concentration is inside the range. Each plate's dilution and volume are applied in that. With no borderline plate, its ends are exactly the sums for the fewest and the most colonies, so it's a single number once the usable plates are all judged. | That it's no wider than it has to be while a plate is borderline. |
-| The doubt | A ± is given exactly when a plate is sure to be used. Judging every blob would then give a concentration, within that ± of the range's middle. | What the page says when it gives none. |
-| The working | It ends in the same figure as the headline. | Its other words and sums, the number of blobs in doubt, and the allowance for luck. |
-| Figures | Read back with its power of ten, a written range has the true one inside it, with under one in the last figure to spare at each end. An exact figure is rounded to the nearest. A result that starts under 1,000 is in whole numbers, rounded in the same ways. The doubt is rounded up to the next whole percent. The truth is rounded to the nearest too, and is said to be in the range exactly when its written figure is. | Volumes, and the verdict's words. |
-| Firm | It means what the rule above says. Once it's firm, judging every blob would give a concentration within the target of the range's middle. | |
-| The line to report | There's one exactly when the estimate is firm, and it comes from the used plates. Its three numbers are those that the rule above gives, and are written without further rounding. The brackets hold the figure, and the concentration from any way of settling the doubtful blobs. | That Copy includes it. |
-| My plates' letters | No two plates share a letter, and there are at most 12. A new one is blank, and takes the first free letter. Adding, changing or removing one leaves the rest as they were. | Which field a change sets. Saving and loading, and two tabs. That practice and My plates leave each other alone. |
-| Bringing a plate back | A removed plate is kept just as it was, and the oldest is forgotten only when there are already 12. Adding or changing a plate leaves the removed ones alone, and starting over empties them. The latest comes back whenever there's room, with just its entries and the letter that the rule gives, and every other plate stays as it was. Otherwise nothing changes. Removing a plate and bringing it straight back leaves the same plates. | Saving and loading, and two tabs. That the result and Copy leave out the removed plates. The button, its note and the focus. |
-| My plates' sum | The plates that stand as used are each in the sum once, with the dilution, volume and count that were read from their entries, and no other is. A plate is spoiled just when it's marked so, and otherwise unfinished just when a field has a problem to show. A problem with the volume or the colonies counts as missing, and not bad, just when the field is blank. A finished TNTC is too many. There's a note that names each plate that's left out, with the right reason. | Reading numbers from what was typed, and the words and the color for a bad entry. That the working includes those notes, and names the borderline plates. |
-| A second look | A plate is picked to look at again exactly when there's an estimate that isn't firm. It's the one that the rule above gives, and its count is never a single number. Two plates are found to disagree exactly when some used plate's low end is over twice another's high end, and they're the two that the rule gives. | That the plates come to these in the order of their letters, and the warning's words. |
-| The queue | It asks only about unjudged blobs on plates that aren't left out, and borderline plates come first unless their blobs were skipped. It stops exactly when the estimate is firm or there is none. | The rest of its order. |
-| Fair plates | No sample has an unfair plate. Correcting plate A moves no blob, and takes away none of its answers. | Which blob a colony is really in, and that each is in just one. |
+| Finding blobs | Each bright pixel of a plate's photo is in exactly one patch, and each patch becomes one blob. | Which pixels are bright, where they are and which belong together. Which blobs are obvious, and the suggested splits. |
+| Counting | A plate's count adds up each blob once. An obvious blob adds 1, a judged one its answer, and an unjudged one anything from 0 to its largest choice. An answer changes only its own blob. Judging an unjudged blob keeps the count inside its earlier range. | The table's columns for who counted what. |
+| Answers | Only a blob's latest answer counts. Undo takes back a sample's last answer, and starting over clears them all. Work on one sample never changes another's answers. | The chart of earlier ranges. |
+| Choices | An unjudged blob offers just the answers that the range allows for, and each is accepted. | Making buttons and keys of them. |
+| Leaving plates out | A plate is never used while it might be out of range, or left out while it might be in. A note names each plate that's left out, with the right reason. | That the notes name no other plate. |
+| The range | However the remaining blobs are judged, the concentration is inside the range, if any plate ends up countable. Each plate's dilution and volume are applied. With no borderline plate, the range runs exactly from the fewest colonies to the most, so it's one number once the used plates are all judged. | That it's no wider than it has to be while a plate is borderline. |
+| The doubt | There's a ± exactly when some plate is sure to be used. However the remaining blobs are judged, there will then be a concentration, within that ± of the range's middle. The ± is rounded up to a whole percent. | What the page says in place of a ±, and when it says "No doubtful counts". |
+| The working | Its last step ends in the same figure as the result. | Its other words and sums, the number of blobs or counts in doubt, and the note on luck. |
+| Figures | A range is rounded outward, by less than one in its last digit, and a single number to the nearest. A result that starts under 1,000 is in whole numbers. The truth counts as inside the range exactly when it's inside as both are written. | How volumes are written, and the verdict's words. |
+| Firm | An estimate is firm exactly when no plate is borderline and the ± is within the target. However the remaining blobs are judged, the concentration is then within the target of the range's middle. | |
+| The line to report | There's one exactly when the estimate is firm. Its three numbers come from the used plates by the rule above, and are written without further rounding. The brackets hold the figure, and every concentration that the doubtful blobs could give. | |
+| My plates' letters | There are at most 12 plates, and no two share a letter. A new one is blank, and takes the first free letter. Adding, changing or removing one leaves the rest as they were. | Which field a change sets. That practice and My plates leave each other alone. |
+| Bringing a plate back | The last 12 removed plates are kept just as they were, until they're brought back or the student starts over. The latest comes back whenever there's room, with its own entries and the letter that the rule gives, and changes no other plate. A removal can always be undone straight away. An earlier plate can be out of reach, since all that were removed after it have to come back first, and may fill the 12 places. | That the result and Copy leave out the removed plates. The button, its note and the focus. |
+| My plates' sum | Each plate that's shown as used is in the sum once, with the dilution, volume and count that were read for it, and no other is. A plate is spoiled exactly when it's marked so, and otherwise unfinished exactly when a field has a problem to show. A problem with the volume or the colonies is called missing only when the field is blank, and otherwise bad. A finished TNTC is too many. A note names each plate that's left out, with the reason that's shown beside it. | Reading numbers from what was typed. That a plate with good entries and a countable count is used, and not left out by mistake. The words and the color for a bad entry. That the working names the borderline plates. |
+| A second look | A plate is picked to look at again exactly when there's an estimate that isn't firm. It's a borderline plate if there is one, and otherwise a used one, and its count is never a single number. Plates are found to disagree exactly when one used plate's low end is over twice another's high end, and the two furthest apart are picked. | That the plate to look at again has the widest count, since the proof measures width as the code does. That ties go to the earlier letter. The warning's words. |
+| The queue | It asks only about unjudged blobs on plates that aren't left out. Borderline plates come first, unless their blobs were skipped. It stops exactly when the estimate is firm, or there's no estimate. | The rest of its order. |
+| Fair plates | On every plate, each obvious blob is one colony, and each doubtful one has the right answer on offer. For plates B to F, that's because it's checked each time one is grown, as below. Making plate A fair moves no blob, and takes away none of its choices. | Which blob a colony is really in, and that each is in just one. |
 
 ## What's checked as it runs
 - Plates B to F are fair because each is checked as it's grown, and grown again if it isn't. That this ends is only tested, though for every sample. Plate A is corrected from the truth instead, so that its blobs keep their places.
