@@ -1,5 +1,5 @@
 // Steps and readings that the page's tests share.
-import test_tabs { BrowserTab, css }
+import test_tabs { BrowserTab, css, open_blank_tab }
 import ./lab/point { Point }
 
 // Which blob the page is asking about, or "" if it has stopped.
@@ -89,4 +89,28 @@ pub fn choose_countable(tab: BrowserTab, least: Int, most: Int) {
 
 pub fn number_in(tab: BrowserTab, selector: Str, attribute: Str) -> F64 {
   tab.attribute(css(selector), attribute)?.to_float() else panic("that isn't a number")
+}
+
+pub fn open_touch_screen(width: Int = 390) -> BrowserTab {
+  tab = open_blank_tab()
+  tab.add_touch_screen()
+  tab.resize(width, 760)
+  tab.visit("/")
+  tab
+}
+
+// Scrolls a point of the target toward the middle of the window, which leaves room to swipe.
+pub fn scroll_to(tab: BrowserTab, target: Str, y: F64) {
+  tab.hover(css(".page"))
+  tab.scroll_by(css(".page"), 0.0, tab.bounding_box(target).y + y - 380.0)
+}
+
+// Swipes from a point of the target, and returns whether the page scrolled.
+pub fn swipe(tab: BrowserTab, target: Str, x: F64, y: F64, across: F64, down: F64) -> Bool {
+  scroll_to(tab, target, y)
+  tab.finger_down(target, x, y)
+  top = tab.bounding_box(css(".page")).y
+  tab.finger_move(target, x + across, y + down)
+  tab.finger_up()
+  tab.bounding_box(css(".page")).y != top
 }

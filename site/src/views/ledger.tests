@@ -1,5 +1,7 @@
 import test_tabs { BrowserTab, css, open_tab }
-import ../helpers { asked_about, choose_countable, doubt, figure, standings }
+import ../helpers {
+  asked_about, choose_countable, doubt, enter_series, figure, open_touch_screen, standings, swipe,
+}
 
 with test_tabs
 
@@ -61,4 +63,62 @@ test "the countable range stops at 350, where plate A can be asked about" {
   tab.focus("Most countable")
   tab.press("end")
   expect tab.is_visible("30–350 colonies") and asked_about(tab).starts_with("Plate A")
+}
+
+const slider = css(".range [role=group]")
+
+fn shown_range(tab: BrowserTab) -> Text { tab.texts(css(".range strong")).join("") }
+
+// How far along the line a knob's middle is. Each is 16 pixels wide, and its inner edge points at
+// its value.
+fn low_knob(tab: BrowserTab, colonies: Int) -> F64 {
+  8.0 + (tab.bounding_box(slider).width - 32.0) * F64(colonies - 5) / 345.0
+}
+
+fn high_knob(tab: BrowserTab, colonies: Int) -> F64 { low_knob(tab, colonies) + 16.0 }
+
+// The line's middle, its ends and its knobs.
+fn starts(tab: BrowserTab) -> List<F64> {
+  width = tab.bounding_box(slider).width
+  [width / 2.0, 4.0, width - 4.0, low_knob(tab, 30), high_knob(tab, 300)]
+}
+
+test "a swipe from the range's line scrolls My plates, and leaves the figure alone" {
+  set_time_limit(120s)
+  tab = open_touch_screen()
+  enter_series(tab)
+  for x in starts(tab) {
+    for drift in [0.0, -30.0, 30.0] {
+      expect swipe(tab, slider, x, 12.0, drift, -200.0)
+      expect shown_range(tab) == "30–300 colonies" and figure(tab) == "2.42 × 10⁷"
+    }
+  }
+
+  tab.reload()
+  expect shown_range(tab) == "30–300 colonies" and figure(tab) == "2.42 × 10⁷"
+
+  expect not swipe(
+    tab,
+    slider,
+    high_knob(tab, 300),
+    12.0,
+    high_knob(tab, 240) - high_knob(tab, 300),
+    0.0,
+  )
+  tab.reload()
+  expect shown_range(tab) == "30–240 colonies" and figure(tab) == "2.41 × 10⁷"
+  expect standings(tab)[4..] == ["Left out, too many", "plates A and C"]
+}
+
+test "a swipe from the range's line scrolls practice, and leaves the range and the picked blob" {
+  set_time_limit(120s)
+  tab = open_touch_screen()
+  tab.press("n")
+  picked = asked_about(tab)
+  for x in starts(tab) {
+    for down in [-200.0, 200.0] {
+      expect swipe(tab, slider, x, 12.0, 0.0, down)
+      expect shown_range(tab) == "30–300 colonies" and asked_about(tab) == picked
+    }
+  }
 }
