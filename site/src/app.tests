@@ -1,5 +1,9 @@
-import test_tabs { css, open_blank_tab, open_tab }
-import ./helpers { accept_all, accept_suggestion, asked_about, counts, number_in }
+import random
+import test_tabs { BrowserTab, css, open_blank_tab, open_tab }
+import ./helpers {
+  accept_all, accept_suggestion, asked_about, counts, enter_plate, number_in, open_touch_screen,
+  scroll_to,
+}
 
 with test_tabs
 
@@ -151,6 +155,37 @@ test "the question's buttons fit a small phone when a blob has been picked" {
   tab.press("n")
   expect tab.is_visible("Leave it as it is")
     and not tab.overflows_horizontally(css(".queue footer"))
+}
+
+// All that the page shows and has saved.
+fn state(tab: BrowserTab) -> List<Text?> {
+  [some(tab.screen()), tab.stored(:unsent, "notebook"), tab.stored(:unsent, "my-plates")]
+}
+
+test "a swipe to scroll changes nothing at any moment, whichever control it starts on" {
+  set_time_limit(5m)
+  tab = open_touch_screen()
+  if each(false, true) {
+    tab.click("My plates")
+    for letter in ["A", "B"] { enter_plate(tab, letter, "10⁻⁴", "232") }
+    tab.click("Remove plate B")
+  }
+
+  before = state(tab)
+  page = css(".page")
+  corner = tab.bounding_box(page)
+  var rng = random.new(1)
+  for control in tab.bounding_boxes(css("main :is(button, input, select, .plate)")) {
+    x = control.x - corner.x + control.width * (0.1 + 0.8 * rng.float())
+    y = control.y - corner.y + control.height / 2.0
+    scroll_to(tab, page, y)
+    tab.finger_down(page, x, y)
+    expect state(tab) == before
+    tab.finger_move(page, x + 20.0 * rng.float() - 10.0, y + [-60.0, 60.0][rng.below(2)])
+    expect state(tab) == before
+    tab.finger_up()
+    expect state(tab) == before
+  }
 }
 
 test "random use never breaks the page" {
