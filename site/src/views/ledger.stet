@@ -1,11 +1,11 @@
 // The table of plates, and the countable range that decides which of them are used.
 import fields
 import extra/data_table
-import widgets/range_slider { Range, Slider }
 import ../bench
 import ../rules/countable { Countable, Standing }
 import ../rules/figures { count_text, dilution_text, volume_text }
 import ../rules/plate { Plate }
+import ./countable_slider { CountableSlider }
 
 // `by_you` counts colonies, and `unjudged` counts blobs.
 data Entry {
@@ -86,25 +86,10 @@ pub view Ledger() {
 }
 
 pub view RangeChoice() {
-  var range = Range { low: bench.countable.least, high: bench.countable.most }
-
-  // The range can also be changed in another tab.
-  task follow_saved {
-    restart on bench.countable
-    @range = Range { low: bench.countable.least, high: bench.countable.most }
-  }
-
   <div class="range">
-    <span>"Countable: "<strong>"{@range.low}–{@range.high} colonies"</strong></span>
-    <Slider
-      aria-label="Countable range"
-      low_label="Fewest countable"
-      high_label="Most countable"
-      min={5}
-      max={350}
-      step={5}
-      value={edit @range}
-      on.input={bench.set_countable(Countable { least: @range.low, most: @range.high })}
-    />
+    <span>
+      "Countable: "<strong>"{bench.countable.least}–{bench.countable.most} colonies"</strong>
+    </span>
+    <CountableSlider/>
   </div>
 }

@@ -1,6 +1,7 @@
 import test_tabs { BrowserTab, css, open_tab }
 import ../helpers {
-  asked_about, choose_countable, doubt, enter_series, figure, open_touch_screen, standings, swipe,
+  asked_about, choose_countable, doubt, enter_series, figure, open_touch_screen, scroll_to,
+  standings, swipe,
 }
 
 with test_tabs
@@ -121,4 +122,69 @@ test "a swipe from the range's line scrolls practice, and leaves the range and t
       expect shown_range(tab) == "30–300 colonies" and asked_about(tab) == picked
     }
   }
+}
+
+test "after a swipe, a range can be chosen by a key, a tap, a slide or the mouse" {
+  set_time_limit(120s)
+  tab = open_touch_screen()
+  expect swipe(tab, slider, high_knob(tab, 200), 12.0, 0.0, 100.0)
+  tab.press_in("Most countable", "left")
+  expect shown_range(tab) == "30–295 colonies"
+
+  tab.finger_down(slider, high_knob(tab, 200), 12.0)
+  expect tab.value("Most countable") == "295"
+  tab.finger_up()
+  expect shown_range(tab) == "30–200 colonies" and tab.value("Most countable") == "200"
+
+  // The result follows a knob before it's let go.
+  tab.finger_down(slider, low_knob(tab, 30), 12.0)
+  tab.finger_move(slider, low_knob(tab, 120), 30.0)
+  expect shown_range(tab) == "120–200 colonies" and standings(tab)[..2] == ["Borderline", "plate B"]
+  tab.finger_up()
+
+  tab.point_at(slider, high_knob(tab, 200), 12.0)
+  tab.pointer_down()
+  tab.point_at(slider, high_knob(tab, 250), 12.0)
+  expect shown_range(tab) == "120–250 colonies"
+  tab.pointer_up()
+  tab.reload()
+  expect shown_range(tab) == "120–250 colonies"
+}
+
+type Accident = cut_short | page_coasts | lands_second | two_fingers
+
+test "a touch that isn't a choice leaves the range and its knobs where they were" {
+  set_time_limit(120s)
+  tab = open_touch_screen()
+  scroll_to(tab, slider, 0.0)
+  x = high_knob(tab, 200)
+  match each(Accident.cut_short, :page_coasts, :lands_second, :two_fingers) {
+    :cut_short => {
+      tab.finger_down(slider, x, 12.0)
+      tab.finger_move(slider, x - 50.0, 12.0)
+      tab.cancel_touch()
+    }
+    :page_coasts => {
+      tab.finger_down(slider, x, 12.0)
+      tab.scroll_by(slider, 0.0, -5.0)
+      tab.finger_up()
+    }
+    :lands_second => {
+      tab.finger_down(css(".ledger"), 50.0, 200.0, finger: 2)
+      tab.finger_move(css(".ledger"), 50.0, 300.0, finger: 2)
+      tab.finger_down(slider, x, 12.0)
+      tab.finger_up()
+      tab.finger_up(finger: 2)
+    }
+    :two_fingers => {
+      tab.finger_down(slider, x, 12.0)
+      tab.finger_down(slider, x - 90.0, 12.0, finger: 2)
+      tab.finger_move(slider, x, 112.0)
+      tab.finger_move(slider, x - 90.0, 112.0, finger: 2)
+      tab.finger_up()
+      tab.finger_up(finger: 2)
+    }
+  }
+
+  expect shown_range(tab) == "30–300 colonies" and tab.value("Most countable") == "300"
 }
