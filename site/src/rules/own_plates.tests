@@ -53,6 +53,27 @@ test "the notes say when the result rests on borderline plates alone" {
   ]
 }
 
+fn warning_for(entries: [Entry]) -> Text { own_working(entries, usual, 10).warning else "" }
+
+test "a plate that's out of range is compared as though it were at the range's end" {
+  (empty, crowded) = (entry_of(1, 4, "0"), entry_of(1, 4, "TNTC"))
+  expect warning_for([entry_of(0, 4, "60"), empty]) == ""
+  expect warning_for([entry_of(0, 4, "61"), empty])
+    == "Plates A and B disagree: A gives more than twice the concentration that B does. Check for a mislabeled tube. Plate B is left out, and plate A is still in the sum."
+  expect warning_for([entry_of(0, 4, "150"), crowded]) == ""
+  expect warning_for([entry_of(0, 4, "149"), crowded])
+    == "Plates A and B disagree: B gives more than twice the concentration that A does. Check for a mislabeled tube. Plate B is left out, and plate A is still in the sum."
+}
+
+test "used plates that disagree are named, though one that's left out is further off" {
+  entries = [
+    entry_of(0, 3, "TNTC"), entry_of(1, 4, "232"), entry_of(2, 4, "244"), entry_of(3, 6, "33"),
+    entry_of(4, 5, "28"), entry_of(5, 4, "2"),
+  ]
+  expect warning_for(entries)
+    == "Plates B and D disagree: D gives more than twice the concentration that B does. Check for a mislabeled tube. Both are still in the sum."
+}
+
 type Kind = counted | crowded | blank | spoiled
 
 data Drawn { kind: Kind, low: Int, more: Int, dilution: Int, volume: Int }

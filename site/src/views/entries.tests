@@ -233,6 +233,38 @@ test "plates that disagree are named, on the page and in Copy, until one is mark
   expect line_to_report(tab) == "To report: 2.4 × 10⁷ CFU/mL (2.1 × 10⁷ to 2.6 × 10⁷)"
 }
 
+test "swapped tubes get a warning though one plate is left out, and the figure stays as it is" {
+  tab = open_tab("/")
+  tab.click("My plates")
+  enter_plate(tab, "A", "10⁻³", "TNTC")
+  enter_plate(tab, "B", "10⁻⁴", "12")
+  enter_plate(tab, "C", "10⁻⁵", "120")
+  warning = "Plates B and C disagree: C gives more than twice the concentration that B does. Check for a mislabeled tube. Plate B is left out, and plate C is still in the sum."
+  expect warnings(tab) == [warning] and copied_lines(tab).has(warning)
+  expect figure(tab) == "1.20 × 10⁸" and doubt(tab) == "Firm: No doubtful counts"
+
+  tab.type("Plate B colonies", "120")
+  tab.type("Plate C colonies", "12")
+  expect figure(tab) == "1.20 × 10⁷" and warnings(tab).is_empty()
+}
+
+test "two plates that are left out can disagree, even with no estimate" {
+  tab = open_tab("/")
+  tab.click("My plates")
+  enter_plate(tab, "A", "10⁻³", "0")
+  enter_plate(tab, "B", "10⁻⁴", "100")
+  enter_plate(tab, "C", "10⁻⁵", "TNTC")
+  warning = "Plates A and C disagree: C gives more than twice the concentration that A does. Check for a mislabeled tube. Both are left out."
+  expect figure(tab) == "1.00 × 10⁷" and warnings(tab) == [warning]
+
+  tab.click("Plate B spoiled")
+  expect figure(tab) == "No estimate"
+    and warnings(tab) == [warning]
+    and copied_lines(tab).has(warning)
+  tab.click("Plate C spoiled")
+  expect warnings(tab).is_empty() and not copied_lines(tab).has(warning)
+}
+
 test "the widest count is to be looked at again, until the target allows for it" {
   tab = open_tab("/")
   tab.click("My plates")
