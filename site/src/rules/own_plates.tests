@@ -1,3 +1,4 @@
+import random
 import ./examples { entry_of }
 
 const usual = Countable { least: 30, most: 300 }
@@ -117,4 +118,63 @@ test "each plate is named once, and only the used ones are summed" (drawn: [Draw
   expect pool.colonies.low == used.sum(plate => plate.low)
   expect pool.colonies.high == used.sum(plate => plate.low + plate.more)
   expect pool.femtoliters == used.sum(plate => plate.volume * 10.pow(9 - plate.dilution))
+}
+
+// The ends of a plate's concentration in colonies per 0.2 mL of sample, when 4 to 11 are countable.
+fn Drawn.ends(self) -> (Int?, Int?) {
+  scale = 10.pow(@dilution) * 200 / @volume
+  match @opening() {
+    "Add up the colonies" => (@low * scale, (@low + @more) * scale)
+    "Left out for having under 4" => (none, 4 * scale)
+    "Left out for having over 11" => (11 * scale, none)
+    else => (none, none)
+  }
+}
+
+// Of all the pairs that disagree, the first of those that are furthest apart.
+fn worst_pair(plates: [Drawn], places: [Int]) -> (Int, Int)? {
+  var pairs = List<(Int, Int, Int, Int)>()
+  for higher in places {
+    for lower in places {
+      (some(low), some(high)) = (plates[higher].ends().0, plates[lower].ends().1) else continue
+      if low > 2 * high { pairs.push((-low, high, higher, lower)) }
+    }
+  }
+
+  (_, _, higher, lower) = try pairs.min()
+  (higher, lower)
+}
+
+// There are few dilutions and volumes, so that plates often tie, or are just twice each other.
+fn random_plate(edit rng: random.Rng) -> Drawn {
+  Drawn {
+    kind: [Kind.crowded, :blank, :spoiled].get(rng.below(12)) else :counted,
+    low: rng.below(15),
+    more: rng.below(3),
+    dilution: rng.below(8) / 7,
+    volume: 100 + 100 * rng.below(2),
+  }
+}
+
+test "the warning names the two plates that are furthest apart, and those of them that are left out" {
+  var rng = random.new(each(0..2000))
+  plates = List.filled_by(2 + rng.below(5), _ => random_plate(edit rng))
+  entries = List.filled_by(plates.size, i => plates[i].entry(i))
+  said = own_working(entries, Countable { least: 4, most: 11 }, 10).warning
+  all = List.filled_by(plates.size, i => Int(i))
+  used = all.filter(i => plates[i].opening() == "Add up the colonies")
+  (higher, lower) = worst_pair(plates, used) else worst_pair(plates, all) else {
+    expect said is none
+    return
+  }
+
+  words = said else ""
+  expect words.contains(
+    "{entries[higher].name()} gives more than twice the concentration that {entries[lower].name()} does"
+  )
+  expect words.contains(match [higher, lower].filter(i => not used.has(i)) {
+    [] => "Both are still in the sum."
+    [only] => "Plate {entries[only].name()} is left out,"
+    else => "Both are left out."
+  })
 }
