@@ -52,6 +52,8 @@ It's written in Stet, whose pages are experimental. It has only been tried in Ch
 
 **Used plates that disagree get a warning, and stay in the sum.** They disagree if the highest low end of their own concentrations is more than twice the lowest high end. The warning names those two plates, with ties as above. Practice has no such warning, since none of its tubes is mislabeled.
 
+**If the used plates agree, those outside the countable range are compared too,** by the same rule. One with too few has only a high end, as though it had the fewest countable colonies. One with too many, or TNTC, has only a low end, as though it had the most. Borderline, spoiled and unfinished plates take no part. The warning says which of its two plates is left out, and is in the result and Copy even when there's no estimate. It changes no standing, figure or firmness.
+
 **Work in My plates never changes a practice answer, nor the reverse.** The plates are saved as they were typed, with whether My plates is open, and show in other tabs. Start over there asks first, and clears only those plates, with the removed ones.
 
 ## What's proved
@@ -78,7 +80,7 @@ For every rule below, these parts are only tested:
 | My plates' letters | There are at most 12 plates, and no two share a letter. A new one is blank, and takes the first free letter. Adding, changing or removing one leaves the rest as they were. | Which field a change sets. That practice and My plates leave each other alone. |
 | Bringing a plate back | The last 12 removed plates are kept just as they were, until they're brought back or the student starts over. The latest comes back whenever there's room, with its own entries and the letter that the rule gives, and changes no other plate. A removal can always be undone straight away. An earlier plate can be out of reach, since all that were removed after it have to come back first, and may fill the 12 places. | That the result and Copy leave out the removed plates. The button, its note and the focus. |
 | My plates' sum | Each plate that's shown as used is in the sum once, with the dilution, volume and count that were read for it, and no other is. A plate is spoiled exactly when it's marked so, and otherwise unfinished exactly when a field has a problem to show. A problem with the volume or the colonies is called missing only when the field is blank, and otherwise bad. A finished TNTC is too many. A note names each plate that's left out, with the reason that's shown beside it. | Reading numbers from what was typed. That a plate with good entries and a countable count is used, and not left out by mistake. The words and the color for a bad entry. That the working names the borderline plates. |
-| A second look | A plate is picked to look at again exactly when there's an estimate that isn't firm. It's a borderline plate if there is one, and otherwise a used one, and its count is never a single number. Plates are found to disagree exactly when one used plate's low end is over twice another's high end, and the two furthest apart are picked. | That the plate to look at again has the widest count, since the proof measures width as the code does. That ties go to the earlier letter. The warning's words. |
+| A second look | A plate is picked to look at again exactly when there's an estimate that isn't firm. It's a borderline plate if there is one, and otherwise a used one, and its count is never a single number. Plates are found to disagree exactly when one's low end is over twice another's high end, with the ends that the rules above give each plate. The two furthest apart are picked, from the used plates if those disagree. If both have counts, those are over twice apart as typed, so it's no false alarm. | That the plate to look at again has the widest count, since the proof measures width as the code does. That ties go to the earlier letter. The warning's words, including which plate it says is left out. |
 | The queue | It asks only about unjudged blobs on plates that aren't left out. Borderline plates come first, unless their blobs were skipped. It stops exactly when the estimate is firm, or there's no estimate. | The rest of its order. |
 | Fair plates | On every plate, each obvious blob is one colony, and each doubtful one has the right answer on offer. For plates B to F, that's because it's checked each time one is grown, as below. Making plate A fair moves no blob, and takes away none of its choices. | Which blob a colony is really in, and that each is in just one. |
 

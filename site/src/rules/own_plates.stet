@@ -129,7 +129,7 @@ pub fn own_working(entries: [Entry], countable: Countable, target: Target) -> Wo
     counts: entries.map(entry => entry_line(entry, countable)),
     steps: steps(plates, countable),
     notes: left_out(entries, countable) + doubts(plates, countable) + luck_notes(plates, countable),
-    warning: warning(plates, countable),
+    warning: warning(entries, countable),
     reported: to_report(plates, countable, target),
   }
 }

@@ -145,12 +145,19 @@ pub fn tallies(plates: [Plate]) -> List<Tally> {
   plates.map(plate => plate.tally())
 }
 
-// How much of the undiluted sample is on the plate. A microliter is a billion femtoliters.
+// How much of the undiluted sample is on a plate. A microliter is a billion femtoliters.
+pub fn sample_femtoliters(volume: Microliters, dilution: Dilution) -> Int {
+  claim result * 10.pow(dilution) == volume * 1_000_000_000
+  claim result >= 1
+
+  volume * femtoliters_in_microliter(dilution)
+}
+
 pub fn Tally.femtoliters(self) -> Int {
   claim result * 10.pow(@dilution) == @volume * 1_000_000_000
   claim result >= 1
 
-  @volume * femtoliters_in_microliter(@dilution)
+  sample_femtoliters(@volume, @dilution)
 }
 
 table femtoliters_in_microliter(dilution: Dilution) -> Int {

@@ -3,7 +3,8 @@
 import ./concentration { Concentration, order_chains }
 import ./countable { Countable, Standing }
 import ./doubt { Target, is_firm }
-import ./plate { Tally }
+import ./entry { Entry, read_volume }
+import ./plate { Tally, sample_femtoliters }
 
 fn width(plate: Tally) -> Int { plate.count.high - plate.count.low }
 
@@ -65,106 +66,186 @@ fn widest(plates: [Tally], countable: Countable, standing: Standing) -> Size? {
   found
 }
 
-// The ends of a plate's own concentration.
-fn low_end(plate: Tally) -> Concentration {
-  Concentration { colonies: plate.count.low, femtoliters: plate.femtoliters() }
+// The ends of a plate's own concentration, as far as it has them.
+data Ends { low: Concentration? = none, high: Concentration? = none }
+
+// A plate that's out of range has only the end that's nearer to it, as though it were just inside.
+fn ends_of(plate: Entry, countable: Countable) -> Ends {
+  spec standing = plate.standing(countable)
+  claim (result.low is not none) == (standing == :usable or standing == :too_many)
+  claim (result.high is not none) == (standing == :usable or standing == :too_few)
+  claim if standing == :too_many { result.low?.colonies == countable.most }
+  claim if standing == :too_few { result.high?.colonies == countable.least }
+  claim if standing == :usable {
+    plate.tally() is some(tally)
+      and result.low?.colonies == tally.count.low
+      and result.high?.colonies == tally.count.high
+  }
+
+  // Each end is at the plate's own dilution and volume.
+  claim every end in [result.low, result.high] {
+    if end is some(it) {
+      plate.dilution is some(dilution)
+        and read_volume(plate.volume) is some(volume)
+        and it.femtoliters == sample_femtoliters(volume, dilution)
+    }
+  }
+
+  (some(dilution), some(volume)) = (plate.dilution, read_volume(plate.volume)) else return Ends {}
+  femtoliters = sample_femtoliters(volume, dilution)
+  match (plate.standing(countable), plate.tally()) {
+    (:usable, some(tally)) => Ends {
+      low: Concentration { colonies: tally.count.low, femtoliters },
+      high: Concentration { colonies: tally.count.high, femtoliters },
+    }
+    (:too_few, _) => Ends { high: Concentration { colonies: countable.least, femtoliters } }
+    (:too_many, _) => Ends { low: Concentration { colonies: countable.most, femtoliters } }
+    else => Ends {}
+  }
 }
 
-fn high_end(plate: Tally) -> Concentration {
-  Concentration { colonies: plate.count.high, femtoliters: plate.femtoliters() }
-}
-
-// The places of the used plate with the highest low end, and the one with the lowest high end.
+// The places of the plate with the highest low end, and the one with the lowest high end.
 pub data Disagreement { higher: Size, lower: Size }
 
-spec fn is_over_twice(higher: Tally, lower: Tally) -> Bool {
-  higher.count.low * lower.femtoliters() > 2 * lower.count.high * higher.femtoliters()
+spec fn is_over_twice(higher: Ends, lower: Ends) -> Bool {
+  (some(top), some(bottom)) = (higher.low, lower.high) else return false
+  top.colonies * bottom.femtoliters > 2 * bottom.colonies * top.femtoliters
 }
 
-spec fn is_used(place: Int, plates: [Tally], countable: Countable) -> Bool {
-  0 <= place < plates.size and countable.standing(plates[place].count) == :usable
+// Whether a plate's low end is as high as another plate's, and higher if that one is earlier.
+spec fn reaches_above(place: Int, plate: Ends, other_place: Int, other: Ends) -> Bool {
+  end = plate.low else return false
+  rival = other.low else return true
+  over = end.colonies * rival.femtoliters - rival.colonies * end.femtoliters
+  over > 0 or (over == 0 and place <= other_place)
 }
 
-// Whether a pair of used plates reach as far as another does, and further if that one is earlier.
-spec fn outreach(
-  higher: Int,
-  lower: Int,
-  other: Int,
-  plates: [Tally],
-  countable: Countable,
-) -> Bool {
-  if not is_used(higher, plates, countable) or not is_used(lower, plates, countable) {
-    return false
+spec fn reaches_below(place: Int, plate: Ends, other_place: Int, other: Ends) -> Bool {
+  end = plate.high else return false
+  rival = other.high else return true
+  under = rival.colonies * end.femtoliters - end.colonies * rival.femtoliters
+  under > 0 or (under == 0 and place <= other_place)
+}
+
+// The used plates are compared first, and if they agree, those that are out of range join them.
+pub fn disagreement(plates: [Entry], countable: Countable) -> Disagreement? {
+  spec ends = plates.map(plate => ends_of(plate, countable))
+  spec is_used = plates.map(plate => plate.standing(countable) == :usable)
+  spec used_disagree = any a in 0..plates.size {
+    any b in 0..plates.size {
+      is_used[a] and is_used[b] and is_over_twice(ends[a], ends[b])
+    }
   }
 
-  if not is_used(other, plates, countable) { return true }
-  (top, bottom, plate) = (plates[higher], plates[lower], plates[other])
-  over = top.count.low * plate.femtoliters() - plate.count.low * top.femtoliters()
-  under = plate.count.high * bottom.femtoliters() - bottom.count.high * plate.femtoliters()
-  (over > 0 or (over == 0 and higher <= other)) and (under > 0 or (under == 0 and lower <= other))
-}
-
-pub fn disagreement(plates: [Tally], countable: Countable) -> Disagreement? {
   claim if result is some(pair) {
-    is_used(pair.higher, plates, countable)
-      and is_used(pair.lower, plates, countable)
-      and is_over_twice(plates[pair.higher], plates[pair.lower])
+    pair.higher < plates.size
+      and pair.lower < plates.size
+      and is_over_twice(ends[pair.higher], ends[pair.lower])
+      and used_disagree == (is_used[pair.higher] and is_used[pair.lower])
       and every other in 0..plates.size {
-        outreach(pair.higher, pair.lower, other, plates, countable)
+        (used_disagree and not is_used[other])
+          or (reaches_above(pair.higher, ends[pair.higher], other, ends[other])
+            and reaches_below(pair.lower, ends[pair.lower], other, ends[other]))
       }
   }
 
-  // No used plate can be sure to give over twice what another does without a warning.
+  // No plate can be sure to give over twice what another does without a warning.
   claim if result is none {
     every a in 0..plates.size {
-      every b in 0..plates.size {
-        not (is_used(a, plates, countable)
-          and is_used(b, plates, countable)
-          and is_over_twice(plates[a], plates[b]))
-      }
+      every b in 0..plates.size { not is_over_twice(ends[a], ends[b]) }
     }
   }
 
-  pair = try furthest_apart(plates, countable)
-  lowest = high_end(plates[pair.lower])
-  doubled = Concentration { ..lowest, colonies: 2 * lowest.colonies }
-  if low_end(plates[pair.higher]).is_at_most(doubled) { none } else { pair }
+  // There's no false alarm, since the counts as they were typed are over twice apart too.
+  claim if result is some(pair)
+      and plates[pair.higher].tally() is some(higher)
+      and plates[pair.lower].tally() is some(lower) {
+    higher.count.low * lower.femtoliters() > 2 * lower.count.high * higher.femtoliters()
+  }
+
+  used = plates.map(plate => if plate.standing(countable) == :usable {
+    ends_of(plate, countable)
+  } else {
+    Ends {}
+  })
+
+  furthest_apart(used) else furthest_apart(plates.map(plate => ends_of(plate, countable)))
 }
 
-fn furthest_apart(plates: [Tally], countable: Countable) -> Disagreement? {
+// It's none unless one gives over twice what the other does.
+fn furthest_apart(plates: [Ends]) -> Disagreement? {
   claim match result {
-    some(pair) => is_used(pair.higher, plates, countable)
-      and is_used(pair.lower, plates, countable)
+    some(pair) => pair.higher < plates.size
+      and pair.lower < plates.size
+      and is_over_twice(plates[pair.higher], plates[pair.lower])
       and every other in 0..plates.size {
-        outreach(pair.higher, pair.lower, other, plates, countable)
+        reaches_above(pair.higher, plates[pair.higher], other, plates[other])
+          and reaches_below(pair.lower, plates[pair.lower], other, plates[other])
       }
-    none => every place in 0..plates.size { not is_used(place, plates, countable) }
-  }
-
-  first = try plates.find_where(plate => countable.standing(plate.count) == :usable)
-  var higher = first, lower = first
-  for place, plate in plates {
-    invariant is_used(higher, plates, countable) and is_used(lower, plates, countable)
-    invariant higher <= max(first, place) and lower <= max(first, place)
-    invariant every other in 0..place { outreach(higher, lower, other, plates, countable) }
-
-    if countable.standing(plate.count) != :usable { continue }
-    spec was_higher = higher
-    spec was_lower = lower
-    if not low_end(plate).is_at_most(low_end(plates[higher])) { higher = place }
-    if not high_end(plates[lower]).is_at_most(high_end(plate)) { lower = place }
-    prove every other in 0..place { outreach(higher, lower, other, plates, countable) } by {
-      prove outreach(was_higher, was_lower, other, plates, countable)
-      order_chains(low_end(plate), low_end(plates[other]), low_end(plates[was_higher]))
-      order_chains(high_end(plates[was_lower]), high_end(plates[other]), high_end(plate))
+    none => every a in 0..plates.size {
+      every b in 0..plates.size { not is_over_twice(plates[a], plates[b]) }
     }
   }
 
-  Disagreement { higher, lower }
+  (higher, lower) = (try highest(plates), try lowest(plates))
+  (top, bottom) = (try plates[higher].low, try plates[lower].high)
+  doubled = Concentration { ..bottom, colonies: 2 * bottom.colonies }
+  if top.is_at_most(doubled) { none } else { Disagreement { higher, lower } }
 }
 
-pub fn warning(plates: [Tally], countable: Countable) -> Text? {
+fn highest(plates: [Ends]) -> Size? {
+  claim match result {
+    some(best) => best < plates.size
+      and every other in 0..plates.size { reaches_above(best, plates[best], other, plates[other]) }
+    none => every plate in plates { plate.low is none }
+  }
+
+  first = try plates.find_where(plate => plate.low is not none)
+  var best = first
+  for place, plate in plates {
+    invariant best <= max(first, place) and best < plates.size and plates[best].low is not none
+    invariant every other in 0..place { reaches_above(best, plates[best], other, plates[other]) }
+
+    if plate.low is some(end) and plates[best].low is some(top) and not end.is_at_most(top) {
+      best = place
+    }
+  }
+
+  best
+}
+
+fn lowest(plates: [Ends]) -> Size? {
+  claim match result {
+    some(best) => best < plates.size
+      and every other in 0..plates.size { reaches_below(best, plates[best], other, plates[other]) }
+    none => every plate in plates { plate.high is none }
+  }
+
+  first = try plates.find_where(plate => plate.high is not none)
+  var best = first
+  for place, plate in plates {
+    invariant best <= max(first, place) and best < plates.size and plates[best].high is not none
+    invariant every other in 0..place { reaches_below(best, plates[best], other, plates[other]) }
+
+    if plate.high is some(end)
+        and plates[best].high is some(bottom)
+        and not bottom.is_at_most(end) {
+      best = place
+    }
+  }
+
+  best
+}
+
+pub fn warning(plates: [Entry], countable: Countable) -> Text? {
   pair = try disagreement(plates, countable)
-  (higher, lower) = (plates[pair.higher].name, plates[pair.lower].name)
-  "Plates {min(higher, lower)} and {max(higher, lower)} disagree: {higher} gives more than twice the concentration that {lower} does. Check for a mislabeled tube. Both are still in the sum."
+  (higher, lower) = (plates[pair.higher].name(), plates[pair.lower].name())
+  fate = match (plates[pair.higher].standing(countable), plates[pair.lower].standing(countable)) {
+    (:usable, :usable) => "Both are still in the sum."
+    (:usable, _) => "Plate {lower} is left out, and plate {higher} is still in the sum."
+    (_, :usable) => "Plate {higher} is left out, and plate {lower} is still in the sum."
+    else => "Both are left out."
+  }
+
+  "Plates {min(higher, lower)} and {max(higher, lower)} disagree: {higher} gives more than twice the concentration that {lower} does. Check for a mislabeled tube. {fate}"
 }

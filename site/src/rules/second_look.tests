@@ -1,4 +1,4 @@
-import ./examples { tally_of }
+import ./examples { entry_of, tally_of }
 
 const usual = Countable { least: 30, most: 300 }
 
@@ -20,36 +20,43 @@ test "otherwise it's the widest used plate, and the earlier of two" {
 }
 
 test "plates disagree once one is more than twice another" {
-  expect disagreement([tally_of(100, dilution: 2), tally_of(200, dilution: 2)], usual) is none
-  expect disagreement([tally_of(100, dilution: 2), tally_of(201, dilution: 2)], usual)
+  expect disagreement([entry_of(0, 2, "100"), entry_of(1, 2, "200")], usual) is none
+  expect disagreement([entry_of(0, 2, "100"), entry_of(1, 2, "201")], usual)
     == Disagreement { higher: 1, lower: 0 }
 }
 
 test "they're compared by their nearest ends, at their own dilutions and volumes" {
-  expect disagreement([tally_of(90, [10]), tally_of(200, [50])], usual) is none
-  expect disagreement([tally_of(40, volume: 20), tally_of(300), tally_of(30, dilution: 5)], usual)
-    is none
+  expect disagreement([entry_of(0, 4, "90-100"), entry_of(1, 4, "200-250")], usual) is none
+  plates = [entry_of(0, 4, "40", volume: "0.02"), entry_of(1, 4, "300"), entry_of(2, 5, "30")]
+  expect disagreement(plates, usual) is none
 
   // These are 33⅓ and 67 per mL, and then 33⅔ and 67.
-  thin = tally_of(67, dilution: 0, volume: 1000)
-  expect disagreement([tally_of(30, dilution: 0, volume: 900), thin], usual) is not none
-  expect disagreement([tally_of(30, dilution: 0, volume: 891), thin], usual) is none
+  thin = entry_of(1, 0, "67", volume: "1")
+  expect disagreement([entry_of(0, 0, "30", volume: "0.9"), thin], usual) is not none
+  expect disagreement([entry_of(0, 0, "30", volume: "0.891"), thin], usual) is none
 }
 
-test "only used plates are compared" {
-  expect disagreement([tally_of(100), tally_of(10), tally_of(290, [20]), tally_of(900)], usual)
-    is none
-  expect disagreement([], usual) is none
+test "plates that are out of range are compared, but not borderline, spoiled or unfinished ones" {
+  plates = [
+    entry_of(0, 4, "100"),
+    entry_of(1, 4, "290-310"),
+    Entry { ..entry_of(2, 6, "TNTC"), is_spoiled: true },
+    entry_of(3, 6, "TNTC", volume: ""),
+    entry_of(4, 4, "10"),
+    entry_of(5, 4, "900"),
+  ]
+  expect disagreement(plates[..4], usual) is none and disagreement([], usual) is none
+  expect disagreement(plates, usual) == Disagreement { higher: 5, lower: 4 }
 }
 
 test "the furthest apart are named, and the earlier of two" {
   plates = [
-    tally_of(60),
-    tally_of(250),
-    tally_of(50),
-    tally_of(300),
-    tally_of(100, volume: 200),
-    tally_of(30, dilution: 5),
+    entry_of(0, 4, "60"),
+    entry_of(1, 4, "250"),
+    entry_of(2, 4, "50"),
+    entry_of(3, 4, "300"),
+    entry_of(4, 4, "100", volume: "0.2"),
+    entry_of(5, 5, "30"),
   ]
   expect disagreement(plates, usual) == Disagreement { higher: 3, lower: 2 }
 }

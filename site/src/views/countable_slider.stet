@@ -9,7 +9,14 @@ import ../rules/countable { Countable }
 const tap_slack = 10.0
 
 // A finger or a pen that the browser hasn't taken for scrolling. `held` is the move that's waiting.
-data Finger { id: Int, x: F64, y: F64, before: Range, held: Range? = none, is_sliding: Bool = false }
+data Finger {
+  id: Int,
+  x: F64,
+  y: F64,
+  before: Range,
+  held: Range? = none,
+  is_sliding: Bool = false,
+}
 
 live chosen = Range { low: bench.countable.least, high: bench.countable.most }
 
