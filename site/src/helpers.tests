@@ -17,6 +17,19 @@ pub fn standings(tab: BrowserTab) -> List<Text> { tab.texts(css(".standings :is(
 // The button that brings back a removed plate, or "" if there's none.
 pub fn offer(tab: BrowserTab) -> Text { tab.texts(css(".entries footer button"))[1..].join("") }
 
+// Opens the list of removed plates, and gives each one's letter and entries.
+pub fn open_removed(tab: BrowserTab) -> List<Text> {
+  tab.click(css("button", showing: "Removed plates"))
+  listed(tab)
+}
+
+pub fn listed(tab: BrowserTab) -> List<Text> {
+  tab.texts(css("dialog li :is(strong, .typed)")).chunks(2).map(parts => parts.join(": "))
+}
+
+// The button of a row in that list, counting from 1.
+pub fn listed_button(row: Int) -> Text { css("dialog li:nth-child({row}) button") }
+
 pub fn letters(tab: BrowserTab) -> Text { tab.texts(css(".entries tbody strong")).join("") }
 
 // What's said beside My plates' fields, and the part of it that's in red.

@@ -1,7 +1,7 @@
 import test_tabs { BrowserTab, css, open_tab, wait }
 import ../helpers {
   choose_countable, copied_lines, doubt, enter_plate, enter_series, figure, in_red, letters,
-  line_to_report, offer, problems, standings,
+  line_to_report, listed_button, offer, open_removed, problems, standings,
 }
 
 with test_tabs
@@ -207,6 +207,26 @@ test "with twelve plates the offer stays, and shows the entries that there's no 
   tab.press_in("Bring back plate C", "enter")
   expect letters(tab) == "ABCDEFGHIJKL" and tab.is_focused(css("strong", text: "C"))
   expect tab.is_disabled("Bring back plate A") and offer_note(tab) == note
+}
+
+test "a plate can be chosen from behind nine that were removed after it" {
+  set_time_limit(120s)
+  tab = open_tab("/")
+  enter_series(tab)
+  tab.click("Remove plate B")
+  for _ in 0..9 {
+    tab.click("Add a plate")
+    tab.press_in("Remove plate B", "enter")
+  }
+
+  tab.reload()
+  blanks = List<Text>.filled(9, "Plate B: no dilution, no volume, no count")
+  expect open_removed(tab) == blanks + ["Plate B: dilution 10⁻⁴, volume 0.1, colonies 232"]
+  tab.click(listed_button(10))
+  for shown in [tab, open_tab("/")] {
+    expect letters(shown) == "ABCDE" and figure(shown) == "2.42 × 10⁷"
+    expect open_removed(shown) == blanks
+  }
 }
 
 test "a spoiled plate is left out while it's marked" {
