@@ -110,6 +110,25 @@ pub fn Logbook.bring_back(edit self, offered: Entry) -> Letter? {
   letter
 }
 
+// No removed plate is out of reach while there's room, whatever was removed after it.
+pub proof fn any_removed_plate_can_come_back(before: Logbook, place: Size, free: Letter) {
+  require place < before.removed.size and not before.has(free)
+
+  after = brought_back(before, place)
+  claim any entry in after.entries {
+    not before.has(entry.letter)
+      and entry == Entry { ..before.removed[place], letter: entry.letter }
+  }
+
+  claim after.removed == before.removed.without(place)
+}
+
+spec fn brought_back(before: Logbook, place: Size) -> Logbook {
+  var logbook = before
+  if place < before.removed.size { _ = logbook.bring_back(before.removed[place]) }
+  logbook
+}
+
 // A slip of the finger costs nothing. Even with twelve plates, the one that has just been removed
 // can be brought back, and then the plates are as they were.
 pub proof fn removal_can_be_undone(before: Logbook, plate: Entry) {
