@@ -9,10 +9,6 @@ Practice at estimating how much yeast is in a sample. The page grows six plates 
 
 It's written in Stet, whose pages are experimental. It has only been tried in Chromium.
 
-## Questions for the owner
-- **Which letter should a removed plate come back with, if another plate has its own by then?** A plate keeps its letter and no two share one, so today the returning plate takes the first free letter.
-- **Should a removed plate be able to take another's place when there are already 12?** Today it can't come back then. Removing a plate doesn't make room for it, since that one is offered first. So the page shows the offered plate's entries, to be typed over another's, but not those of plates that were removed before it.
-
 ## Using it
 - Say whether each blob is a bubble, one colony or several. The suggested split is often wrong about ovals and clinging bubbles. The keys are B, 1 to 9, S to skip and U to undo.
 - Click any blob on a plate to judge it, even one that the page has counted. The keys N and P go to the plate's next and previous blob, from top to bottom, and can be held down.
@@ -42,7 +38,9 @@ It's written in Stet, whose pages are experimental. It has only been tried in Ch
 ### My plates
 **Each plate is in the sum once, with the dilution and volume shown for it, or is named as borderline or left out, with the reason.** A plate that's marked *spoiled* is left out as that, whatever its entries. Otherwise one with a missing or bad entry is *unfinished*, even if it's TNTC, and a finished TNTC is too many for any countable range. A missing entry is prompted for in a quiet color, and a bad one is explained in red. A new plate takes the first free letter, and keeps it.
 
-**A removed plate comes back with just the entries that it had,** bad ones included, and changes no other plate. Removing doesn't ask first. The last 12 to be removed are saved, and the latest is on offer, in any tab, until it's brought back or the student starts over. Until then it's in neither the result nor Copy. If its letter has been taken, it gets the first free one, and the page says which beforehand. While there are 12 plates, the button is disabled and the plate's entries are shown beside it.
+**Any of the last 12 removed plates can come back whenever there's room, once, with just the entries that it had,** bad ones included, and changes no other plate. Removing doesn't ask first. The latest takes one press, and *Removed plates* lists them all with their letters and entries, latest first. They're on offer in any tab, until they're brought back or the student starts over, and are in neither the result nor Copy. If a plate's letter has been taken, it gets the first free one, even one that another removed plate had, and the page says which beforehand.
+
+**While there are 12 plates, the removed ones can be read, but none can come back.** Making room is a removal like any other, so with 12 removed plates it forgets the earliest, and the page says so beforehand.
 
 **With no doubtful count among the plates that could be used, the result says "No doubtful counts"** in place of a ±.
 
@@ -78,7 +76,7 @@ For every rule below, these parts are only tested:
 | Firm | An estimate is firm exactly when no plate is borderline and the ± is within the target. However the remaining blobs are judged, the concentration is then within the target of the range's middle. | |
 | The line to report | There's one exactly when the estimate is firm. Its three numbers come from the used plates by the rule above, and are written without further rounding. The brackets hold the figure, and every concentration that the doubtful blobs could give. | |
 | My plates' letters | There are at most 12 plates, and no two share a letter. A new one is blank, and takes the first free letter. Adding, changing or removing one leaves the rest as they were. | Which field a change sets. That practice and My plates leave each other alone. |
-| Bringing a plate back | The last 12 removed plates are kept just as they were, until they're brought back or the student starts over. The latest comes back whenever there's room, with its own entries and the letter that the rule gives, and changes no other plate. A removal can always be undone straight away. An earlier plate can be out of reach, since all that were removed after it have to come back first, and may fill the 12 places. | That the result and Copy leave out the removed plates. The button, its note and the focus. |
+| Bringing a plate back | The last 12 removed plates are kept just as they were, and are all on offer, latest first, until they're brought back or the student starts over. Any of them comes back whenever there's room, with its own entries and the letter that the rule gives. That changes no other plate, removed or not. The same choice made again brings back nothing, even if other removed plates are just like it. A removal can always be undone straight away. | That the result and Copy leave out the removed plates. The buttons, the list, their notes and the focus. |
 | My plates' sum | Each plate that's shown as used is in the sum once, with the dilution, volume and count that were read for it, and no other is. A plate is spoiled exactly when it's marked so, and otherwise unfinished exactly when a field has a problem to show. A problem with the volume or the colonies is called missing only when the field is blank, and otherwise bad. A finished TNTC is too many. A note names each plate that's left out, with the reason that's shown beside it. | Reading numbers from what was typed. That a plate with good entries and a countable count is used, and not left out by mistake. The words and the color for a bad entry. That the working names the borderline plates. |
 | A second look | A plate is picked to look at again exactly when there's an estimate that isn't firm. It's a borderline plate if there is one, and otherwise a used one, and its count is never a single number. Plates are found to disagree exactly when one's low end is over twice another's high end, with the ends that the rules above give each plate. The two furthest apart are picked, from the used plates if those disagree. If both have counts, those are over twice apart as typed, so it's no false alarm. | That the plate to look at again has the widest count, since the proof measures width as the code does. That ties go to the earlier letter. The warning's words, including which plate it says is left out. |
 | The queue | It asks only about unjudged blobs on plates that aren't left out. Borderline plates come first, unless their blobs were skipped. It stops exactly when the estimate is firm, or there's no estimate. | The rest of its order. |
@@ -107,4 +105,4 @@ Besides the table's last column, there's growing the plates, the check against t
 
 A change in lab/ that moves a blob to another place, or takes away one of its answers, needs a new storage key for both slots in bench.stet.
 
-It uses Stet's look, icons, data table, zoomable, tabs, range slider, dialogs, toasts and shortcuts. It leaves out extra/undo, since the saved list of answers already gives an Undo that outlasts a reload, and a removed plate has to come back without undoing what was done since. It also leaves out the shortcuts' help sheet, since the keys fit on a line under the buttons and another under the plate. The switch between Practice and My plates is the look's segmented buttons and not tabs, since it also changes the buttons beside it, and the plates' own tabs would be nested in it.
+It uses Stet's look, icons, data table, zoomable, tabs, range slider, dialogs, toasts and shortcuts. It leaves out extra/undo, since the saved list of answers already gives an Undo that outlasts a reload, and a removed plate has to come back without undoing what was done since. The removed plates are a list in a dialog and not a menu, since their entries have to be easy to read while none can be chosen. It also leaves out the shortcuts' help sheet, since the keys fit on a line under the buttons and another under the plate. The switch between Practice and My plates is the look's segmented buttons and not tabs, since it also changes the buttons beside it, and the plates' own tabs would be nested in it.

@@ -14,8 +14,8 @@ pub fn figure(tab: BrowserTab) -> Text { tab.texts(css(".figure strong")).join("
 pub fn doubt(tab: BrowserTab) -> Text { tab.texts(css(".doubt > span")).join(": ") }
 pub fn standings(tab: BrowserTab) -> List<Text> { tab.texts(css(".standings :is(dt, dd)")) }
 
-// The button that brings back a removed plate, or "" if there's none.
-pub fn offer(tab: BrowserTab) -> Text { tab.texts(css(".entries footer button"))[1..].join("") }
+// The button that brings back the latest removed plate, or "" if there's none.
+pub fn offer(tab: BrowserTab) -> Text { tab.texts(css(".entries .latest")).join("") }
 
 // Opens the list of removed plates, and gives each one's letter and entries.
 pub fn open_removed(tab: BrowserTab) -> List<Text> {

@@ -3,9 +3,9 @@
 import storage
 import ./bench
 import ./rules/doubt { stated_doubt }
-import ./rules/entry { Entry, Letter }
+import ./rules/entry { Entry, Letter, most_plates }
 import ./rules/estimate { estimate }
-import ./rules/logbook { Change, Logbook }
+import ./rules/logbook { Change, Logbook, Offer }
 import ./rules/own_plates { own_working }
 import ./rules/second_look { look_again }
 
@@ -13,8 +13,8 @@ live saved = storage.slot("my-plates", Logbook(), area: :unsent)
 
 pub live is_open = @saved.value.is_open
 pub live entries = @saved.value.entries
-pub live removed = @saved.value.removed
-pub live returning_letter = @saved.value.letter_for(try @removed.last())
+pub live is_full = @entries.size == most_plates
+pub live removed = @saved.value.offers()
 pub live tallies = own_plates.tallies(@entries)
 pub live range = estimate(@tallies, bench.countable)
 pub live doubt = stated_doubt(@tallies, bench.countable)
@@ -24,10 +24,12 @@ pub live working = own_working(@entries, bench.countable, bench.target)
 pub live to_look_at =
   look_again(@tallies, bench.countable, bench.target).map(place => @tallies[place].name)
 
+pub fn letter_for(plate: Entry) -> Letter? { @saved.value.letter_for(plate) }
+
 pub fn set_open(is_wanted: Bool) { @saved.change(book => book.is_open = is_wanted) }
 
 pub fn add() -> Letter? { @saved.change(book => book.add()) }
 pub fn remove(letter: Letter) { @saved.change(book => book.remove(letter)) }
-pub fn bring_back(offered: Entry) -> Letter? { @saved.change(book => book.bring_back(offered)) }
+pub fn bring_back(offered: Offer) -> Letter? { @saved.change(book => book.bring_back(offered)) }
 pub fn change(letter: Letter, made: Change) { @saved.change(book => book.change(letter, made)) }
 pub fn clear() { @saved.change(book => book.start_over()) }

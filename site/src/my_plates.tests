@@ -1,7 +1,7 @@
 import test_tabs { BrowserTab, css, open_tab }
 import ./helpers {
-  asked_about, choose_countable, counts, enter_plate, enter_series, figure, in_red, offer, problems,
-  standings,
+  asked_about, choose_countable, counts, enter_plate, enter_series, figure, in_red, letters, listed,
+  listed_button, offer, open_removed, problems, standings,
 }
 
 with test_tabs
@@ -11,6 +11,9 @@ const three_answers = `{"sample":1,"answers":[{"sample":1,"spot":{"plate":3,"blo
 
 // As the page saved it before a plate could be brought back.
 const saved_series = `{"is_open":true,"entries":[{"letter":0,"dilution":3,"volume":"0.1","colonies":"TNTC","is_spoiled":false},{"letter":1,"dilution":4,"volume":"0.1","colonies":"232","is_spoiled":false},{"letter":2,"dilution":4,"volume":"0.1","colonies":"244","is_spoiled":false},{"letter":3,"dilution":5,"volume":"0.1","colonies":"33","is_spoiled":false},{"letter":4,"dilution":5,"volume":"0.1","colonies":"28","is_spoiled":false}]}`
+
+// As the page saved it when only the latest could be: the series' B, and then nine blank plates.
+const ten_removed = `{"is_open":true,"entries":[{"letter":0,"dilution":3,"volume":"0.1","colonies":"TNTC","is_spoiled":false},{"letter":2,"dilution":4,"volume":"0.1","colonies":"244","is_spoiled":false},{"letter":3,"dilution":5,"volume":"0.1","colonies":"33","is_spoiled":false},{"letter":4,"dilution":5,"volume":"0.1","colonies":"28","is_spoiled":false}],"removed":[{"letter":1,"dilution":4,"volume":"0.1","colonies":"232","is_spoiled":false},{"letter":1,"volume":"","colonies":"","is_spoiled":false},{"letter":1,"volume":"","colonies":"","is_spoiled":false},{"letter":1,"volume":"","colonies":"","is_spoiled":false},{"letter":1,"volume":"","colonies":"","is_spoiled":false},{"letter":1,"volume":"","colonies":"","is_spoiled":false},{"letter":1,"volume":"","colonies":"","is_spoiled":false},{"letter":1,"volume":"","colonies":"","is_spoiled":false},{"letter":1,"volume":"","colonies":"","is_spoiled":false},{"letter":1,"volume":"","colonies":"","is_spoiled":false}]}`
 
 fn practiced_tab() -> BrowserTab {
   tab = open_tab("/")
@@ -146,6 +149,45 @@ test "a removed plate outlasts other work and a reload, and another tab can brin
   expect first.is_visible("1 answer so far")
 }
 
+fn tab_with_ten_removed() -> BrowserTab {
+  tab = open_tab("/")
+  tab.store(:unsent, "my-plates", ten_removed)
+  tab.reload()
+  tab
+}
+
+test "an earlier version's removed plates can be chosen from, and an open list follows another tab" {
+  (left, right) = (tab_with_ten_removed(), open_tab("/"))
+  expect open_removed(left).size == 10 and open_removed(right).size == 10
+  right.focus(listed_button(10))
+  left.double_click(listed_button(10))
+  right.press("enter")
+  expect listed(right).size == 9
+  right.press("escape")
+  for tab in [left, right] {
+    expect letters(tab) == "ABCDE" and figure(tab) == "2.42 × 10⁷"
+    expect entered(tab) == ["TNTC", "232", "244", "33", "28"]
+  }
+}
+
+test "a plate that two tabs choose at once comes back once, and no other does" {
+  row = each(1, 5, 10)
+  first = tab_with_ten_removed()
+  _ = open_removed(first)
+  first.click(listed_button(row))
+  after = first.stored(:unsent, "my-plates")
+  first.close()
+
+  // This tab hasn't yet heard of the first one's choice.
+  second = tab_with_ten_removed()
+  _ = open_removed(second)
+  second.store(:unsent, "my-plates", after, is_heard: false)
+  second.click(listed_button(row))
+  expect second.stored(:unsent, "my-plates") == after and listed(second).size == 9
+  second.press("escape")
+  expect letters(second) == "ABCDE"
+}
+
 test "a question about starting over keeps its meaning when another tab switches" {
   left = practiced_tab()
   enter_series(left)
@@ -180,6 +222,18 @@ test "a keyboard alone can bring plates back, and is left at the last of them" {
   expect figure(tab) == "2.42 × 10⁷" and tab.is_focused(css("strong", text: "D"))
   tab.press("tab")
   expect tab.is_focused("Plate D dilution")
+}
+
+test "a keyboard alone can choose a removed plate, and is left at it" {
+  tab = tab_with_ten_removed()
+  tab.focus("Add a plate")
+  for key in ["tab", "tab", "enter", "escape"] { tab.press(key) }
+  expect tab.is_focused("Removed plates (10)") and listed(tab).is_empty()
+  tab.press("enter")
+  for _ in 0..10 { tab.press("tab") }
+  expect tab.is_focused("Bring back plate B: dilution 10⁻⁴, volume 0.1, colonies 232")
+  tab.press("enter")
+  expect figure(tab) == "2.42 × 10⁷" and tab.is_focused(css("strong", text: "B"))
 }
 
 test "random use never breaks My plates" {

@@ -3,7 +3,7 @@ import json { Json }
 import ./entry { Entry, Letter, most_plates }
 import ./plate { Dilution }
 
-const most_removed = 12
+pub const most_removed = 12
 
 // `removed` has the plates that can be brought back, latest last. Those may share a letter.
 pub type Logbook {
@@ -87,26 +87,71 @@ pub fn Logbook.letter_for(self, plate: Entry) -> Letter? {
   }
 }
 
-// Puts back the latest plate to be removed, and gives its letter. It does nothing if there's no
-// room, or if that's no longer the plate that was offered, as when another tab got there first.
-pub fn Logbook.bring_back(edit self, offered: Entry) -> Letter? {
+// A removed plate as it's offered. Several can be just alike, so this says how many like it were
+// removed before and after. Once one of them is back, an offer that's still showing fits no other.
+pub data Offer { plate: Entry, alike_before: Size, alike_after: Size }
+
+fn Logbook.offer_at(self, place: Size) -> Offer {
+  require place < @removed.size
+
+  plate = @removed[place]
+  Offer {
+    plate,
+    alike_before: @removed[..place].count(other => other == plate),
+    alike_after: @removed[place + 1..].count(other => other == plate),
+  }
+}
+
+proof fn offers_differ(logbook: Logbook, earlier: Size, later: Size) {
+  require earlier < later < logbook.removed.size
+  claim logbook.offer_at(earlier) != logbook.offer_at(later)
+
+  removed = logbook.removed
+  prove removed[..later] == removed[..earlier] + [removed[earlier]] + removed[earlier + 1..later]
+}
+
+// Each removed plate, latest first.
+pub fn Logbook.offers(self) -> List<Offer> {
+  claim result.size == @removed.size
+  claim every place, plate in @removed {
+    result[@removed.size - 1 - place] == @offer_at(place)
+      and result[@removed.size - 1 - place].plate == plate
+  }
+
+  List.filled_by(@removed.size, later => @offer_at(@removed.size - 1 - later))
+}
+
+// Puts back a removed plate, and gives its letter. It does nothing if there's no room, or if that's
+// no longer on offer, as when another tab got there first.
+pub fn Logbook.bring_back(edit self, offered: Offer) -> Letter? {
   claim @is_open == old @is_open
-  claim result == if old @removed.last() == offered { (old self).letter_for(offered) } else { none }
+  claim result
+    == if (old self).offers().has(offered) { (old self).letter_for(offered.plate) } else { none }
   claim match result {
-    some(letter) => @entries.has(Entry { ..offered, letter })
+    some(letter) => @entries.has(Entry { ..offered.plate, letter })
       and @entries.size == old @entries.size + 1
-      and @removed + [offered] == old @removed
+      and every place in 0..old @removed.size {
+        if (old self).offer_at(place) == offered { @removed == (old @removed).without(place) }
+      }
     none => self == old self
   }
 
   // No plate is written over.
   claim every entry in old @entries { @entries.has(entry) }
 
-  if @removed.last() != offered { return none }
-  letter = try @letter_for(offered)
+  // A second press, as in another tab, brings back nothing.
+  claim if result is not none { not @offers().has(offered) }
+
+  chosen = @removed.size - 1 - (try @offers().find(offered))
+  prove @offer_at(chosen) == offered
+  prove every other in 0..@removed.size { other == chosen or @offer_at(other) != offered } by {
+    if other != chosen { offers_differ(self, min(other, chosen), max(other, chosen)) }
+  }
+
+  letter = try @letter_for(offered.plate)
   place = @entries.find_where(entry => entry.letter > letter) else @entries.size
-  @entries.insert(place, Entry { ..offered, letter })
-  _ = @removed.pop()
+  @entries.insert(place, Entry { ..offered.plate, letter })
+  _ = @removed.remove(chosen)
   letter
 }
 
@@ -125,7 +170,7 @@ pub proof fn any_removed_plate_can_come_back(before: Logbook, place: Size, free:
 
 spec fn brought_back(before: Logbook, place: Size) -> Logbook {
   var logbook = before
-  if place < before.removed.size { _ = logbook.bring_back(before.removed[place]) }
+  if place < before.removed.size { _ = logbook.bring_back(before.offer_at(place)) }
   logbook
 }
 
@@ -142,7 +187,7 @@ pub proof fn removal_can_be_undone(before: Logbook, plate: Entry) {
 spec fn removed_and_brought_back(before: Logbook, plate: Entry) -> Logbook {
   var logbook = before
   logbook.remove(plate.letter)
-  _ = logbook.bring_back(plate)
+  if logbook.offers().first() is some(latest) { _ = logbook.bring_back(latest) }
   logbook
 }
 

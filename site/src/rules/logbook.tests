@@ -40,7 +40,7 @@ fn numbered(plates: Int) -> Logbook {
 }
 
 fn bring_back_latest(edit logbook: Logbook) -> Letter? {
-  offered = copy (try logbook.removed.last())
+  offered = copy (try logbook.offers().first())
   logbook.bring_back(offered)
 }
 
@@ -85,7 +85,40 @@ test "two tabs that press the same button at once remove one plate, or bring bac
   var logbook = numbered(3)
   for letter in [0, 1, 1] { logbook.remove(letter) }
   expect logbook.removed.size == 2
-  offered = copy logbook.removed[1]
+  offered = logbook.offers()[0]
   expect logbook.bring_back(offered) == 1
   expect logbook.bring_back(offered) is none and names(logbook) == "BC"
+}
+
+test "plates come back in any order, and the rest stay on offer in theirs" {
+  var logbook = numbered(5)
+  for letter in [3, 0, 4, 1] { logbook.remove(letter) }
+  expect logbook.bring_back(logbook.offers()[2]) == 0
+  expect logbook.offers().map(offer => offer.plate.name()) == ["B", "E", "D"]
+  for (row, letter) in [(2, 3), (0, 1), (0, 4)] {
+    expect logbook.bring_back(logbook.offers()[row]) == letter
+  }
+
+  expect logbook == numbered(5)
+}
+
+test "two tabs that choose a plate at once bring back one, though others are just like it" {
+  var logbook = Logbook()
+  for count in ["7", "7", "8", "7"] {
+    _ = logbook.add()
+    logbook.change(0, :colonies(count))
+    logbook.remove(0)
+  }
+
+  offered = logbook.offers()[each(0..4)]
+  expect logbook.bring_back(offered) == 0 and logbook.bring_back(offered) is none
+  expect logbook.entries == [offered.plate] and logbook.removed.size == 3
+}
+
+test "two tabs that choose different plates at once each get theirs" {
+  var logbook = numbered(3)
+  for letter in 0..3 { logbook.remove(letter) }
+  offers = logbook.offers()
+  expect logbook.bring_back(offers[2]) == 0 and logbook.bring_back(offers[1]) == 1
+  expect logbook.entries == numbered(2).entries
 }

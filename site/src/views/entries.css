@@ -1,8 +1,6 @@
 header { display: flex; flex-wrap: wrap; gap: 0.5rem 1.5rem; align-items: center; justify-content: space-between; }
 p { margin: 0; }
 footer { display: flex; flex-wrap: wrap; gap: 0.5rem 1rem; align-items: center; }
-.note { flex-basis: 100%; order: 1; overflow-wrap: anywhere; }
-.note:empty { display: none; }
 
 .entries :global(tr) { --row-background: var(--card); }
 .entries :global(thead th) { background: var(--card); }

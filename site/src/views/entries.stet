@@ -4,9 +4,10 @@ import icons { Icon }
 import extra/data_table
 import ../bench
 import ../my_plates
-import ../rules/entry { Entry, Problem, letter_name, most_plates }
+import ../rules/entry { Entry, Problem, most_plates }
 import ../rules/figures { dilution_text }
 import ./ledger { RangeChoice, StandingBadge }
+import ./removed { BringBack }
 
 data Row { name: Text, entry: Entry }
 
@@ -34,17 +35,8 @@ fn add_plate() {
   Window.focus("dilution-{letter}")
 }
 
-// The button keeps the focus while it can be pressed again, and then hands it to the plate.
-fn bring_back(offered: Entry) {
-  letter = my_plates.bring_back(offered) else return
-  if my_plates.removed.is_empty() or my_plates.entries.size == most_plates {
-    Window.focus("plate-{letter}")
-  }
-}
-
 pub view Entries() {
   live rows = my_plates.entries.map(it => Row { name: it.name(), entry: it })
-  live is_full = @rows.size == most_plates
   live columns = [
     data_table.column("name", "Plate", sortable: false, width: 48),
     column("dilution", "Dilution", 128, "wrap"),
@@ -73,50 +65,15 @@ pub view Entries() {
       </data_table.Table>
     }
     <footer>
-      <button class="primary" disabled={@is_full} on.click={add_plate()}>
+      <button class="primary" disabled={my_plates.is_full} on.click={add_plate()}>
         <Icon name={icons.plus}/>"Add a plate"
       </button>
-      if my_plates.removed.last() is some(offered) { <BringBack plate={offered}/> }
-      if @is_full {
+      if my_plates.removed.first() is some(latest) { <BringBack latest={latest}/> }
+      if my_plates.is_full {
         <span class="muted">"My plates holds up to {most_plates}."</span>
       }
     </footer>
   </section>
-}
-
-view BringBack(plate: Entry) {
-  // The second half of a double click would bring back a plate whose name nobody had seen.
-  <button
-    disabled={my_plates.returning_letter is none}
-    aria-describedby="bring-back-note"
-    on.click={if event.click_count <= 1 { bring_back(plate) }}
-  >
-    <Icon name={icons.undo_2}/>"Bring back plate {plate.name()}"
-  </button>
-  <span id="bring-back-note" class="muted note">
-    match my_plates.returning_letter {
-      some(letter) => if letter != plate.letter {
-        "There's another plate {plate.name()} now, so it will come back as plate {letter_name(letter)}."
-      }
-
-      // Removing a plate wouldn't make room, since that one would be offered first.
-      none => "There's no room for the removed plate, but you can type its entries over another plate's: {as_typed(plate)}."
-    }
-  </span>
-}
-
-fn as_typed(plate: Entry) -> Text {
-  var parts: List<Text> = [
-    match plate.dilution {
-      none => "no dilution"
-      some(0) => "undiluted"
-      some(dilution) => "dilution {dilution_text(dilution)}"
-    },
-    if plate.volume.is_blank() { "no volume" } else { "volume {plate.volume}" },
-    if plate.colonies.is_blank() { "no count" } else { "colonies {plate.colonies}" },
-  ]
-  if plate.is_spoiled { parts.push("spoiled") }
-  parts.join(", ")
 }
 
 view Cell(plate: Entry, field: Str) {

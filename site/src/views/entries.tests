@@ -200,8 +200,10 @@ test "with twelve plates the offer stays, and shows the entries that there's no 
   tab.click("Plate A spoiled")
   tab.click("Remove plate A")
   for _ in 0..12 { tab.click("Add a plate") }
-  note = "There's no room for the removed plate, but you can type its entries over another plate's: dilution 10⁻⁴, no volume, colonies 232, spoiled."
+  note = "There's no room to bring a plate back until you remove one."
   expect tab.is_disabled("Bring back plate A") and offer_note(tab) == note
+  expect open_removed(tab) == ["Plate A: dilution 10⁻⁴, no volume, colonies 232, spoiled"]
+  tab.click("Close")
 
   tab.click("Remove plate C")
   tab.press_in("Bring back plate C", "enter")
@@ -227,6 +229,46 @@ test "a plate can be chosen from behind nine that were removed after it" {
     expect letters(shown) == "ABCDE" and figure(shown) == "2.42 × 10⁷"
     expect open_removed(shown) == blanks
   }
+}
+
+test "with twelve plates the removed ones can be read, and any comes back once there's room" {
+  set_time_limit(120s)
+  tab = open_tab("/")
+  enter_series(tab)
+  for letter in "FGHIJKL".chars { enter_plate(tab, "{letter}", "10⁻⁶", "3") }
+  for press in ["Remove plate B", "Remove plate C", "Add a plate", "Add a plate"] {
+    tab.press_in(press, "enter")
+  }
+
+  expect figure(tab) == "3.30 × 10⁷"
+  expect open_removed(tab) == [
+    "Plate C: dilution 10⁻⁴, volume 0.1, colonies 244",
+    "Plate B: dilution 10⁻⁴, volume 0.1, colonies 232",
+  ]
+  expect tab.is_disabled(listed_button(1)) and tab.is_disabled(listed_button(2))
+  tab.click("Close")
+
+  tab.click("Remove plate B")
+  expect open_removed(tab).size == 3
+  expect tab.texts(css("dialog .note:not(:empty)"))
+    == ["There's another plate C now, so it will come back as plate B."]
+  tab.click(listed_button(3))
+  expect tab.value("Plate B colonies") == "232" and tab.value("Plate C colonies") == ""
+  expect letters(tab) == "ABCDEFGHIJKL" and figure(tab) == "2.41 × 10⁷"
+}
+
+test "the page says so when making room would forget a removed plate" {
+  set_time_limit(120s)
+  tab = open_tab("/")
+  tab.click("My plates")
+  for _ in 0..12 { tab.click("Add a plate") }
+  for _ in 0..12 {
+    expect not offer_note(tab).contains("forget")
+    for press in ["Remove plate L", "Add a plate"] { tab.press_in(press, "enter") }
+  }
+
+  expect offer_note(tab)
+    == "There's no room to bring a plate back until you remove one. That will forget the earliest of the 12 removed plates."
 }
 
 test "a spoiled plate is left out while it's marked" {
@@ -340,7 +382,6 @@ test "it fits a phone, a tablet and a laptop, even with the longest range and th
   enter_plate(tab, "D", "10⁻⁴", "9".repeat(80))
   tab.click("Remove plate D")
   for _ in 0..9 { tab.click("Add a plate") }
-  expect offer_note(tab).contains("9".repeat(80))
   expect figure(tab) == "1.00–30000000000.00 × 10³"
   var spilled = List<Text>()
   for width in [320, 390, 600, 700, 740, 770, 900, 1090, 1400] {
@@ -355,6 +396,13 @@ test "it fits a phone, a tablet and a laptop, even with the longest range and th
     ] {
       if tab.overflows_horizontally(css(part)) { spilled.push("{part} at {width}") }
     }
+
+    expect open_removed(tab)[0].contains("9".repeat(80))
+    if tab.overflows_horizontally(css("dialog, dialog li, dialog li *")) {
+      spilled.push("the list at {width}")
+    }
+
+    tab.press("escape")
   }
 
   expect spilled == []
