@@ -188,3 +188,15 @@ test "a touch that isn't a choice leaves the range and its knobs where they were
 
   expect shown_range(tab) == "30–300 colonies" and tab.value("Most countable") == "300"
 }
+
+test "plate A's standing can be read in full on a phone and on tablets" {
+  set_time_limit(120s)
+  tab = open_touch_screen()
+  for width in [320, 768, 1088, 1133, 1194, 1280] {
+    tab.resize(width, 800)
+    frame = tab.bounding_box(css(".ledger div:has(> table)"))
+    badge = tab.bounding_box(css(".ledger .badge", text: "Left out, too many"))
+    expect badge.x + badge.width <= frame.x + frame.width
+    expect not tab.overflows_horizontally(css(".ledger div:has(> table)"))
+  }
+}
