@@ -1,8 +1,8 @@
 import random
 import test_tabs { BrowserTab, css, open_blank_tab, open_tab }
 import ./helpers {
-  accept_all, accept_suggestion, asked_about, counts, enter_plate, number_in, open_touch_screen,
-  scroll_to,
+  accept_all, accept_suggestion, asked_about, counts, enter_plate, enter_series, number_in,
+  open_touch_screen, scroll_to,
 }
 
 with test_tabs
@@ -146,6 +146,28 @@ test "the page fits a phone, a tablet and a laptop, and the plate fills its fram
     and not tab.overflows_horizontally(css(".result"))
   frame = tab.bounding_box(css(".zoomable-frame"))
   expect tab.bounding_box(css(".plate")).width.is_near(frame.width, 1.0)
+}
+
+test "no table has to be scrolled sideways or cuts off a standing, at any width" {
+  set_time_limit(5m)
+  tab = if each(true, false) { open_touch_screen() } else { open_tab("/") }
+  if each(false, true) {
+    enter_series(tab)
+    tab.click("Add a plate")
+  }
+
+  // The layout changes only at whole rems, and is tightest at one or just past it.
+  var cut_off = List<Int>()
+  for rems in 20..=90 {
+    for width in [16 * rems, 16 * rems + 1] {
+      tab.resize(width, 800)
+      if tab.overflows_horizontally(css("html, div:has(> table), td:has(.badge), td .badge")) {
+        cut_off.push(width)
+      }
+    }
+  }
+
+  expect cut_off == []
 }
 
 test "the question's buttons fit a small phone when a blob has been picked" {
