@@ -23,6 +23,8 @@ It's written in Stet, whose pages are experimental. It has only been tried in Ch
 
 **The countable range changes only when the student chooses to change it.** A finger chooses by sliding sideways along the line, or by tapping it. A swipe that scrolls changes nothing, even if it starts on a knob, and nor does a tap that stops the page from coasting. A slide that the browser cuts short is taken back.
 
+**Every plate's standing can be read without scrolling sideways,** at any width from 320 pixels up.
+
 **Dilutions and volumes are always applied.** The concentration is the colonies on the usable plates, divided by the undiluted sample that those plates got between them.
 
 **Unjudged blobs appear as a range.** Each may be anything from a bubble to the largest number on its buttons. The range covers all of those, and a borderline plate both in and out. While no plate is sure to be used, the answers to come could leave no estimate, so the page says that in place of a ±. It doesn't include the luck of which cells landed on a plate, which the working gives separately.
@@ -91,6 +93,7 @@ Besides the table's last column, there's growing the plates, the check against t
 - bench.tests follows runs of answers, Undo, reloads and changes of sample in two tabs, against a plain list of what was said.
 - my_plates.tests checks that neither kind of work changes the other, and tries two tabs, a keyboard alone and what earlier versions saved. The two are saved under different keys.
 - app.tests swipes from every control, and checks that nothing changes. ledger.tests tries each way of choosing a range. Both use Chromium's emulated touch, and not a real phone.
+- app.tests also measures both tables at 142 widths from 320 to 1,441 pixels, with and without a touch screen.
 - That answers outlast a crash was tried by hand, by killing Chromium. The tests only check where they're saved.
 - lab/fingerprint.tests has a record of 21 samples' plates, and fails if one changes. `stet run slow/samples.stet` does the same for all 9,999. That takes a minute or two, so `stet test` leaves it out. Run it after any change in lab/.
 
