@@ -341,6 +341,17 @@ test "the widest count is to be looked at again, until the target allows for it"
   expect line_to_report(tab) == "To report: 4.9 × 10⁹ CFU/mL (3.5 × 10⁹ to 6.4 × 10⁹)"
 }
 
+test "Copy has 1 colony, but 0 colonies and 0–1 colonies" {
+  tab = open_tab("/")
+  enter_series(tab)
+  enter_plate(tab, "F", "10⁻⁶", "")
+  for (typed, copied) in [("1", "1 colony"), ("0", "0 colonies"), ("0-1", "0–1 colonies")] {
+    tab.type("Plate F colonies", typed)
+    expect copied_lines(tab).has("Plate F: 0.1 mL of 10⁻⁶, {copied}")
+      and figure(tab) == "2.42 × 10⁷"
+  }
+}
+
 test "the smallest and the largest results are written rightly" {
   tab = open_tab("/")
   tab.click("My plates")
