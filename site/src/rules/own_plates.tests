@@ -1,5 +1,6 @@
 import random
-import ./examples { entry_of }
+import ./examples { entry_of, plate_of }
+import ./working { practice_working }
 
 const usual = Countable { least: 30, most: 300 }
 
@@ -52,6 +53,21 @@ test "the notes say when the result rests on borderline plates alone" {
   expect own_working([entry_of(0, 4, "25-35")], usual, 10).notes == [
     "This result holds only if plate A turns out countable. Otherwise there will be no estimate.",
   ]
+}
+
+test "each count in either working has the right word for its colonies" {
+  (low, more) = (each(0, 1, 2, 11, 1001), each(0, 2))
+  countable = Countable { least: each(1, 2, 30), most: each(30, 101) }
+  text = own_working([entry_of(0, 4, "{low}-{low + more}")], countable, 10).text()
+    + " "
+    + practice_working("Sample", [plate_of(low, List<Size>.filled(more / 2, 2))], countable, 10)
+      .text()
+  words = text.words().list()
+  for place, word in words {
+    if word.starts_with("colon") {
+      expect word.starts_with("colony") == (words[place - 1] == "1")
+    }
+  }
 }
 
 fn warning_for(entries: [Entry]) -> Text { own_working(entries, usual, 10).warning else "" }
