@@ -37,6 +37,12 @@ pub fn count_text(count: Span) -> Text {
   if count.is_exact() { "{count.low}" } else { "{count.low}–{count.high}" }
 }
 
+// As in "1 colony", "0 colonies" or "0–1 colonies".
+pub fn counted_colonies(count: Span) -> Text {
+  noun = if count.is_exact() and count.low == 1 { "colony" } else { "colonies" }
+  "{count_text(count)} {noun}"
+}
+
 pub fn colonies_text(colonies: Int) -> Text {
   match colonies {
     0 => "a bubble"

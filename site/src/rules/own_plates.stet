@@ -77,10 +77,16 @@ fn left_out(entries: [Entry], countable: Countable) -> List<Text> {
   // Every plate that's left out is named, with the right reason.
   claim every entry in entries {
     match entry.standing(countable) {
-      :too_many =>
-        is_named(entry.name(), "Left out for having over {countable.most} colonies: ", result)
-      :too_few =>
-        is_named(entry.name(), "Left out for having under {countable.least} colonies: ", result)
+      :too_many => is_named(
+        entry.name(),
+        "Left out for having over {countable.most.with_noun("colony", "colonies")}: ",
+        result,
+      )
+      :too_few => is_named(
+        entry.name(),
+        "Left out for having under {countable.least.with_noun("colony", "colonies")}: ",
+        result,
+      )
       :unfinished => is_named(entry.name(), "Left out as unfinished: ", result)
       :spoiled => is_named(entry.name(), "Left out as spoiled: ", result)
       :usable | :borderline => true
@@ -88,11 +94,11 @@ fn left_out(entries: [Entry], countable: Countable) -> List<Text> {
   }
 
   naming(
-    "Left out for having over {countable.most} colonies: ",
+    "Left out for having over {countable.most.with_noun("colony", "colonies")}: ",
     names(entries, countable, :too_many),
   )
     + naming(
-      "Left out for having under {countable.least} colonies: ",
+      "Left out for having under {countable.least.with_noun("colony", "colonies")}: ",
       names(entries, countable, :too_few),
     )
     + naming("Left out as unfinished: ", names(entries, countable, :unfinished))

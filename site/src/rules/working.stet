@@ -4,7 +4,8 @@ import ./countable { Countable }
 import ./doubt { Target, stated_doubt }
 import ./estimate { Pool, estimate, usable_pool }
 import ./figures {
-  concentration_text, count_text, dilution_text, plates_text, spread_text, volume_text,
+  concentration_text, count_text, counted_colonies, dilution_text, plates_text, spread_text,
+  volume_text,
 }
 import ./plate { Plate, Span, Tally, tallies }
 import ./queue { blobs_in_doubt }
@@ -31,7 +32,7 @@ pub fn steps(plates: [Tally], countable: Countable) -> List<Step> {
 fn borderline_step(borderline: [Tally], countable: Countable, range: Estimate) -> Step {
   names = plates_text(borderline.map(plate => plate.name))
   shares = borderline.map(
-    plate => "{plate.name} would add {count_text(countable.part_in_range(plate.count))} colonies in {plated(plate)}"
+    plate => "{plate.name} would add {counted_colonies(countable.part_in_range(plate.count))} in {plated(plate)}"
   )
   (lowest, highest) = (division(range.low), division(range.high))
   Step {
@@ -81,8 +82,8 @@ fn term(count: Span) -> Text {
 // What has to be said beside the result: which plates were left out, and what doubt remains.
 pub fn caveats(plates: [Tally], countable: Countable, unjudged: Int) -> List<Text> {
   // Every plate that's left out is named, with the right reason.
-  spec crowded = "Left out for having over {countable.most} colonies: "
-  spec sparse = "Left out for having under {countable.least} colonies: "
+  spec crowded = "Left out for having over {countable.most.with_noun("colony", "colonies")}: "
+  spec sparse = "Left out for having under {countable.least.with_noun("colony", "colonies")}: "
   claim every plate in plates {
     plate.count.low <= countable.most or is_named(plate.name, crowded, result)
   }
@@ -91,9 +92,12 @@ pub fn caveats(plates: [Tally], countable: Countable, unjudged: Int) -> List<Tex
     plate.count.high >= countable.least or is_named(plate.name, sparse, result)
   }
 
-  naming("Left out for having over {countable.most} colonies: ", countable.names(plates, :too_many))
+  naming(
+    "Left out for having over {countable.most.with_noun("colony", "colonies")}: ",
+    countable.names(plates, :too_many),
+  )
     + naming(
-      "Left out for having under {countable.least} colonies: ",
+      "Left out for having under {countable.least.with_noun("colony", "colonies")}: ",
       countable.names(plates, :too_few),
     )
     + doubts(plates, countable, unjudged)
@@ -146,7 +150,7 @@ fn chance_percent(colonies: Span) -> Int {
 }
 
 pub fn count_line(plate: Tally) -> Text {
-  "Plate {plate.name}: {spread_text(plate.volume, plate.dilution)}, {count_text(plate.count)} colonies"
+  "Plate {plate.name}: {spread_text(plate.volume, plate.dilution)}, {counted_colonies(plate.count)}"
 }
 
 // `counts` has a line for each plate.

@@ -4,7 +4,9 @@ import widgets/dialog { Dialog }
 import ../bench
 import ../lab/review { Marked, true_count }
 import ../rules/estimate { usable_pool }
-import ../rules/figures { colonies_text, count_text, reads_inside, standard_text, text_beside }
+import ../rules/figures {
+  colonies_text, counted_colonies, reads_inside, standard_text, text_beside,
+}
 import ../rules/plate { Span }
 import ./closeup { Closeup, Pins }
 import ./to_report { ToReport }
@@ -50,7 +52,7 @@ view Comparison(range: Span) {
     <div>
       <dt>"Your estimate"</dt>
       <dd>{standard_text(range)}<small>" CFU/mL"</small></dd>
-      <dd class="count">"You counted {count_text(@counted)} colonies on the usable plates."</dd>
+      <dd class="count">"You counted {counted_colonies(@counted)} on the usable plates."</dd>
     </div>
     <div class="real">
       <dt>"The sample"</dt>
