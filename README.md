@@ -33,7 +33,7 @@ It's written in Stet, whose pages are experimental. It has only been tried in Ch
 
 **There's a line to report exactly when the estimate is firm.** With L to H colonies from V mL of undiluted sample, its figure is (L + H) ÷ 2 ÷ V, to the nearest, halves up. Its brackets run from (L − 1.96√L) ÷ V, rounded down, to (H + 1.96√H) ÷ V, rounded up. Each has two significant figures, or is a whole number below 10, and is in standard form from 1,000 up, once rounded. As written, the brackets hold the figure and every concentration that the doubtful blobs could give.
 
-**A careful student can be right.** On every plate, each obvious blob really is one colony and each doubtful one has the right answer on offer.
+**A careful student can be right.** On every plate, each obvious blob really is one colony and each doubtful one has the right answer on offer. The limit is that a colony may be hidden under others, as on real plates, and a student who misses it is marked wrong. Sample 4981's plate C, blob 24, has one.
 
 **A saved answer always lands on the same blob.** It refers to that blob by its place, so a sample's plates mustn't change.
 
