@@ -204,6 +204,8 @@ fn highest(plates: [Ends]) -> Size? {
   var best = first
   for place, plate in plates {
     invariant best <= max(first, place) and best < plates.size and plates[best].low is not none
+
+    // No plate so far reaches further.
     invariant every other in 0..place { reaches_above(best, plates[best], other, plates[other]) }
 
     if plate.low is some(end) and plates[best].low is some(top) and not end.is_at_most(top) {
@@ -225,6 +227,8 @@ fn lowest(plates: [Ends]) -> Size? {
   var best = first
   for place, plate in plates {
     invariant best <= max(first, place) and best < plates.size and plates[best].high is not none
+
+    // No plate so far reaches further.
     invariant every other in 0..place { reaches_below(best, plates[best], other, plates[other]) }
 
     if plate.high is some(end)
