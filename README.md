@@ -92,7 +92,7 @@ For every rule below, these parts are only tested:
 Besides the table's last column, there's growing the plates, the check against the truth, and all that the page draws and does.
 - bench.tests follows runs of answers, Undo, reloads and changes of sample in two tabs, against a plain list of what was said.
 - my_plates.tests checks that neither kind of work changes the other, and tries two tabs, a keyboard alone and what earlier versions saved. The two are saved under different keys.
-- app.tests swipes from every control, and checks that nothing changes. ledger.tests tries each way of choosing a range. Both use Chromium's emulated touch, and not a real phone.
+- app.tests swipes from every control in the panels, and checks that nothing changes. ledger.tests tries each way of choosing a range. Both use Chromium's emulated touch, and not a real phone.
 - app.tests also measures both tables at 142 widths from 320 to 1,441 pixels, with and without a touch screen.
 - That answers outlast a crash was tried by hand, by killing Chromium. The tests only check where they're saved.
 - lab/fingerprint.tests has a record of 21 samples' plates, and fails if one changes. `stet run slow/samples.stet` does the same for all 9,999. That takes a minute or two, so `stet test` leaves it out. Run it after any change in lab/.
