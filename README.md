@@ -56,6 +56,11 @@ It's written in Stet, whose pages are experimental. It has only been tried in Ch
 
 **Work in My plates never changes a practice answer, nor the reverse.** The plates are saved as they were typed, with whether My plates is open, and show in other tabs. Start over there asks first, and clears only those plates, with the removed ones.
 
+## Known limits
+- Making room in a full table is a removal like any other, so it can forget the earliest of 12 removed plates.
+- If two tabs choose different but identical removed plates at one instant, only one comes back.
+- With a wide scrollbar, My plates' table can overflow by a few pixels at widths of 769 to 776.
+
 ## What's proved
 The proofs are about the functions in rules/ and lab/, and hold for every input, unless a number overflows. A range or a ± covers only the doubtful blobs that are left. It takes the obvious blobs and the student's answers so far as right, so changing one of those can take the result outside it.
 
