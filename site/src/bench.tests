@@ -1,7 +1,7 @@
 // Runs of answers, Undo and changes of sample, in two tabs, against a plain list of what was said.
 import random
 import test_tabs { BrowserTab, css, open_tab }
-import ./helpers { asked_about, choose_sample, click_plate, counts, figure }
+import ./helpers { asked_about, asked_spot, choose_sample, click_plate, counts, figure }
 
 with test_tabs
 
@@ -48,9 +48,7 @@ fn latest_for(said: [Said], place: Size, blob: Size) -> Size? {
 
 // Answers the question that's showing, if there is one. Saying the same again isn't a new answer.
 fn answer_with(tab: BrowserTab, colonies: Few, edit said: List<Said>) {
-  question = asked_about(tab)
-  ["Plate", letter, "blob", digits] = question.words().list() else return
-  (place, blob) = (letter[0] - 'A', (digits.to_int() else panic("a blob has a number")) - 1)
+  Spot { plate: place, blob } = asked_spot(tab) else return
   tab.click(["A bubble", "One colony", "2 colonies"][colonies])
   if latest_for(said, place, blob) != colonies { said.push(Said { place, blob, colonies }) }
 }

@@ -1,9 +1,18 @@
 // Steps and readings that the page's tests share.
 import test_tabs { BrowserTab, css, open_blank_tab }
 import ./lab/point { Point }
+import ./rules/queue { Spot }
 
 // Which blob the page is asking about, or "" if it has stopped.
 pub fn asked_about(tab: BrowserTab) -> Text { tab.texts(css(".where")).join("") }
+
+// The same blob by its place, so that "Plate D, blob 3" is plate 3 and blob 2.
+pub fn asked_spot(tab: BrowserTab) -> Spot? {
+  question = asked_about(tab)
+  if question == "" { return none }
+  ["Plate", letter, "blob", digits] = question.words().list() else panic("that isn't a blob's name")
+  Spot { plate: letter[0] - 'A', blob: (digits.to_int() else panic("a blob has a number")) - 1 }
+}
 
 // The counts under the plates' thumbnails.
 pub fn counts(tab: BrowserTab) -> List<Text> { tab.texts(css(".plate-tab > span")) }

@@ -1,9 +1,8 @@
 import ../rules/countable { Countable }
 import ../rules/estimate { estimate }
+import ../rules/examples { usual }
 import ../rules/plate { tallies }
 import ../rules/queue { next_question }
-
-const usual = Countable { least: 30, most: 300 }
 
 test "a sample's number decides its plates" {
   expect Sample(7) == Sample(7) and Sample(7).dishes != Sample(12).dishes

@@ -1,8 +1,6 @@
 import ./concentration { Concentration }
-import ./examples { tally_of }
+import ./examples { tally_of, usual }
 import ./plate { Span }
-
-const usual = Countable { least: 30, most: 300 }
 
 fn doubt_between(low: Size, high: Size) -> Int {
   doubt_percent(Estimate {

@@ -1,6 +1,4 @@
-import ./examples { entry_of }
-
-const usual = Countable { least: 30, most: 300 }
+import ./examples { entry_of, usual }
 
 test "every volume is read as the page writes it" {
   volume = each(1..=1000)

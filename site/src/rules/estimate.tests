@@ -1,6 +1,4 @@
-import ./examples { tally_of }
-
-const usual = Countable { least: 30, most: 300 }
+import ./examples { tally_of, usual }
 
 test "one plate's count is divided by its volume and its dilution" {
   // 85 ÷ (0.1 mL × 10⁻⁴)

@@ -1,6 +1,9 @@
-// Small plates for the tests of the rules.
+// Small plates and countable ranges for the tests of the rules.
+import ./countable { Countable }
 import ./entry { Entry, Letter }
 import ./plate { Blob, Dilution, Microliters, Plate, Tally }
+
+pub const usual = Countable { least: 30, most: 300 }
 
 // The plate's first blobs are unjudged, and `unjudged` has the most that each of them could be.
 pub fn plate_of(

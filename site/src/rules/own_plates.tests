@@ -1,8 +1,6 @@
 import random
-import ./examples { entry_of, plate_of }
+import ./examples { entry_of, plate_of, usual }
 import ./working { practice_working }
-
-const usual = Countable { least: 30, most: 300 }
 
 fn lines_for(entries: [Entry]) -> List<Text> {
   own_working(entries, usual, 10).text().lines().map(line => "{line}")

@@ -1,6 +1,4 @@
-import ./examples { plate_of }
-
-const usual = Countable { least: 30, most: 300 }
+import ./examples { plate_of, usual }
 
 test "the largest blob is asked about first, unless its plate is left out" {
   plates = [plate_of(400, [9]), plate_of(50, [2, 3]), plate_of(50, [2, 4, 4])]

@@ -1,6 +1,4 @@
-import ./examples { tally_of }
-
-const usual = Countable { least: 30, most: 300 }
+import ./examples { tally_of, usual }
 
 fn line_for(plates: [Tally], target: Target = 10) -> Text? {
   to_report(plates, usual, target)?.line()

@@ -1,6 +1,4 @@
-import ./examples { entry_of, tally_of }
-
-const usual = Countable { least: 30, most: 300 }
+import ./examples { entry_of, tally_of, usual }
 
 test "a borderline plate is looked at again before a wider one that's used" {
   plates = [

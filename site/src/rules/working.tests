@@ -1,7 +1,5 @@
 import decimal
-import ./examples { plate_of, tally_of }
-
-const usual = Countable { least: 30, most: 300 }
+import ./examples { plate_of, tally_of, usual }
 
 test "a borderline plate gets a step of its own, which ends in the estimate" {
   plates = [tally_of(100), Tally { ..tally_of(28, [4], dilution: 5), name: "B" }]

@@ -1,16 +1,15 @@
 import test_tabs { BrowserTab, css, open_tab }
-import ../helpers { accept_all, asked_about, choose_sample, counts, figure, line_to_report }
+import ../helpers {
+  accept_all, asked_about, asked_spot, choose_sample, counts, figure, line_to_report,
+}
 import ../lab/sample { Sample }
 
 with test_tabs
 
 // Gives the true answer to each of the sample's questions, until they stop.
 fn answer_truly(tab: BrowserTab, sample: Sample) {
-  loop {
-    question = asked_about(tab)
-    ["Plate", letter, "blob", number] = question.words().list() else return
-    blob = number.to_int() else panic("a blob has a number")
-    colonies = sample.dishes[letter[0] - 'A'].true_colonies(blob - 1).size
+  while asked_spot(tab) is some(spot) {
+    colonies = sample.dishes[spot.plate].true_colonies(spot.blob).size
     tab.press(if colonies == 0 { "b" } else { "{colonies}" })
   }
 }

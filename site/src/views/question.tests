@@ -1,5 +1,5 @@
 import test_tabs { BrowserTab, css, open_tab }
-import ../helpers { asked_about, counts }
+import ../helpers { asked_spot, counts }
 
 with test_tabs
 
@@ -35,8 +35,7 @@ test "each blob's share of the range runs from its first button to its last" {
   tab = open_tab("/")
   tab.store(:unsent, "notebook", "\{\"sample\":{each(1, 2500)},\"target\":0}")
   var asked = 0
-  while asked_about(tab) != "" {
-    place = asked_about(tab)["Plate ".size] - 'A'
+  while asked_spot(tab)?.plate is some(place) {
     (buttons, (low, high)) = (tab.texts(css(".choice")), count_of(tab, place))
     largest = buttons.size - 1
     expect buttons[largest] == "{largest}" and tab.count(css(".suggested")) == 1

@@ -1,5 +1,5 @@
 import test_tabs { css, open_tab }
-import ../helpers { choose_countable }
+import ../helpers { choose_countable, copied_lines }
 
 with test_tabs
 
@@ -33,8 +33,7 @@ test "a plate is named as soon as an answer leaves it out" {
 test "Copy gives the working as it stands" {
   tab = open_tab("/")
   tab.click("4 colonies")
-  tab.click("Copy")
-  lines = (tab.copied() else "").lines().map(line => "{line}")
+  lines = copied_lines(tab)
   expect lines[..2] == ["Sample 1: Pale ale wort", "Countable range: 30–300 colonies"]
   expect lines.has("Plate D: 0.05 mL of 10⁻⁴, 50–61 colonies")
   expect lines.has("Divide: (266–388) ÷ 0.000035 mL = 7.60–11.09 × 10⁶ CFU/mL")
