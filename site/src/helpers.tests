@@ -1,5 +1,5 @@
 // Steps and readings that the page's tests share.
-import test_tabs { BrowserTab, css, open_blank_tab }
+import test_tabs { BrowserTab, css, open_blank_tab, open_tab }
 import ./lab/point { Point }
 import ./rules/queue { Spot }
 
@@ -94,6 +94,17 @@ pub fn enter_series(tab: BrowserTab) {
   ] {
     enter_plate(tab, letter, dilution, colonies)
   }
+}
+
+// The series' B and then nine blank plates have been removed. It's as an earlier version saved it,
+// in which only the latest could be brought back.
+const ten_removed = `{"is_open":true,"entries":[{"letter":0,"dilution":3,"volume":"0.1","colonies":"TNTC","is_spoiled":false},{"letter":2,"dilution":4,"volume":"0.1","colonies":"244","is_spoiled":false},{"letter":3,"dilution":5,"volume":"0.1","colonies":"33","is_spoiled":false},{"letter":4,"dilution":5,"volume":"0.1","colonies":"28","is_spoiled":false}],"removed":[{"letter":1,"dilution":4,"volume":"0.1","colonies":"232","is_spoiled":false},{"letter":1,"volume":"","colonies":"","is_spoiled":false},{"letter":1,"volume":"","colonies":"","is_spoiled":false},{"letter":1,"volume":"","colonies":"","is_spoiled":false},{"letter":1,"volume":"","colonies":"","is_spoiled":false},{"letter":1,"volume":"","colonies":"","is_spoiled":false},{"letter":1,"volume":"","colonies":"","is_spoiled":false},{"letter":1,"volume":"","colonies":"","is_spoiled":false},{"letter":1,"volume":"","colonies":"","is_spoiled":false},{"letter":1,"volume":"","colonies":"","is_spoiled":false}]}`
+
+pub fn tab_with_ten_removed() -> BrowserTab {
+  tab = open_tab("/")
+  tab.store(:unsent, "my-plates", ten_removed)
+  tab.reload()
+  tab
 }
 
 pub fn click_plate(tab: BrowserTab, point: Point) {

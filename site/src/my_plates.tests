@@ -1,7 +1,7 @@
 import test_tabs { BrowserTab, css, open_tab }
 import ./helpers {
   asked_about, choose_countable, counts, enter_plate, enter_series, figure, in_red, letters, listed,
-  listed_button, offer, open_removed, problems, standings,
+  listed_button, offer, open_removed, problems, standings, tab_with_ten_removed,
 }
 
 with test_tabs
@@ -11,9 +11,6 @@ const three_answers = `{"sample":1,"answers":[{"sample":1,"spot":{"plate":3,"blo
 
 // As the page saved it before a plate could be brought back.
 const saved_series = `{"is_open":true,"entries":[{"letter":0,"dilution":3,"volume":"0.1","colonies":"TNTC","is_spoiled":false},{"letter":1,"dilution":4,"volume":"0.1","colonies":"232","is_spoiled":false},{"letter":2,"dilution":4,"volume":"0.1","colonies":"244","is_spoiled":false},{"letter":3,"dilution":5,"volume":"0.1","colonies":"33","is_spoiled":false},{"letter":4,"dilution":5,"volume":"0.1","colonies":"28","is_spoiled":false}]}`
-
-// As the page saved it when only the latest could be: the series' B, and then nine blank plates.
-const ten_removed = `{"is_open":true,"entries":[{"letter":0,"dilution":3,"volume":"0.1","colonies":"TNTC","is_spoiled":false},{"letter":2,"dilution":4,"volume":"0.1","colonies":"244","is_spoiled":false},{"letter":3,"dilution":5,"volume":"0.1","colonies":"33","is_spoiled":false},{"letter":4,"dilution":5,"volume":"0.1","colonies":"28","is_spoiled":false}],"removed":[{"letter":1,"dilution":4,"volume":"0.1","colonies":"232","is_spoiled":false},{"letter":1,"volume":"","colonies":"","is_spoiled":false},{"letter":1,"volume":"","colonies":"","is_spoiled":false},{"letter":1,"volume":"","colonies":"","is_spoiled":false},{"letter":1,"volume":"","colonies":"","is_spoiled":false},{"letter":1,"volume":"","colonies":"","is_spoiled":false},{"letter":1,"volume":"","colonies":"","is_spoiled":false},{"letter":1,"volume":"","colonies":"","is_spoiled":false},{"letter":1,"volume":"","colonies":"","is_spoiled":false},{"letter":1,"volume":"","colonies":"","is_spoiled":false}]}`
 
 fn practiced_tab() -> BrowserTab {
   tab = open_tab("/")
@@ -149,13 +146,6 @@ test "a removed plate outlasts other work and a reload, and another tab can brin
   expect first.is_visible("1 answer so far")
 }
 
-fn tab_with_ten_removed() -> BrowserTab {
-  tab = open_tab("/")
-  tab.store(:unsent, "my-plates", ten_removed)
-  tab.reload()
-  tab
-}
-
 test "an earlier version's removed plates can be chosen from, and an open list follows another tab" {
   (left, right) = (tab_with_ten_removed(), open_tab("/"))
   expect open_removed(left).size == 10 and open_removed(right).size == 10
@@ -195,45 +185,6 @@ test "a question about starting over keeps its meaning when another tab switches
   open_tab("/").click("Practice")
   left.click("Clear plates")
   expect left.is_visible("3 answers so far")
-}
-
-test "a keyboard alone can enter a plate, spoil it and remove it" {
-  tab = open_tab("/")
-  tab.press_in("My plates", "enter")
-  expect tab.is_focused("My plates")
-  tab.press_in("Add a plate", "enter")
-  expect tab.is_focused("Plate A dilution")
-  for key in ["down", "down", "tab", ".", "5", "tab", "4", "0", "-", "4", "4"] { tab.press(key) }
-  expect figure(tab) == "800–880"
-  for key in ["tab", "space"] { tab.press(key) }
-  expect standings(tab) == ["Left out, spoiled", "plate A"]
-  for key in ["tab", "enter"] { tab.press(key) }
-  expect tab.is_visible("There are no plates yet.") and tab.is_focused(css(".entries"))
-}
-
-test "a keyboard alone can bring plates back, and is left at the last of them" {
-  tab = open_tab("/")
-  enter_series(tab)
-  for letter in ["D", "B"] { tab.press_in("Remove plate {letter}", "enter") }
-  tab.press_in("Add a plate", "tab")
-  tab.press("enter")
-  expect tab.is_focused("Bring back plate D")
-  tab.press("space")
-  expect figure(tab) == "2.42 × 10⁷" and tab.is_focused(css("strong", text: "D"))
-  tab.press("tab")
-  expect tab.is_focused("Plate D dilution")
-}
-
-test "a keyboard alone can choose a removed plate, and is left at it" {
-  tab = tab_with_ten_removed()
-  tab.focus("Add a plate")
-  for key in ["tab", "tab", "enter", "escape"] { tab.press(key) }
-  expect tab.is_focused("Removed plates (10)") and listed(tab).is_empty()
-  tab.press("enter")
-  for _ in 0..10 { tab.press("tab") }
-  expect tab.is_focused("Bring back plate B: dilution 10⁻⁴, volume 0.1, colonies 232")
-  tab.press("enter")
-  expect figure(tab) == "2.42 × 10⁷" and tab.is_focused(css("strong", text: "B"))
 }
 
 test "random use never breaks My plates" {

@@ -1,5 +1,5 @@
 import test_tabs { css, open_tab }
-import ../helpers { choose_countable, copied_lines }
+import ../helpers { choose_countable, copied_lines, enter_plate, enter_series, figure }
 
 with test_tabs
 
@@ -61,4 +61,15 @@ test "the step for a borderline plate reads as a sum" {
     "Allow for plate C, which may be used or left out (C would add 100 colonies in 0.1 mL × 10⁻⁴)",
     "100 ÷ 0.00001 mL = 1.00 × 10⁷ CFU/mL",
   ]
+}
+
+test "Copy has 1 colony, but 0 colonies and 0–1 colonies" {
+  tab = open_tab("/")
+  enter_series(tab)
+  enter_plate(tab, "F", "10⁻⁶", "")
+  for (typed, copied) in [("1", "1 colony"), ("0", "0 colonies"), ("0-1", "0–1 colonies")] {
+    tab.type("Plate F colonies", typed)
+    expect copied_lines(tab).has("Plate F: 0.1 mL of 10⁻⁶, {copied}")
+      and figure(tab) == "2.42 × 10⁷"
+  }
 }
