@@ -1,9 +1,59 @@
-// Runs of answers, Undo and changes of sample, in two tabs, against a plain list of what was said.
 import random
 import test_tabs { BrowserTab, css, open_tab }
-import ./helpers { asked_about, asked_spot, choose_sample, click_plate, counts, figure }
+import ./helpers {
+  accept_all, accept_suggestion, asked_about, asked_spot, choose_sample, click_plate, counts,
+  figure,
+}
 
 with test_tabs
+
+test "an answer lasts through a reload, and Undo asks about its blob again" {
+  tab = open_tab("/")
+  (first, before) = (asked_about(tab), counts(tab))
+  expect tab.is_disabled("Undo")
+  tab.click("One colony")
+  (second, after) = (asked_about(tab), counts(tab))
+  expect second != first and after != before
+
+  tab.reload()
+  expect asked_about(tab) == second and counts(tab) == after
+  tab.click("Undo")
+  expect asked_about(tab) == first and counts(tab) == before and tab.is_disabled("Undo")
+}
+
+test "skipping moves on, and counts nothing" {
+  tab = open_tab("/")
+  (first, before) = (asked_about(tab), counts(tab))
+  tab.click("Skip for now")
+  expect asked_about(tab) != first and counts(tab) == before
+}
+
+test "skipping the only blob that's left says why it stays" {
+  tab = open_tab("/")
+  tab.click("±0%")
+  _ = accept_all(tab)
+  tab.click("Undo")
+  last = asked_about(tab)
+  tab.click("Skip for now")
+  expect asked_about(tab) == last
+  expect tab.is_visible("It's the only blob left that can make the estimate firm.")
+}
+
+test "two tabs work through one queue" {
+  (left, right) = (open_tab("/"), open_tab("/"))
+  var asked = Set<Text>()
+  for _ in 0..3 {
+    asked.add(asked_about(left))
+    accept_suggestion(left)
+    asked.add(asked_about(right))
+    accept_suggestion(right)
+  }
+
+  expect asked.size == 6 and counts(left) == counts(right)
+}
+
+// The rest are runs of answers, Undo and changes of sample, in two tabs, against a plain list of
+// what was said.
 
 // Steps go back to the same few blobs, so that answers often replace each other.
 type Few = Size where it <= 2

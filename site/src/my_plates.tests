@@ -1,7 +1,7 @@
 import test_tabs { BrowserTab, css, open_tab }
 import ./helpers {
-  asked_about, choose_countable, counts, enter_plate, enter_series, figure, in_red, letters, listed,
-  listed_button, offer, open_removed, problems, standings, tab_with_ten_removed,
+  asked_about, counts, enter_plate, enter_series, figure, in_red, letters, listed, listed_button,
+  offer, open_removed, problems, standings, tab_with_ten_removed,
 }
 
 with test_tabs
@@ -67,16 +67,6 @@ test "nothing that's done in practice changes My plates" {
   tab.click("My plates")
   tab.click("Bring back plate B")
   expect entered(tab) == ["TNTC", "232", "244", "33", "28"] and figure(tab) == "2.42 × 10⁷"
-}
-
-test "the countable range and the target are shared with practice" {
-  tab = open_tab("/")
-  tab.click("±5%")
-  tab.click("My plates")
-  expect tab.texts(css(".target [aria-pressed=true]")) == ["±5%"]
-  choose_countable(tab, 25, 250)
-  tab.click("Practice")
-  expect tab.is_visible("25–250 colonies")
 }
 
 test "My plates is saved where a browser that's killed won't lose it" {

@@ -64,3 +64,19 @@ test "a very large clump has a button for every answer, and keys up to 9" {
   tab.click("12 colonies")
   expect count_of(tab, 1) == (low + 12, high)
 }
+
+test "a double click gives one answer" {
+  tab = open_tab("/")
+  tab.double_click("A bubble")
+  tab.click("Undo")
+  expect tab.is_disabled("Undo")
+}
+
+test "the question's buttons fit a small phone when a blob has been picked" {
+  tab = open_tab("/")
+  tab.resize(340, 800)
+  tab.store(:unsent, "notebook", each(`{}`, `{"countable":{"least":225,"most":300}}`))
+  tab.press("n")
+  expect tab.is_visible("Leave it as it is")
+    and not tab.overflows_horizontally(css(".queue footer"))
+}

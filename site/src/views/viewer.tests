@@ -5,6 +5,13 @@ import ../lab/sample { Sample }
 
 with test_tabs
 
+test "each plate has a tab, and shows its label" {
+  tab = open_tab("/")
+  expect tab.count(css("[role=tab]")) == 6
+  tab.click(css("[role=tab]:nth-child(4)"))
+  expect tab.texts(css(".viewer .label > *")) == ["Plate D", "0.05 mL of 10⁻⁴"]
+}
+
 fn shapes_in(tab: BrowserTab, selector: Str) -> Int {
   (tab.attribute(css(selector), "d") else "").bytes.count(byte => byte == 'M')
 }
