@@ -28,6 +28,30 @@ test "skipping moves on, and counts nothing" {
   expect asked_about(tab) != first and counts(tab) == before
 }
 
+test "a skip outlasts a visit to My plates and a new target, but not a reload" {
+  tab = open_tab("/")
+  expect asked_about(tab) == "Plate D, blob 3"
+  tab.click("Skip for now")
+  expect asked_about(tab) == "Plate B, blob 64"
+  for press in ["My plates", "Practice"] { tab.click(press) }
+  expect asked_about(tab) == "Plate B, blob 64"
+  tab.click("±5%")
+  expect asked_about(tab) == "Plate B, blob 64"
+
+  tab.reload()
+  expect asked_about(tab) == "Plate D, blob 3"
+}
+
+test "choosing a target or a range drops a picked blob, even from My plates" {
+  tab = open_tab("/")
+  tab.press("n")
+  expect asked_about(tab) == "Plate D, blob 4"
+  tab.click("My plates")
+  if each(true, false) { tab.click("±10%") } else { tab.type("Most countable", "250") }
+  tab.click("Practice")
+  expect asked_about(tab) == "Plate D, blob 3"
+}
+
 test "skipping the only blob that's left says why it stays" {
   tab = open_tab("/")
   tab.click("±0%")

@@ -1,6 +1,6 @@
 import test_tabs { BrowserTab, css, open_tab }
 import ../helpers {
-  accept_all, asked_about, asked_spot, choose_sample, counts, figure, line_to_report,
+  accept_all, asked_about, asked_spot, choose_sample, copied_lines, counts, figure, line_to_report,
 }
 import ../lab/sample { Sample }
 
@@ -83,4 +83,36 @@ test "the album shows what the student said, and saying it again leaves nothing 
   tab.click("Plate D, blob 3: 5 colonies")
   tab.click("5 colonies")
   expect tab.is_visible("18 answers so far")
+}
+
+test "a range can hold the truth though the count is off" {
+  set_time_limit(120s)
+  tab = open_tab("/")
+  choose_sample(tab, "2")
+  tab.click("±5%")
+  expect accept_all(tab) == 22
+  tab.click("Check against the truth")
+  expect tab.texts(css(".verdict")) == ["Your range holds the truth, though your count is off."]
+  expect tab.texts(css(".comparison dd")) == [
+    "6.40–7.00 × 10⁵ CFU/mL",
+    "You counted 224–245 colonies on the usable plates.",
+    "6.51 × 10⁵ CFU/mL",
+    "221 really grew there.",
+  ]
+  expect tab.is_visible("You got 13 of 22 blobs right")
+}
+
+test "once no blob is in doubt, the page says so, and Copy has a note on luck but none on doubt" {
+  set_time_limit(120s)
+  tab = open_tab("/")
+  tab.click("±0%")
+  _ = accept_all(tab)
+  expect tab.is_visible("You judged 42 blobs. None on the usable plates is left in doubt.")
+
+  lines = copied_lines(tab)
+  expect lines.has("Add up the colonies on plates B, C and D: 194 + 90 + 57 = 341")
+  expect lines.has("Divide: 341 ÷ 0.000035 mL = 9.74 × 10⁶ CFU/mL")
+  expect lines.has("To report: 9.7 × 10⁶ CFU/mL (8.7 × 10⁶ to 1.1 × 10⁷)")
+  expect lines.any(line => line.starts_with("Which cells land on a plate is luck."))
+  expect not lines.any(line => line.starts_with("The range of"))
 }

@@ -122,3 +122,34 @@ test "two plates that are left out can disagree, even with no estimate" {
   tab.click("Plate C spoiled")
   expect warnings(tab).is_empty() and not copied_lines(tab).has(warning)
 }
+
+test "with no estimate, it says whether there are no plates or they're all left out" {
+  tab = open_tab("/")
+  tab.click("My plates")
+  expect tab.texts(css(".figure > *")) == ["No estimate", "Add a plate to begin."]
+
+  enter_plate(tab, "A", "10⁻³", "TNTC")
+  enter_plate(tab, "B", "10⁻⁴", "12")
+  expect tab.texts(css(".figure > *")) == ["No estimate", "Every plate is left out."]
+  expect warnings(tab).is_empty()
+  expect copied_lines(tab)[5..] == [
+    "",
+    "Left out for having over 300 colonies: plate A.",
+    "Left out for having under 30 colonies: plate B.",
+  ]
+}
+
+test "one result can have both a plate to look at again and a warning" {
+  tab = open_tab("/")
+  tab.click("My plates")
+  for (letter, colonies) in [("A", "100"), ("B", "TNTC"), ("C", "290-320")] {
+    enter_plate(tab, letter, "10⁻⁴", colonies)
+  }
+
+  expect figure(tab) == "1.00–2.00 × 10⁷" and line_to_report(tab) == ""
+  expect doubt(tab) == "Not firm yet: ±34% from 1 doubtful count"
+  expect to_look_at(tab) == ["plate C"]
+  expect warnings(tab) == [
+    "Plates A and B disagree: B gives more than twice the concentration that A does. Check for a mislabeled tube. Plate B is left out, and plate A is still in the sum.",
+  ]
+}

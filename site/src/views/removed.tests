@@ -1,7 +1,7 @@
 import test_tabs { BrowserTab, css, open_tab, wait }
 import ../helpers {
-  copied_lines, enter_plate, enter_series, figure, in_red, letters, listed, listed_button, offer,
-  open_removed, standings, tab_with_ten_removed,
+  copied_lines, doubt, enter_plate, enter_series, figure, in_red, letters, line_to_report, listed,
+  listed_button, offer, open_removed, standings, tab_with_ten_removed,
 }
 
 with test_tabs
@@ -191,4 +191,35 @@ test "a keyboard alone can choose a removed plate, and is left at it" {
   expect tab.is_focused("Bring back plate B: dilution 10⁻⁴, volume 0.1, colonies 232")
   tab.press("enter")
   expect figure(tab) == "2.42 × 10⁷" and tab.is_focused(css("strong", text: "B"))
+}
+
+test "Copy has a plate as it was read, and the list has it as it was typed" {
+  tab = open_tab("/")
+  tab.click("My plates")
+  enter_plate(tab, "A", "Undiluted", "48 - 52", volume: "0,25")
+  expect figure(tab) == "192–208" and doubt(tab) == "Firm: ±4% from 1 doubtful count"
+  expect line_to_report(tab) == "To report: 200 CFU/mL (130 to 270)"
+  expect copied_lines(tab).has("Plate A: 0.25 mL undiluted, 48–52 colonies")
+
+  tab.click("Remove plate A")
+  expect open_removed(tab) == ["Plate A: undiluted, volume 0,25, colonies 48 - 52"]
+}
+
+test "making room in a full table forgets the earliest of twelve removed plates" {
+  set_time_limit(120s)
+  tab = open_tab("/")
+  tab.click("My plates")
+  enter_plate(tab, "A", "10⁻⁴", "232")
+  tab.click("Remove plate A")
+  for _ in 0..12 { tab.click("Add a plate") }
+  for _ in 0..11 {
+    for press in ["Remove plate L", "Add a plate"] { tab.press_in(press, "enter") }
+  }
+
+  blanks = List<Text>.filled(11, "Plate L: no dilution, no volume, no count")
+  expect open_removed(tab) == blanks + ["Plate A: dilution 10⁻⁴, volume 0.1, colonies 232"]
+  tab.click("Close")
+
+  tab.press_in("Remove plate C", "enter")
+  expect open_removed(tab) == ["Plate C: no dilution, no volume, no count"] + blanks
 }

@@ -73,3 +73,23 @@ test "Copy has 1 colony, but 0 colonies and 0–1 colonies" {
       and figure(tab) == "2.42 × 10⁷"
   }
 }
+
+test "with every plate left out, Copy has the plates and the two reasons, and no sums" {
+  tab = open_tab("/")
+  choose_countable(tab, 250, 300)
+  expect tab.texts(css(".figure > *")) == ["No estimate", "Every plate is left out."]
+  expect copied_lines(tab) == [
+    "Sample 1: Pale ale wort",
+    "Countable range: 250–300 colonies",
+    "",
+    "Plate A: 0.1 mL of 10⁻³, 585–1207 colonies",
+    "Plate B: 0.2 mL of 10⁻⁴, 145–226 colonies",
+    "Plate C: 0.1 mL of 10⁻⁴, 71–101 colonies",
+    "Plate D: 0.05 mL of 10⁻⁴, 46–64 colonies",
+    "Plate E: 0.2 mL of 10⁻⁵, 8–16 colonies",
+    "Plate F: 0.1 mL of 10⁻⁵, 7–16 colonies",
+    "",
+    "Left out for having over 300 colonies: plate A.",
+    "Left out for having under 250 colonies: plates B, C, D, E and F.",
+  ]
+}
