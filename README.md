@@ -111,6 +111,6 @@ Besides the table's last column, there's growing the plates, the check against t
 | my_plates.stet | The state of My plates |
 | app.stet, views/ | What it draws |
 
-A change in lab/ that moves a blob to another place, or takes away one of its answers, needs a new storage key for both slots in bench.stet.
+A change in lab/ that moves a blob to another place, or takes away one of its answers, needs a new storage key for both slots in saved_notebook.stet.
 
 It uses Stet's look, icons, data table, zoomable, tabs, range slider, dialogs, toasts and shortcuts. It leaves out extra/undo, since the saved list of answers already gives an Undo that outlasts a reload, and a removed plate has to come back without undoing what was done since. The removed plates are a list in a dialog and not a menu, since their entries have to be easy to read while none can be chosen. It also leaves out the shortcuts' help sheet, since the keys fit on a line under the buttons and another under the plate. The switch between Practice and My plates is the look's segmented buttons and not tabs, since it also changes the buttons beside it, and the plates' own tabs would be nested in it.

@@ -1,37 +1,28 @@
 // The sample that's on the bench, and what the student is doing with it.
-import storage
 import widgets/toasts
 import ./lab/sample { Sample }
-import ./rules/countable { Countable }
-import ./rules/doubt { Target, stated_doubt }
+import ./rules/doubt { stated_doubt }
 import ./rules/estimate { estimate }
-import ./rules/notebook { Answer, Notebook, SampleNumber, answered, last_sample }
+import ./rules/notebook { Answer, SampleNumber, answered, last_sample }
 import ./rules/plate
 import ./rules/queue { Spot, blobs_in_doubt, next_question }
 import ./rules/working { practice_working }
-
-// Earlier versions saved here, and the notebook carries on from what they left.
-live earlier = storage.slot("notebook", Notebook {})
-
-// Only this area outlasts a browser that's killed, which can lose a minute of saves in the others.
-live saved =
-  storage.slot("notebook", @earlier.value, area: :unsent, on.outside_change: start_queue())
+import ./saved_notebook
+import ./settings
 
 // This is a value of its own so that the plates are only grown again when it changes.
-pub live number = @saved.value.sample
+pub live number = saved_notebook.slot.value.sample
 pub live sample = Sample(@number)
 pub live title = "Sample {@number}: {@sample.source.label}"
 
-pub live answers = @saved.value.current_answers(@sample.plates)
+pub live answers = saved_notebook.slot.value.current_answers(@sample.plates)
 pub live plates = answered(@sample.plates, @answers)
 pub live tallies = plate.tallies(@plates)
-pub live countable = @saved.value.countable
-pub live target = @saved.value.target
-pub live range = estimate(@tallies, @countable)
-pub live doubt = stated_doubt(@tallies, @countable)
-pub live is_firm = doubt.is_firm(@tallies, @countable, @target)
-pub live working = practice_working(@title, @plates, @countable, @target)
-pub live in_doubt = blobs_in_doubt(@plates, @countable)
+pub live range = estimate(@tallies, settings.countable)
+pub live doubt = stated_doubt(@tallies, settings.countable)
+pub live is_firm = doubt.is_firm(@tallies, settings.countable, settings.target)
+pub live working = practice_working(@title, @plates, settings.countable, settings.target)
+pub live in_doubt = blobs_in_doubt(@plates, settings.countable)
 
 var skipped: List<Spot> = []
 
@@ -41,7 +32,7 @@ var picked: Spot? = none
 // A plate that the student has turned to. Otherwise the light box follows the questions.
 var browsed: Size? = none
 
-pub live next_in_queue = next_question(@plates, @countable, @target, @skipped)
+pub live next_in_queue = next_question(@plates, settings.countable, settings.target, @skipped)
 
 pub live current: Spot? = if @picked is some(spot) and spot.is_in(@plates) {
   spot
@@ -69,29 +60,19 @@ pub fn pick_neighbor(is_forward: Bool) {
 
 // Each sample keeps its own answers, so nothing is lost by leaving one.
 pub fn open_sample(chosen: SampleNumber) {
-  @saved.change(notebook => notebook.open(chosen))
+  saved_notebook.slot.change(notebook => notebook.open(chosen))
   start_queue()
 }
 
 pub fn open_next_sample() { open_sample(@number % last_sample + 1) }
 
 pub fn clear_answers(cleared: SampleNumber) {
-  @saved.change(notebook => notebook.start_over(cleared))
+  saved_notebook.slot.change(notebook => notebook.start_over(cleared))
   start_queue()
 }
 
-fn start_queue() {
+pub fn start_queue() {
   @skipped = []
-  return_to_queue()
-}
-
-pub fn set_target(percent: Target) {
-  @saved.change(notebook => notebook.target = percent)
-  return_to_queue()
-}
-
-pub fn set_countable(chosen: Countable) {
-  @saved.change(notebook => notebook.countable = chosen)
   return_to_queue()
 }
 
@@ -99,7 +80,7 @@ pub fn judge(colonies: Size) {
   spot = @current else return
   answer = Answer { sample: @number, spot, colonies }
   if @plates[spot.plate].blobs[spot.blob].status != :judged(colonies) {
-    @saved.change(notebook => notebook.add(answer))
+    saved_notebook.slot.change(notebook => notebook.add(answer))
   }
 
   return_to_queue()
@@ -118,7 +99,7 @@ pub fn skip() {
 // Takes back the latest answer, and asks about its blob again.
 pub fn undo() {
   latest = copy (@answers.last() else return)
-  @saved.change(notebook => notebook.take_back(latest))
+  saved_notebook.slot.change(notebook => notebook.take_back(latest))
   pick(latest.spot)
 }
 

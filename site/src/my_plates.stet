@@ -1,13 +1,12 @@
-// The plates that the student has entered, and what they come to. The countable range and the
-// target are the bench's.
+// The plates that the student has entered, and what they come to.
 import storage
-import ./bench
 import ./rules/doubt { stated_doubt }
 import ./rules/entry { Entry, Letter, most_plates }
 import ./rules/estimate { estimate }
 import ./rules/logbook { Change, Logbook, Offer }
 import ./rules/own_plates { own_working }
 import ./rules/second_look { look_again }
+import ./settings
 
 live saved = storage.slot("my-plates", Logbook(), area: :unsent)
 
@@ -16,13 +15,13 @@ pub live entries = @saved.value.entries
 pub live is_full = @entries.size == most_plates
 pub live removed = @saved.value.offers()
 pub live tallies = own_plates.tallies(@entries)
-pub live range = estimate(@tallies, bench.countable)
-pub live doubt = stated_doubt(@tallies, bench.countable)
-pub live is_firm = doubt.is_firm(@tallies, bench.countable, bench.target)
-pub live working = own_working(@entries, bench.countable, bench.target)
+pub live range = estimate(@tallies, settings.countable)
+pub live doubt = stated_doubt(@tallies, settings.countable)
+pub live is_firm = doubt.is_firm(@tallies, settings.countable, settings.target)
+pub live working = own_working(@entries, settings.countable, settings.target)
 
 pub live to_look_at =
-  look_again(@tallies, bench.countable, bench.target).map(place => @tallies[place].name)
+  look_again(@tallies, settings.countable, settings.target).map(place => @tallies[place].name)
 
 pub fn letter_for(plate: Entry) -> Letter? { @saved.value.letter_for(plate) }
 

@@ -1,6 +1,6 @@
 // Saved answers refer to blobs by their place. If a fingerprint here changes, they may now land on
-// other blobs, so give bench.stet a new storage key before you record the new one. The key can stay
-// only if every blob keeps its place, and takes all the answers that it took before.
+// other blobs, so give saved_notebook.stet a new storage key before you record the new one. The key
+// can stay only if every blob keeps its place, and takes all the answers that it took before.
 // slow/samples.stet does the same for all the samples.
 
 const recorded: List<(Int, Text)> = [

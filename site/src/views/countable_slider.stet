@@ -2,8 +2,8 @@
 // before anyone can tell whether the finger is there to scroll. So a finger's moves are held back
 // until it has slid sideways, or has lifted from a tap.
 import widgets/range_slider { Range, Slider }
-import ../bench
 import ../rules/countable { Countable }
+import ../settings
 
 // How many pixels a finger may stray and still be tapping.
 const tap_slack = 10.0
@@ -18,10 +18,10 @@ data Finger {
   is_sliding: Bool = false,
 }
 
-live chosen = Range { low: bench.countable.least, high: bench.countable.most }
+live chosen = Range { low: settings.countable.least, high: settings.countable.most }
 
 fn choose(range: Range) {
-  bench.set_countable(Countable { least: range.low, most: range.high })
+  settings.set_countable(Countable { least: range.low, most: range.high })
 }
 
 pub view CountableSlider() {

@@ -2,10 +2,10 @@
 import fields
 import icons { Icon }
 import extra/data_table
-import ../bench
 import ../my_plates
 import ../rules/entry { Entry, Problem, most_plates }
 import ../rules/figures { dilution_text }
+import ../settings
 import ./ledger { RangeChoice, StandingBadge }
 import ./removed { BringBack }
 
@@ -128,7 +128,7 @@ view Cell(plate: Entry, field: Str) {
       checked={plate.is_spoiled}
       on.change={my_plates.change(@letter, :spoiled(checked))}
     />
-    "standing" => <StandingBadge standing={plate.standing(bench.countable)}/>
+    "standing" => <StandingBadge standing={plate.standing(settings.countable)}/>
 
     // The second half of a double click would remove the plate that has moved up.
     else => <button

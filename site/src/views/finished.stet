@@ -4,6 +4,7 @@ import ../bench
 import ../lab/review { Marked, mark }
 import ../rules/figures { colonies_text }
 import ../rules/queue { blobs_in_doubt }
+import ../settings
 import ./closeup { Closeup }
 import ./question { UndoButton }
 import ./truth { Truth }
@@ -11,7 +12,7 @@ import ./truth { Truth }
 pub view Finished() {
   var shows_truth = false
   live marked = mark(bench.sample, bench.plates)
-  live spared = blobs_in_doubt(bench.plates, bench.countable)
+  live spared = blobs_in_doubt(bench.plates, settings.countable)
 
   <h2><Icon name={icons.circle_check}/>"That's firm enough"</h2>
   <p class="summary">
@@ -54,7 +55,7 @@ view Tile(marked: Marked) {
 pub view NothingCountable() {
   <h2>"No plate is countable"</h2>
   <p>
-    "Every plate is outside {bench.countable.least}–{bench.countable.most} colonies, whatever its doubtful blobs are. Widen the countable range below."
+    "Every plate is outside {settings.countable.least}–{settings.countable.most} colonies, whatever its doubtful blobs are. Widen the countable range below."
   </p>
   <footer><UndoButton/></footer>
 }

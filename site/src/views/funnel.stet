@@ -3,6 +3,7 @@ import ../bench
 import ../rules/figures { scientific }
 import ../rules/notebook { history }
 import ../rules/plate { Span }
+import ../settings
 
 const left = 72.0
 const right = 328.0
@@ -38,7 +39,7 @@ fn Scale.label_y(self, middle: F64) -> F64 {
 }
 
 pub view Funnel() {
-  live ranges = history(bench.sample.plates, bench.answers, bench.countable)
+  live ranges = history(bench.sample.plates, bench.answers, settings.countable)
 
   scale = Scale.of(@ranges) else return
 
@@ -82,14 +83,14 @@ view Bar(range: Span, index: Size, scale: Scale, is_latest: Bool) {
 // The band that the latest bar has to fit in.
 view TargetBand(range: Span, scale: Scale) {
   live middle = F64(range.low + range.high) / 2.0
-  live margin = @middle * F64(bench.target) / 100.0
+  live margin = @middle * F64(settings.target) / 100.0
   live high = max(top, scale.y(@middle + @margin))
   live low = min(bottom, scale.y(@middle - @margin))
 
   <rect class="band" x={left} width={right - left} y={@high} height={@low - @high}/>
   if bench.answers.size < fewest_slots - 6 {
     <text class="band-label" x={right - 6.0} y={scale.label_y(@middle)}>
-      "Firm: ±{bench.target}%"
+      "Firm: ±{settings.target}%"
     </text>
   }
 }

@@ -5,6 +5,7 @@ import ../bench
 import ../rules/countable { Countable, Standing }
 import ../rules/figures { count_text, dilution_text, volume_text }
 import ../rules/plate { Plate }
+import ../settings
 import ./countable_slider { CountableSlider }
 
 // `by_you` counts colonies, and `unjudged` counts blobs.
@@ -55,7 +56,7 @@ pub view StandingBadge(standing: Standing) {
 }
 
 pub view Ledger() {
-  live entries = bench.plates.map(plate => entry_for(plate, bench.countable))
+  live entries = bench.plates.map(plate => entry_for(plate, settings.countable))
   live columns = [
     column("name", "Plate", numeric: false),
     column("dilution", "Dilution"),
@@ -88,7 +89,7 @@ pub view Ledger() {
 pub view RangeChoice() {
   <div class="range">
     <span>
-      "Countable: "<strong>"{bench.countable.least}–{bench.countable.most} colonies"</strong>
+      "Countable: "<strong>"{settings.countable.least}–{settings.countable.most} colonies"</strong>
     </span>
     <CountableSlider/>
   </div>

@@ -4,6 +4,7 @@ import ../bench
 import ../lab/finder { Look }
 import ../rules/figures { colonies_text }
 import ../rules/queue { Spot }
+import ../settings
 import ./closeup { Closeup, Split }
 
 table describe(look: Look) -> Str {
@@ -20,7 +21,7 @@ pub view Question(spot: Spot) {
   live dish = bench.sample.dishes[spot.plate]
   live finding = @dish.findings[spot.blob]
   live blob = @plate.blobs[spot.blob]
-  live standing = bench.countable.standing(@plate.count())
+  live standing = settings.countable.standing(@plate.count())
 
   <header>
     <hgroup>

@@ -8,6 +8,7 @@ import ../rules/figures { concentration_text, plates_text }
 import ../rules/own_plates
 import ../rules/plate { Tally }
 import ../rules/working { proviso }
+import ../settings
 import ./funnel { Funnel }
 import ./to_report { ToReport }
 
@@ -33,7 +34,7 @@ pub view Result() {
     <Funnel/>
     <dl class="standings">
       for standing in Standing.all {
-        <Named standing={standing} names={bench.countable.names(bench.tallies, standing)}/>
+        <Named standing={standing} names={settings.countable.names(bench.tallies, standing)}/>
       }
     </dl>
     <TargetChoice label="Stop asking at"/>
@@ -41,7 +42,7 @@ pub view Result() {
 }
 
 pub view OwnResult() {
-  live doubtful = own_plates.in_doubt(my_plates.tallies, bench.countable)
+  live doubtful = own_plates.in_doubt(my_plates.tallies, settings.countable)
 
   <section class="panel result" aria-labelledby="result-title">
     <h2 id="result-title">"Yeast in the sample"</h2>
@@ -72,7 +73,7 @@ pub view OwnResult() {
       for standing in Standing.all {
         <Named
           standing={standing}
-          names={own_plates.names(my_plates.entries, bench.countable, standing)}
+          names={own_plates.names(my_plates.entries, settings.countable, standing)}
         />
       }
     </dl>
@@ -107,7 +108,7 @@ view Doubt(is_firm: Bool, percent: Int?, source: Str, plates: [Tally], no_doubt:
     } else if percent is some(stated) {
       <span>"±{stated}% from {source}"</span>
     } else {
-      <span>"Only if {proviso(plates, bench.countable)}"</span>
+      <span>"Only if {proviso(plates, settings.countable)}"</span>
     }
   </p>
 }
@@ -122,7 +123,7 @@ view TargetChoice(label: Str) {
     <span id="target-label">{label}</span>
     <div class="segmented" role="group" aria-labelledby="target-label">
       for percent in targets {
-        <button aria-pressed={percent == bench.target} on.click={bench.set_target(percent)}>
+        <button aria-pressed={percent == settings.target} on.click={settings.set_target(percent)}>
           "±{percent}%"
         </button>
       }

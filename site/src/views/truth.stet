@@ -8,6 +8,7 @@ import ../rules/figures {
   colonies_text, counted_colonies, reads_inside, standard_text, text_beside,
 }
 import ../rules/plate { Span }
+import ../settings
 import ./closeup { Closeup, Pins }
 import ./to_report { ToReport }
 
@@ -44,8 +45,8 @@ pub view Truth(marked: [Marked], on.close) {
 
 view Comparison(range: Span) {
   live truth = bench.sample.concentration
-  live counted = usable_pool(bench.tallies, bench.countable).colonies
-  live grown = true_count(bench.sample, bench.plates, bench.countable)
+  live counted = usable_pool(bench.tallies, settings.countable).colonies
+  live grown = true_count(bench.sample, bench.plates, settings.countable)
 
   <p class="verdict">{verdict(reads_inside(@truth, range), @counted.has(@grown))}</p>
   <dl class="comparison">
