@@ -6,8 +6,9 @@ import ../my_plates
 import ../rules/entry { Entry, Problem, most_plates }
 import ../rules/figures { dilution_text }
 import ../settings
-import ./ledger { RangeChoice, StandingBadge }
+import ./range_choice { RangeChoice }
 import ./removed { BringBack }
+import ./standing_badge { StandingBadge }
 
 data Row { name: Text, entry: Entry }
 

@@ -4,6 +4,7 @@ import widgets/dialog { Dialog }
 import ../lab/culture { Kind, Speck }
 import ../lab/point { Point }
 import ./closeup { Specks }
+import ./dialog_header { DialogHeader }
 
 fn speck(kind: Kind, x: F64, radius: F64, stretch: F64 = 1.0) -> Speck {
   Speck { kind, center: Point { x, y: -0.3 * x }, radius, stretch, angle: -0.4, brightness: 0 }
@@ -17,12 +18,7 @@ pub view GuideButton() {
   </button>
   if @is_open {
     <Dialog class="wide-dialog" aria-labelledby="guide-title" on.close={@is_open = false}>
-      <header>
-        <h2 id="guide-title">"How it works"</h2>
-        <button class="ghost icon" aria-label="Close" on.click={@is_open = false}>
-          <Icon name={icons.x}/>
-        </button>
-      </header>
+      <DialogHeader id="guide-title" title="How it works" on.close={@is_open = false}/>
       <Guide/>
     </Dialog>
   }

@@ -1,4 +1,4 @@
-// The table of plates, and the countable range that decides which of them are used.
+// Practice's table of plates.
 import fields
 import extra/data_table
 import ../bench
@@ -6,10 +6,11 @@ import ../rules/countable { Countable, Standing }
 import ../rules/figures { count_text, dilution_text, volume_text }
 import ../rules/plate { Plate }
 import ../settings
-import ./countable_slider { CountableSlider }
+import ./range_choice { RangeChoice }
+import ./standing_badge { StandingBadge }
 
 // `by_you` counts colonies, and `unjudged` counts blobs.
-data Entry {
+data Row {
   name: Text,
   dilution: Text,
   volume: Text,
@@ -20,10 +21,10 @@ data Entry {
   standing: Standing,
 }
 
-Entry is fields.Fields
+Row is fields.Fields
 
-fn entry_for(plate: Plate, countable: Countable) -> Entry {
-  Entry {
+fn row_for(plate: Plate, countable: Countable) -> Row {
+  Row {
     name: plate.name,
     dilution: dilution_text(plate.dilution),
     volume: volume_text(plate.volume),
@@ -45,18 +46,8 @@ fn column(
   data_table.column(field, label, sortable: false, numeric: numeric, cell_class: cell_class)
 }
 
-table tone(standing: Standing) -> Literal {
-  :usable     => "badge success"
-  :borderline => "badge warning"
-  else        => "badge"
-}
-
-pub view StandingBadge(standing: Standing) {
-  <span class={tone(standing)}>{standing.label}</span>
-}
-
 pub view Ledger() {
-  live entries = bench.plates.map(plate => entry_for(plate, settings.countable))
+  live rows = bench.plates.map(plate => row_for(plate, settings.countable))
   live columns = [
     column("name", "Plate", numeric: false),
     column("dilution", "Dilution"),
@@ -67,7 +58,7 @@ pub view Ledger() {
     column("colonies", "Colonies"),
     column("standing", "Standing", numeric: false, cell_class: "card-top"),
   ]
-  live table = data_table.table(@entries, entry => entry.name, @columns)
+  live table = data_table.table(@rows, row => row.name, @columns)
 
   <section class="panel ledger" aria-labelledby="ledger-title">
     <header>
@@ -75,22 +66,13 @@ pub view Ledger() {
       <RangeChoice/>
     </header>
     <data_table.Table table={@table} label="Counts by plate">
-      view cell(entry, field) {
+      view cell(row, field) {
         match field {
-          "standing" => <StandingBadge standing={entry.standing}/>
-          "colonies" => <strong>{entry.colonies}</strong>
-          else => "{@table.cell_text(entry, field)}"
+          "standing" => <StandingBadge standing={row.standing}/>
+          "colonies" => <strong>{row.colonies}</strong>
+          else => "{@table.cell_text(row, field)}"
         }
       }
     </data_table.Table>
   </section>
-}
-
-pub view RangeChoice() {
-  <div class="range">
-    <span>
-      "Countable: "<strong>"{settings.countable.least}–{settings.countable.most} colonies"</strong>
-    </span>
-    <CountableSlider/>
-  </div>
 }

@@ -5,6 +5,7 @@ import ../my_plates
 import ../rules/entry { Entry, letter_name }
 import ../rules/figures { dilution_text }
 import ../rules/logbook { Offer, most_removed }
+import ./dialog_header { DialogHeader }
 
 pub view BringBack(latest: Offer) {
   var is_choosing = false
@@ -43,12 +44,7 @@ pub view BringBack(latest: Offer) {
 
 view Chooser(on.choose: Offer, on.close) {
   <Dialog aria-labelledby="removed-title" on.close={on.close()}>
-    <header>
-      <h2 id="removed-title">"Removed plates"</h2>
-      <button class="ghost icon" aria-label="Close" on.click={on.close()}>
-        <Icon name={icons.x}/>
-      </button>
-    </header>
+    <DialogHeader id="removed-title" title="Removed plates" on.close={on.close()}/>
     <p class="muted">
       "The last {most_removed} are kept, latest first. "
       if my_plates.is_full { {no_room()} }

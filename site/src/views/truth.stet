@@ -1,5 +1,4 @@
 // The answers: what the concentration really is, and which blobs were misjudged.
-import icons { Icon }
 import widgets/dialog { Dialog }
 import ../bench
 import ../lab/review { Marked, true_count }
@@ -10,6 +9,7 @@ import ../rules/figures {
 import ../rules/plate { Span }
 import ../settings
 import ./closeup { Closeup, Pins }
+import ./dialog_header { DialogHeader }
 import ./to_report { ToReport }
 
 // A count that's right can still miss, since the plates hold only a random sample of the cells.
@@ -24,12 +24,7 @@ pub view Truth(marked: [Marked], on.close) {
   live mistakes = marked.filter(it => not it.is_right())
 
   <Dialog class="wide-dialog" aria-labelledby="truth-title" on.close={on.close()}>
-    <header>
-      <h2 id="truth-title">"The truth"</h2>
-      <button class="ghost icon" aria-label="Close" on.click={on.close()}>
-        <Icon name={icons.x}/>
-      </button>
-    </header>
+    <DialogHeader id="truth-title" title="The truth" on.close={on.close()}/>
     if bench.range is some(range) { <Comparison range={range.whole()}/> }
     if bench.working.reported is some(reported) { <ToReport reported={reported}/> }
     if not marked.is_empty() {
