@@ -22,7 +22,7 @@ pub live range = estimate(@tallies, settings.countable)
 pub live doubt = stated_doubt(@tallies, settings.countable)
 pub live is_firm = doubt.is_firm(@tallies, settings.countable, settings.target)
 pub live working = practice_working(@title, @plates, settings.countable, settings.target)
-pub live in_doubt = blobs_in_doubt(@plates, settings.countable)
+pub live doubtful_blob_count = blobs_in_doubt(@plates, settings.countable)
 
 var skipped: List<Spot> = []
 

@@ -111,8 +111,8 @@ fn has_room(speck: Speck, others: [Speck]) -> Bool {
     and others.all(other => are_apart(speck, other))
 }
 
-// Nothing hides under anything else, so a careful student can always be right. A clear bubble
-// touches nothing at all.
+// Specks may overlap, so long as their centers aren't too close. A colony can still be hidden under
+// others, as on a real plate. A clear bubble touches nothing at all.
 fn are_apart(a: Speck, b: Speck) -> Bool {
   touching = a.long_radius() + b.long_radius()
   gap = if a.kind == :bubble or b.kind == :bubble { touching + 4.0 } else { 0.4 * touching }

@@ -31,19 +31,21 @@ pub fn spread_text(volume: Microliters, dilution: Dilution) -> Text {
     + if dilution == 0 { "undiluted" } else { "of {dilution_text(dilution)}" }
 }
 
-pub fn count_text(count: Span) -> Text {
+// As in "7" or "7–9".
+pub fn span_text(count: Span) -> Text {
   claim result == if count.low == count.high { "{count.high}" } else { "{count.low}–{count.high}" }
 
   if count.is_exact() { "{count.low}" } else { "{count.low}–{count.high}" }
 }
 
 // As in "1 colony", "0 colonies" or "0–1 colonies".
-pub fn counted_colonies(count: Span) -> Text {
+pub fn span_in_colonies(count: Span) -> Text {
   noun = if count.is_exact() and count.low == 1 { "colony" } else { "colonies" }
-  "{count_text(count)} {noun}"
+  "{span_text(count)} {noun}"
 }
 
-pub fn colonies_text(colonies: Int) -> Text {
+// What a blob is said to be, as in "a bubble" or "one colony".
+pub fn answer_text(colonies: Int) -> Text {
   match colonies {
     0 => "a bubble"
     1 => "one colony"
@@ -126,7 +128,7 @@ pub fn concentration_text(range: Estimate) -> Text {
 
   whole = range.whole()
   if whole.low >= 1000 { return standard_text(whole) }
-  if range.is_exact() { "{range.low.nearest()}" } else { count_text(whole) }
+  if range.is_exact() { "{range.low.nearest()}" } else { span_text(whole) }
 }
 
 // A concentration's figure in the same power of ten as a range's, rounded to the nearest.

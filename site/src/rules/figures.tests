@@ -3,8 +3,8 @@ import ./concentration { Concentration }
 test "labels are written as they would be on a plate" {
   expect dilution_text(4) == "10⁻⁴" and power_of_ten(10) == "10¹⁰"
   expect [50, 100, 1000].map(volume => volume_text(volume)) == ["0.05 mL", "0.1 mL", "1 mL"]
-  expect count_text(Span { low: 7, high: 7 }) == "7"
-  expect count_text(Span { low: 7, high: 9 }) == "7–9"
+  expect span_text(Span { low: 7, high: 7 }) == "7"
+  expect span_text(Span { low: 7, high: 9 }) == "7–9"
 }
 
 fn exact_text(number: Size) -> Text { standard_text(Span { low: number, high: number }) }

@@ -65,7 +65,7 @@ pub fn names(entries: [Entry], countable: Countable, standing: Standing) -> List
 }
 
 // The plates that the range comes from.
-pub fn in_doubt(plates: [Tally], countable: Countable) -> List<Text> {
+pub fn doubtful_plate_names(plates: [Tally], countable: Countable) -> List<Text> {
   plates
     .filter(
       plate => not plate.count.is_exact() and not countable.standing(plate.count).is_left_out()
@@ -106,7 +106,7 @@ fn left_out(entries: [Entry], countable: Countable) -> List<Text> {
 }
 
 fn doubts(plates: [Tally], countable: Countable) -> List<Text> {
-  doubtful = in_doubt(plates, countable)
+  doubtful = doubtful_plate_names(plates, countable)
   if doubtful.is_empty() { return [] }
   [
     match stated_doubt(plates, countable) {

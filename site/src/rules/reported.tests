@@ -36,12 +36,13 @@ test "a bracket that falls just on a round number stays there" {
   expect line_from(625, 625, 3370) == "To report: 190 CFU/mL (170 to 200)"
 }
 
-// The ticket's sums in floats, which are good enough to say that each number is within one step.
+// The gap between one number with two significant figures and the next.
 fn step_at(number: F64) -> F64 { max(1.0, 10.0.pow(number.log10().floor() - 1.0)) }
 
 data Counted { low: Int, more: Int, volume: Int, dilution: Int }
   where 5 <= low <= 4200 and 0 <= more <= 1500 and 1 <= volume <= 12_000 and 0 <= dilution <= 8
 
+// Floats are good enough to say that each number is within one step.
 test "the line agrees with the sums as a calculator does them" (it: Counted) {
   (low, high) = (F64(it.low), F64(it.low + it.more))
   milliliters = F64(it.volume) / 1000.0 / 10.0.powi(it.dilution)

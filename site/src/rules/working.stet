@@ -4,7 +4,7 @@ import ./countable { Countable }
 import ./doubt { Target, stated_doubt }
 import ./estimate { Pool, estimate, usable_pool }
 import ./figures {
-  concentration_text, count_text, counted_colonies, dilution_text, plates_text, spread_text,
+  concentration_text, dilution_text, plates_text, span_in_colonies, span_text, spread_text,
   volume_text,
 }
 import ./plate { Plate, Span, Tally, tallies }
@@ -32,7 +32,7 @@ pub fn steps(plates: [Tally], countable: Countable) -> List<Step> {
 fn borderline_step(borderline: [Tally], countable: Countable, range: Estimate) -> Step {
   names = plates_text(borderline.map(plate => plate.name))
   shares = borderline.map(
-    plate => "{plate.name} would add {counted_colonies(countable.part_in_range(plate.count))} in {plated(plate)}"
+    plate => "{plate.name} would add {span_in_colonies(countable.part_in_range(plate.count))} in {plated(plate)}"
   )
   (lowest, highest) = (division(range.low), division(range.high))
   Step {
@@ -55,7 +55,7 @@ fn pooling_steps(usable: [Tally], pool: Pool) -> List<Step> {
     Step {
       title: "Add up the colonies on {plates_text(usable.map(plate => plate.name))}",
       sum: usable.map(plate => term(plate.count)).join(" + "),
-      outcome: count_text(pool.colonies),
+      outcome: span_text(pool.colonies),
     },
     Step {
       title: "Add up the undiluted sample that was plated",
@@ -76,7 +76,7 @@ fn plated(plate: Tally) -> Text {
 
 // A range is bracketed so that its dash isn't read as a minus.
 fn term(count: Span) -> Text {
-  if count.is_exact() { count_text(count) } else { "({count_text(count)})" }
+  if count.is_exact() { span_text(count) } else { "({span_text(count)})" }
 }
 
 // What has to be said beside the result: which plates were left out, and what doubt remains.
@@ -150,7 +150,7 @@ fn chance_percent(colonies: Span) -> Int {
 }
 
 pub fn count_line(plate: Tally) -> Text {
-  "Plate {plate.name}: {spread_text(plate.volume, plate.dilution)}, {counted_colonies(plate.count)}"
+  "Plate {plate.name}: {spread_text(plate.volume, plate.dilution)}, {span_in_colonies(plate.count)}"
 }
 
 // `counts` has a line for each plate.

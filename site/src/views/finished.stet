@@ -2,8 +2,7 @@
 import icons { Icon }
 import ../bench
 import ../lab/review { Marked, mark }
-import ../rules/figures { colonies_text }
-import ../rules/queue { blobs_in_doubt }
+import ../rules/figures { answer_text }
 import ../settings
 import ./closeup { Closeup }
 import ./question { UndoButton }
@@ -12,15 +11,14 @@ import ./truth { Truth }
 pub view Finished() {
   var shows_truth = false
   live marked = mark(bench.sample, bench.plates)
-  live spared = blobs_in_doubt(bench.plates, settings.countable)
 
   <h2><Icon name={icons.circle_check}/>"That's firm enough"</h2>
   <p class="summary">
     "You judged {@marked.size.with_noun("blob", "blobs")}. "
-    if @spared == 0 {
+    if bench.doubtful_blob_count == 0 {
       "None on the usable plates is left in doubt."
     } else {
-      "The range allows for any answer to the {@spared.with_noun("doubtful one", "doubtful ones")} left."
+      "The range allows for any answer to the {bench.doubtful_blob_count.with_noun("doubtful one", "doubtful ones")} left."
     }
   </p>
   <div class="album" role="group" aria-label="Your answers">
@@ -44,7 +42,7 @@ view Tile(marked: Marked) {
 
   <button
     class="plain tile"
-    aria-label="{@name}: {colonies_text(marked.said)}"
+    aria-label="{@name}: {answer_text(marked.said)}"
     on.click={bench.pick(@spot)}
   >
     <Closeup dish={bench.sample.dishes[@spot.plate]} blob={@spot.blob} label={@name}/>

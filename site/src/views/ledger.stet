@@ -3,7 +3,7 @@ import fields
 import extra/data_table
 import ../bench
 import ../rules/countable { Countable, Standing }
-import ../rules/figures { count_text, dilution_text, volume_text }
+import ../rules/figures { dilution_text, span_text, volume_text }
 import ../rules/plate { Plate }
 import ../settings
 import ./range_choice { RangeChoice }
@@ -31,7 +31,7 @@ fn row_for(plate: Plate, countable: Countable) -> Row {
     by_page: plate.blobs.count(blob => blob.status == :obvious),
     by_you: plate.blobs.sum(blob => if blob.status is :judged(colonies) { colonies } else { 0 }),
     unjudged: plate.blobs.count(blob => blob.status == :unjudged),
-    colonies: count_text(plate.count()),
+    colonies: span_text(plate.count()),
     standing: countable.standing(plate.count()),
   }
 }

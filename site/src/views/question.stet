@@ -2,7 +2,7 @@
 import icons { Icon }
 import ../bench
 import ../lab/finder { Look }
-import ../rules/figures { colonies_text }
+import ../rules/figures { answer_text }
 import ../rules/queue { Spot }
 import ../settings
 import ./closeup { Closeup, Split }
@@ -41,10 +41,10 @@ pub view Question(spot: Spot) {
     "{describe(@finding.look)} "
     match @blob.status {
       :unjudged => {
-        "The page suggests "<strong>{colonies_text(@finding.lobes.size)}</strong>"."
+        "The page suggests "<strong>{answer_text(@finding.lobes.size)}</strong>"."
       }
       :obvious => "The page counted it as one colony, but you can overrule that."
-      :judged(colonies) => { "You judged it to be "<b>{colonies_text(colonies)}</b>"." }
+      :judged(colonies) => { "You judged it to be "<b>{answer_text(colonies)}</b>"." }
     }
   </p>
   <Choices choices={@blob.choices()} suggested={@finding.lobes.size}/>

@@ -23,7 +23,7 @@ pub view Result() {
         <Doubt
           is_firm={bench.is_firm}
           percent={bench.doubt}
-          source={bench.in_doubt.with_noun("unjudged blob", "unjudged blobs")}
+          source={bench.doubtful_blob_count.with_noun("unjudged blob", "unjudged blobs")}
           plates={bench.tallies}
         />
       } else {
@@ -42,7 +42,7 @@ pub view Result() {
 }
 
 pub view OwnResult() {
-  live doubtful = own_plates.in_doubt(my_plates.tallies, settings.countable)
+  live doubtful = own_plates.doubtful_plate_names(my_plates.tallies, settings.countable)
 
   <section class="panel result" aria-labelledby="result-title">
     <h2 id="result-title">"Yeast in the sample"</h2>

@@ -3,9 +3,7 @@ import widgets/dialog { Dialog }
 import ../bench
 import ../lab/review { Marked, true_count }
 import ../rules/estimate { usable_pool }
-import ../rules/figures {
-  colonies_text, counted_colonies, reads_inside, standard_text, text_beside,
-}
+import ../rules/figures { answer_text, reads_inside, span_in_colonies, standard_text, text_beside }
 import ../rules/plate { Span }
 import ../settings
 import ./closeup { Closeup, Pins }
@@ -48,7 +46,7 @@ view Comparison(range: Span) {
     <div>
       <dt>"Your estimate"</dt>
       <dd>{standard_text(range)}<small>" CFU/mL"</small></dd>
-      <dd class="count">"You counted {counted_colonies(@counted)} on the usable plates."</dd>
+      <dd class="count">"You counted {span_in_colonies(@counted)} on the usable plates."</dd>
     </div>
     <div class="real">
       <dt>"The sample"</dt>
@@ -67,8 +65,8 @@ view Mistake(marked: Marked) {
       <Pins points={marked.colonies} finding={@dish.findings[marked.spot.blob]}/>
     </Closeup>
     <figcaption>
-      <strong>"It's {colonies_text(marked.colonies.size)}. "</strong>
-      "You said {colonies_text(marked.said)}."
+      <strong>"It's {answer_text(marked.colonies.size)}. "</strong>
+      "You said {answer_text(marked.said)}."
     </figcaption>
   </figure>
 }

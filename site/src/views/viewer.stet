@@ -1,7 +1,7 @@
 // The light box, which shows one plate at a time.
 import widgets/tabs
 import ../bench
-import ../rules/figures { count_text, dilution_text, volume_text }
+import ../rules/figures { dilution_text, span_text, volume_text }
 import ./dish { Thumbnail }
 import ./stage { Stage }
 
@@ -48,6 +48,6 @@ view PlateTab(place: Size) {
 
   <span class="plate-tab">
     <Thumbnail dish={bench.sample.dishes[place]}/>
-    <span><b>{@plate.name}</b>" {count_text(@plate.count())}"</span>
+    <span><b>{@plate.name}</b>" {span_text(@plate.count())}"</span>
   </span>
 }
