@@ -62,14 +62,23 @@ pub fn Countable.part_in_range(self, count: Span) -> Span {
   Span { low: max(count.low, @least), high: min(count.high, @most) }
 }
 
-// The names of the plates that have this standing.
-pub fn Countable.names(self, plates: [Tally], standing: Standing) -> List<Text> {
-  claim every name: Text {
-    result.has(name)
-      == any plate in plates { plate.name == name and @standing(plate.count) == standing }
+// A plate's name and what became of it, whether it's a practice plate or the student's own.
+pub data PlateStanding { name: Text, standing: Standing }
+
+pub fn Countable.standings(self, plates: [Tally]) -> List<PlateStanding> {
+  claim result.size == plates.size and every place, plate in plates {
+    result[place].name == plate.name and result[place].standing == @standing(plate.count)
   }
 
-  plates.filter(plate => @standing(plate.count) == standing).map(plate => plate.name)
+  plates.map(plate => PlateStanding { name: plate.name, standing: @standing(plate.count) })
+}
+
+pub fn names_with(standing: Standing, plates: [PlateStanding]) -> List<Text> {
+  claim every name: Text {
+    result.has(name) == any plate in plates { plate.name == name and plate.standing == standing }
+  }
+
+  plates.filter(plate => plate.standing == standing).map(plate => plate.name)
 }
 
 test "both ends of the range are countable" {

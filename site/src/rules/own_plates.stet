@@ -1,13 +1,14 @@
 // The result of a student's own plates, which goes by the same sums as practice.
-import ./countable { Countable, Standing }
-import ./doubt { Target, stated_doubt }
+import ./countable { Countable, PlateStanding }
+import ./doubt { Target }
 import ./entry { Entry, read_volume }
 import ./estimate { is_usable, usable_pool }
-import ./figures { plates_text, spread_text }
+import ./figures { spread_text }
+import ./notes { DoubtSource, is_accounted_for, notes }
 import ./plate { Tally }
 import ./reported { to_report }
 import ./second_look { warning }
-import ./working { Working, count_line, is_named, luck_notes, naming, proviso, steps }
+import ./working { Working, count_line, steps }
 
 // The plates that have a count, which are all that the sums see.
 pub fn tallies(entries: [Entry]) -> List<Tally> { entries.filter_map(entry => entry.tally()) }
@@ -53,15 +54,12 @@ proof fn usable_tallies_are_the_used(entries: [Entry], countable: Countable) {
   }
 }
 
-// The names of the plates that have this standing.
-pub fn names(entries: [Entry], countable: Countable, standing: Standing) -> List<Text> {
-  claim every name: Text {
-    result.has(name) == any entry in entries {
-      entry.name() == name and entry.standing(countable) == standing
-    }
+pub fn standings(entries: [Entry], countable: Countable) -> List<PlateStanding> {
+  claim result.size == entries.size and every place, entry in entries {
+    result[place].name == entry.name() and result[place].standing == entry.standing(countable)
   }
 
-  entries.filter(entry => entry.standing(countable) == standing).map(entry => entry.name())
+  entries.map(entry => PlateStanding { name: entry.name(), standing: entry.standing(countable) })
 }
 
 // The plates that the range comes from.
@@ -71,50 +69,6 @@ pub fn doubtful_plate_names(plates: [Tally], countable: Countable) -> List<Text>
       plate => not plate.count.is_exact() and not countable.standing(plate.count).is_left_out()
     )
     .map(plate => plate.name)
-}
-
-fn left_out(entries: [Entry], countable: Countable) -> List<Text> {
-  // Every plate that's left out is named, with the right reason.
-  claim every entry in entries {
-    match entry.standing(countable) {
-      :too_many => is_named(
-        entry.name(),
-        "Left out for having over {countable.most.with_noun("colony", "colonies")}: ",
-        result,
-      )
-      :too_few => is_named(
-        entry.name(),
-        "Left out for having under {countable.least.with_noun("colony", "colonies")}: ",
-        result,
-      )
-      :unfinished => is_named(entry.name(), "Left out as unfinished: ", result)
-      :spoiled => is_named(entry.name(), "Left out as spoiled: ", result)
-      :usable | :borderline => true
-    }
-  }
-
-  naming(
-    "Left out for having over {countable.most.with_noun("colony", "colonies")}: ",
-    names(entries, countable, :too_many),
-  )
-    + naming(
-      "Left out for having under {countable.least.with_noun("colony", "colonies")}: ",
-      names(entries, countable, :too_few),
-    )
-    + naming("Left out as unfinished: ", names(entries, countable, :unfinished))
-    + naming("Left out as spoiled: ", names(entries, countable, :spoiled))
-}
-
-fn doubts(plates: [Tally], countable: Countable) -> List<Text> {
-  doubtful = doubtful_plate_names(plates, countable)
-  if doubtful.is_empty() { return [] }
-  [
-    match stated_doubt(plates, countable) {
-      some(percent) =>
-        "The range of ±{percent}% covers every count that you allowed for {plates_text(doubtful)}."
-      none => "This result holds only if {proviso(plates, countable)}. Otherwise there will be no estimate."
-    },
-  ]
 }
 
 fn entry_line(entry: Entry, countable: Countable) -> Text {
@@ -128,13 +82,19 @@ fn entry_line(entry: Entry, countable: Countable) -> Text {
 }
 
 pub fn own_working(entries: [Entry], countable: Countable, target: Target) -> Working {
+  // Every plate that's left out is named, with the right reason.
+  claim every entry in entries {
+    is_accounted_for(entry.name(), entry.standing(countable), countable, result.notes)
+  }
+
   plates = tallies(entries)
+  source = DoubtSource.doubtful_counts(doubtful_plate_names(plates, countable))
   Working {
     title: "My plates",
     countable,
     counts: entries.map(entry => entry_line(entry, countable)),
     steps: steps(plates, countable),
-    notes: left_out(entries, countable) + doubts(plates, countable) + luck_notes(plates, countable),
+    notes: notes(plates, standings(entries, countable), source, countable),
     warning: warning(entries, countable),
     reported: to_report(plates, countable, target),
   }

@@ -1,12 +1,13 @@
 // The working, as a student would write it out.
 import ./concentration { Concentration, Estimate }
 import ./countable { Countable }
-import ./doubt { Target, stated_doubt }
+import ./doubt { Target }
 import ./estimate { Pool, estimate, usable_pool }
 import ./figures {
   concentration_text, dilution_text, plates_text, span_in_colonies, span_text, spread_text,
   volume_text,
 }
+import ./notes { DoubtSource, is_accounted_for, notes }
 import ./plate { Plate, Span, Tally, tallies }
 import ./queue { blobs_in_doubt }
 import ./reported { Reported, brackets_note, to_report }
@@ -79,76 +80,6 @@ fn term(count: Span) -> Text {
   if count.is_exact() { span_text(count) } else { "({span_text(count)})" }
 }
 
-// What has to be said beside the result: which plates were left out, and what doubt remains.
-pub fn caveats(plates: [Tally], countable: Countable, unjudged: Int) -> List<Text> {
-  // Every plate that's left out is named, with the right reason.
-  spec crowded = "Left out for having over {countable.most.with_noun("colony", "colonies")}: "
-  spec sparse = "Left out for having under {countable.least.with_noun("colony", "colonies")}: "
-  claim every plate in plates {
-    plate.count.low <= countable.most or is_named(plate.name, crowded, result)
-  }
-
-  claim every plate in plates {
-    plate.count.high >= countable.least or is_named(plate.name, sparse, result)
-  }
-
-  naming(
-    "Left out for having over {countable.most.with_noun("colony", "colonies")}: ",
-    countable.names(plates, :too_many),
-  )
-    + naming(
-      "Left out for having under {countable.least.with_noun("colony", "colonies")}: ",
-      countable.names(plates, :too_few),
-    )
-    + doubts(plates, countable, unjudged)
-    + luck_notes(plates, countable)
-}
-
-pub spec fn is_named(name: [u8], reason: [u8], notes: [Text]) -> Bool {
-  any note in notes {
-    note.bytes.starts_with(reason) and note.bytes[reason.size..].contains(name)
-  }
-}
-
-// A note that names some plates, unless there are none.
-pub fn naming(reason: Str, names: [Text]) -> List<Text> {
-  claim every name in names { is_named(name, reason, result) }
-
-  if names.is_empty() { [] } else { ["{reason}{plates_text(names)}."] }
-}
-
-// What has to happen for there to be a result, while no plate is sure to be used.
-pub fn proviso(plates: [Tally], countable: Countable) -> Text {
-  names = countable.names(plates, :borderline)
-  which = if names.size > 1 { "one of " } else { "" }
-  "{which}{plates_text(names)} turns out countable"
-}
-
-fn doubts(plates: [Tally], countable: Countable, unjudged: Int) -> List<Text> {
-  if unjudged == 0 { return [] }
-  blobs = unjudged.with_noun("unjudged blob", "unjudged blobs")
-  [
-    match stated_doubt(plates, countable) {
-      some(percent) => "The range of ±{percent}% covers every answer on offer for {blobs}."
-      none => "This result holds only if {proviso(plates, countable)}, which depends on {blobs}. Otherwise there will be no estimate."
-    },
-  ]
-}
-
-pub fn luck_notes(plates: [Tally], countable: Countable) -> List<Text> {
-  colonies = usable_pool(plates, countable).colonies
-  if colonies.low == 0 { return [] }
-  [
-    "Which cells land on a plate is luck. That adds about ±{chance_percent(colonies)}% (19 times in 20), which no judging removes.",
-  ]
-}
-
-// A count of n varies by about √n, and 95% of counts are within 1.96 times that.
-fn chance_percent(colonies: Span) -> Int {
-  middle = F64(colonies.low + colonies.high) / 2.0
-  (196.0 / middle.sqrt()).round().to_int_clamped()
-}
-
 pub fn count_line(plate: Tally) -> Text {
   "Plate {plate.name}: {spread_text(plate.volume, plate.dilution)}, {span_in_colonies(plate.count)}"
 }
@@ -170,13 +101,25 @@ pub fn practice_working(
   countable: Countable,
   target: Target,
 ) -> Working {
+  // Every plate that's left out is named, with the right reason.
+  claim every plate in plates {
+    plate.fewest() <= countable.most
+      or is_accounted_for(plate.name, :too_many, countable, result.notes)
+  }
+
+  claim every plate in plates {
+    plate.most() >= countable.least
+      or is_accounted_for(plate.name, :too_few, countable, result.notes)
+  }
+
   counted = tallies(plates)
+  source = DoubtSource.unjudged_blobs(blobs_in_doubt(plates, countable))
   Working {
     title,
     countable,
     counts: counted.map(count_line),
     steps: steps(counted, countable),
-    notes: caveats(counted, countable, blobs_in_doubt(plates, countable)),
+    notes: notes(counted, countable.standings(counted), source, countable),
     reported: to_report(counted, countable, target),
   }
 }

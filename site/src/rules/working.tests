@@ -15,15 +15,16 @@ test "a borderline plate by itself has only that step" {
 }
 
 test "the notes say when the result rests on borderline plates alone" {
-  plates = [tally_of(28, [2]), Tally { ..tally_of(27, [3]), name: "B" }]
-  expect caveats(plates, usual, 2) == [
+  plates = [plate_of(28, [2]), Plate { ..plate_of(27, [3]), name: "B" }]
+  expect practice_working("", plates, usual, 10).notes == [
     "This result holds only if one of plates A and B turns out countable, which depends on 2 unjudged blobs. Otherwise there will be no estimate.",
   ]
 }
 
 test "with no countable plate there's no sum, but the plates are still named" {
   expect steps([tally_of(29)], usual).is_empty()
-  expect caveats([tally_of(29)], usual, 0) == ["Left out for having under 30 colonies: plate A."]
+  expect practice_working("", [plate_of(29)], usual, 10).notes
+    == ["Left out for having under 30 colonies: plate A."]
 }
 
 data SmallPlate { obvious: Int, doubtful: Int, dilution: Int, volume: Int }

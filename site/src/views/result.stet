@@ -2,12 +2,12 @@
 import ../bench
 import ../my_plates
 import ../rules/concentration { Estimate }
-import ../rules/countable { Standing }
+import ../rules/countable { Standing, names_with }
 import ../rules/doubt { Target }
 import ../rules/figures { concentration_text, plates_text }
+import ../rules/notes { proviso }
 import ../rules/own_plates
 import ../rules/plate { Tally }
-import ../rules/working { proviso }
 import ../settings
 import ./funnel { Funnel }
 import ./to_report { ToReport }
@@ -34,7 +34,10 @@ pub view Result() {
     <Funnel/>
     <dl class="standings">
       for standing in Standing.all {
-        <Named standing={standing} names={settings.countable.names(bench.tallies, standing)}/>
+        <Named
+          standing={standing}
+          names={names_with(standing, settings.countable.standings(bench.tallies))}
+        />
       }
     </dl>
     <TargetChoice label="Stop asking at"/>
@@ -73,7 +76,7 @@ pub view OwnResult() {
       for standing in Standing.all {
         <Named
           standing={standing}
-          names={own_plates.names(my_plates.entries, settings.countable, standing)}
+          names={names_with(standing, own_plates.standings(my_plates.entries, settings.countable))}
         />
       }
     </dl>
@@ -108,7 +111,7 @@ view Doubt(is_firm: Bool, percent: Int?, source: Str, plates: [Tally], no_doubt:
     } else if percent is some(stated) {
       <span>"±{stated}% from {source}"</span>
     } else {
-      <span>"Only if {proviso(plates, settings.countable)}"</span>
+      <span>"Only if {proviso(settings.countable.standings(plates))}"</span>
     }
   </p>
 }
