@@ -9,8 +9,9 @@ import ./views/entries { Entries }
 import ./views/finished { Finished, NothingCountable }
 import ./views/guide { GuideButton }
 import ./views/ledger { Ledger }
+import ./views/own_result { OwnResult }
+import ./views/practice_result { PracticeResult }
 import ./views/question { Question }
-import ./views/result { OwnResult, Result }
 import ./views/samples { SampleButtons }
 import ./views/viewer { Viewer }
 import ./views/workings { Workings }
@@ -42,7 +43,7 @@ view Page() {
       <main>
         <Viewer/>
         <Queue/>
-        <Result/>
+        <PracticeResult/>
         <Ledger/>
         <Workings shown={bench.working}/>
       </main>
@@ -57,7 +58,7 @@ view Queue() {
   <section class="panel queue" id="question" aria-label="Question" tabindex="-1">
     if bench.current is some(spot) {
       <Question spot={spot}/>
-    } else if bench.is_firm {
+    } else if bench.sums.is_firm {
       <Finished/>
     } else {
       <NothingCountable/>

@@ -1,14 +1,13 @@
 // The sample that's on the bench, and what the student is doing with it.
 import widgets/toasts
 import ./lab/sample { Sample }
-import ./rules/doubt { stated_doubt }
-import ./rules/estimate { estimate }
 import ./rules/notebook { Answer, SampleNumber, answered, last_sample }
 import ./rules/plate
 import ./rules/queue { Spot, blobs_in_doubt, next_question }
 import ./rules/working { practice_working }
 import ./saved_notebook
 import ./settings
+import ./sums { sums_of }
 
 // This is a value of its own so that the plates are only grown again when it changes.
 pub live number = saved_notebook.slot.value.sample
@@ -18,9 +17,7 @@ pub live title = "Sample {@number}: {@sample.source.label}"
 pub live answers = saved_notebook.slot.value.current_answers(@sample.plates)
 pub live plates = answered(@sample.plates, @answers)
 pub live tallies = plate.tallies(@plates)
-pub live range = estimate(@tallies, settings.countable)
-pub live doubt = stated_doubt(@tallies, settings.countable)
-pub live is_firm = doubt.is_firm(@tallies, settings.countable, settings.target)
+pub live sums = sums_of(@tallies)
 pub live working = practice_working(@title, @plates, settings.countable, settings.target)
 pub live doubtful_blob_count = blobs_in_doubt(@plates, settings.countable)
 

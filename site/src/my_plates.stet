@@ -1,12 +1,11 @@
 // The plates that the student has entered, and what they come to.
 import storage
-import ./rules/doubt { stated_doubt }
 import ./rules/entry { Entry, Letter, most_plates }
-import ./rules/estimate { estimate }
 import ./rules/logbook { Change, Logbook, Offer }
 import ./rules/own_plates { own_working }
 import ./rules/second_look { look_again }
 import ./settings
+import ./sums { sums_of }
 
 live saved = storage.slot("my-plates", Logbook(), area: :unsent)
 
@@ -15,9 +14,7 @@ pub live entries = @saved.value.entries
 pub live is_full = @entries.size == most_plates
 pub live removed = @saved.value.offers()
 pub live tallies = own_plates.tallies(@entries)
-pub live range = estimate(@tallies, settings.countable)
-pub live doubt = stated_doubt(@tallies, settings.countable)
-pub live is_firm = doubt.is_firm(@tallies, settings.countable, settings.target)
+pub live sums = sums_of(@tallies)
 pub live working = own_working(@entries, settings.countable, settings.target)
 
 pub live to_look_at =

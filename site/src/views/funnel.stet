@@ -44,7 +44,7 @@ pub view Funnel() {
   scale = Scale.of(@ranges) else return
 
   <svg class="funnel" viewBox="0 0 330 184" role="img" aria-label="The range after each answer">
-    if bench.range is some(range) { <TargetBand range={range.whole()} scale={scale}/> }
+    if bench.sums.range is some(range) { <TargetBand range={range.whole()} scale={scale}/> }
     (lowest, highest, power) = scientific(Span { low: scale.lowest, high: scale.highest })
     <Rule y={scale.y(F64(scale.highest))} label="{highest} × {power}"/>
     <Rule y={scale.y(F64(scale.lowest))} label="{lowest} × {power}"/>

@@ -63,7 +63,7 @@ pub view Question(spot: Spot) {
   </p>
   <footer>
     <UndoButton/>
-    if bench.doubt is some(percent) {
+    if bench.sums.doubt is some(percent) {
       <span class="doubt-left">"±{percent}% doubt"</span>
     } else {
       <span class="doubt-left">"No sure plate"</span>

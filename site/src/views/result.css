@@ -14,7 +14,6 @@ p { margin: 0; }
 
 .figure small { font-size: 0.875rem; color: var(--muted-foreground); }
 .doubt { display: flex; flex-wrap: wrap; gap: 0.25rem 0.5rem; align-items: center; margin-top: 0.625rem; }
-.look-again, .alert { margin-top: 0.625rem; }
 
 .standings { display: grid; gap: 0; margin: 0; }
 

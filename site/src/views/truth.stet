@@ -23,7 +23,7 @@ pub view Truth(marked: [Marked], on.close) {
 
   <Dialog class="wide-dialog" aria-labelledby="truth-title" on.close={on.close()}>
     <DialogHeader id="truth-title" title="The truth" on.close={on.close()}/>
-    if bench.range is some(range) { <Comparison range={range.whole()}/> }
+    if bench.sums.range is some(range) { <Comparison range={range.whole()}/> }
     if bench.working.reported is some(reported) { <ToReport reported={reported}/> }
     if not marked.is_empty() {
       <h3>

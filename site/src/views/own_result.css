@@ -1,0 +1,1 @@
+.look-again, .alert { margin: 0.625rem 0 0; }
