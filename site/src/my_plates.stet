@@ -2,8 +2,8 @@
 import storage
 import ./rules/entry { Entry, Letter, most_plates }
 import ./rules/logbook { Change, Logbook, Offer }
+import ./rules/look_again { look_again }
 import ./rules/own_plates { own_working }
-import ./rules/second_look { look_again }
 import ./settings
 import ./sums { sums_of }
 

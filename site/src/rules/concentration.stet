@@ -25,10 +25,6 @@ pub proof fn fractions_chain(a: Int, b: Int, c: Int, d: Int, e: Int, f: Int) {
   claim if a * d < c * b and c * f <= e * d { a * f < e * b }
 }
 
-pub proof fn order_chains(a: Concentration, b: Concentration, c: Concentration) {
-  claim if a.is_at_most(b) and b.is_at_most(c) { a.is_at_most(c) }
-}
-
 // These three give whole CFU per milliliter.
 pub fn Concentration.rounded_down(self) -> Int {
   claim result * @femtoliters <= @colonies * 1_000_000_000_000 < (result + 1) * @femtoliters

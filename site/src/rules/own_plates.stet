@@ -1,5 +1,6 @@
 // The result of a student's own plates, which goes by the same sums as practice.
 import ./countable { Countable, PlateStanding }
+import ./disagreement { warning }
 import ./doubt { Target }
 import ./entry { Entry, read_volume }
 import ./estimate { is_usable, usable_pool }
@@ -7,7 +8,6 @@ import ./figures { spread_text }
 import ./notes { DoubtSource, is_accounted_for, notes }
 import ./plate { Tally }
 import ./reported { to_report }
-import ./second_look { warning }
 import ./working { Working, count_line, steps }
 
 // The plates that have a count, which are all that the sums see.

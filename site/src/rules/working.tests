@@ -1,5 +1,5 @@
 import decimal
-import ./examples { plate_of, tally_of, usual }
+import ./examples { narrow, plate_of, tally_of, usual }
 
 test "a borderline plate gets a step of its own, which ends in the estimate" {
   plates = [tally_of(100), Tally { ..tally_of(28, [4], dilution: 5), name: "B" }]
@@ -29,8 +29,6 @@ test "with no countable plate there's no sum, but the plates are still named" {
 
 data SmallPlate { obvious: Int, doubtful: Int, dilution: Int, volume: Int }
   where 0 <= obvious <= 14 and 0 <= doubtful <= 2 and 0 <= dilution <= 8 and 1 <= volume <= 1000
-
-const narrow = Countable { least: 4, most: 11 }
 
 fn grown(small: [SmallPlate]) -> List<Plate> {
   List.filled_by(small.size, i => Plate {

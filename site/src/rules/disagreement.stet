@@ -1,70 +1,9 @@
-// Which of a student's own plates deserve a second look. They're given in the order of their
-// letters, so a tie goes to the earlier place.
-import ./concentration { Concentration, order_chains }
-import ./countable { Countable, Standing }
-import ./doubt { Target, is_firm }
+// Finds two of a student's own plates that disagree, as they would after a mislabeled tube. The
+// plates are given in the order of their letters, so a tie goes to the earlier place.
+import ./concentration { Concentration }
+import ./countable { Countable }
 import ./entry { Entry, read_volume }
-import ./plate { Tally, sample_femtoliters }
-
-fn width(plate: Tally) -> Int { plate.count.high - plate.count.low }
-
-// The place of the plate whose count is most worth narrowing.
-pub fn look_again(plates: [Tally], countable: Countable, target: Target) -> Size? {
-  // There's no estimate just when every plate is left out.
-  spec has_no_estimate = every plate in plates { countable.standing(plate.count).is_left_out() }
-  claim (result is none) == (has_no_estimate or is_firm(plates, countable, target))
-
-  // It's the borderline plate with the widest count, or else the used one with the widest.
-  spec has_borderline = any plate in plates { countable.standing(plate.count) == :borderline }
-  claim if result is some(place) {
-    is_widest(
-      place,
-      plates,
-      plates.size,
-      countable,
-      if has_borderline { :borderline } else { :usable },
-    )
-  }
-
-  // Nobody is sent back to a plate that has no doubt in it.
-  claim if result is some(place) { place < plates.size and not plates[place].count.is_exact() }
-
-  if is_firm(plates, countable, target) { return none }
-  widest(plates, countable, :borderline) else widest(plates, countable, :usable)
-}
-
-// Of the first so many plates, whether this is the first of the widest that have a standing.
-spec fn is_widest(
-  place: Int,
-  plates: [Tally],
-  among: Int,
-  countable: Countable,
-  standing: Standing,
-) -> Bool {
-  0 <= place < among <= plates.size
-    and countable.standing(plates[place].count) == standing
-    and every other in 0..among {
-      countable.standing(plates[other].count) != standing
-        or width(plates[other]) < width(plates[place])
-        or (width(plates[other]) == width(plates[place]) and place <= other)
-    }
-}
-
-fn widest(plates: [Tally], countable: Countable, standing: Standing) -> Size? {
-  claim match result {
-    some(place) => is_widest(place, plates, plates.size, countable, standing)
-    none => every plate in plates { countable.standing(plate.count) != standing }
-  }
-
-  var found: Size? = none
-  for place, plate in plates {
-    if countable.standing(plate.count) != standing { continue }
-    if found is some(best) and width(plate) <= width(plates[best]) { continue }
-    found = place
-  }
-
-  found
-}
+import ./plate { sample_femtoliters }
 
 // The ends of a plate's own concentration, as far as it has them.
 data Ends { low: Concentration? = none, high: Concentration? = none }
@@ -187,55 +126,52 @@ fn furthest_apart(plates: [Ends]) -> Disagreement? {
     }
   }
 
-  (higher, lower) = (try highest(plates), try lowest(plates))
+  (higher, lower) = (try furthest(plates, :up), try furthest(plates, :down))
   (top, bottom) = (try plates[higher].low, try plates[lower].high)
   doubled = Concentration { ..bottom, colonies: 2 * bottom.colonies }
   if top.is_at_most(doubled) { none } else { Disagreement { higher, lower } }
 }
 
-fn highest(plates: [Ends]) -> Size? {
-  claim match result {
-    some(best) => best < plates.size
-      and every other in 0..plates.size { reaches_above(best, plates[best], other, plates[other]) }
-    none => every plate in plates { plate.low is none }
-  }
+// A plate is sure to reach up as far as its low end, and down as far as its high end.
+type Way = up | down
 
-  first = try plates.find_where(plate => plate.low is not none)
-  var best = first
-  for place, plate in plates {
-    invariant best <= max(first, place) and best < plates.size and plates[best].low is not none
-
-    // No plate so far reaches further.
-    invariant every other in 0..place { reaches_above(best, plates[best], other, plates[other]) }
-
-    if plate.low is some(end) and plates[best].low is some(top) and not end.is_at_most(top) {
-      best = place
-    }
-  }
-
-  best
+fn Ends.reach(self, way: Way) -> Concentration? {
+  if way == :up { @low } else { @high }
 }
 
-fn lowest(plates: [Ends]) -> Size? {
+fn is_further(way: Way, end: Concentration, other: Concentration) -> Bool {
+  if way == :up { not end.is_at_most(other) } else { not other.is_at_most(end) }
+}
+
+spec fn reaches_past(way: Way, plates: [Ends], place: Int, other: Int) -> Bool {
+  0 <= place < plates.size and 0 <= other < plates.size and match way {
+    :up => reaches_above(place, plates[place], other, plates[other])
+    :down => reaches_below(place, plates[place], other, plates[other])
+  }
+}
+
+// The place of the plate that reaches furthest one way.
+fn furthest(plates: [Ends], way: Way) -> Size? {
   claim match result {
     some(best) => best < plates.size
-      and every other in 0..plates.size { reaches_below(best, plates[best], other, plates[other]) }
-    none => every plate in plates { plate.high is none }
+      and every other in 0..plates.size { reaches_past(way, plates, best, other) }
+    none => every plate in plates {
+      if way == :up { plate.low is none } else { plate.high is none }
+    }
   }
 
-  first = try plates.find_where(plate => plate.high is not none)
+  first = try plates.find_where(plate => plate.reach(way) is not none)
   var best = first
   for place, plate in plates {
-    invariant best <= max(first, place) and best < plates.size and plates[best].high is not none
+    invariant best <= max(first, place)
+      and best < plates.size
+      and plates[best].reach(way) is not none
 
     // No plate so far reaches further.
-    invariant every other in 0..place { reaches_below(best, plates[best], other, plates[other]) }
+    invariant every other in 0..place { reaches_past(way, plates, best, other) }
 
-    if plate.high is some(end)
-        and plates[best].high is some(bottom)
-        and not bottom.is_at_most(end) {
-      best = place
-    }
+    (some(end), some(best_end)) = (plate.reach(way), plates[best].reach(way)) else continue
+    if is_further(way, end, best_end) { best = place }
   }
 
   best
