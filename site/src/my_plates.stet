@@ -12,7 +12,7 @@ live saved = storage.slot("my-plates", Logbook(), area: :unsent)
 pub live is_open = @saved.value.is_open
 pub live entries = @saved.value.entries
 pub live is_full = @entries.size == most_plates
-pub live removed = @saved.value.offers()
+pub live offers = @saved.value.offers()
 pub live tallies = own_plates.tallies(@entries)
 pub live sums = sums_of(@tallies)
 pub live working = own_working(@entries, settings.countable, settings.target)

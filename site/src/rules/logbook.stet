@@ -5,7 +5,8 @@ import ./plate { Dilution }
 
 pub const most_removed = 12
 
-// `removed` has the plates that can be brought back, latest last. Those may share a letter.
+// `removed` has the plates that can be brought back, latest last. Those may share a letter. A
+// removed plate's place is always its place there, and only `offers` turns them round for the page.
 pub type Logbook {
   pub is_open: Bool = false,
   pub readonly entries: List<Entry> = [],
@@ -110,15 +111,19 @@ proof fn offers_differ(logbook: Logbook, earlier: Size, later: Size) {
   prove removed[..later] == removed[..earlier] + [removed[earlier]] + removed[earlier + 1..later]
 }
 
+fn Logbook.offers_by_place(self) -> List<Offer> {
+  List.filled_by(@removed.size, place => @offer_at(place))
+}
+
 // Each removed plate, latest first.
 pub fn Logbook.offers(self) -> List<Offer> {
   claim result.size == @removed.size
+  spec earliest_first = result.reversed()
   claim every place, plate in @removed {
-    result[@removed.size - 1 - place] == @offer_at(place)
-      and result[@removed.size - 1 - place].plate == plate
+    earliest_first[place] == @offer_at(place) and earliest_first[place].plate == plate
   }
 
-  List.filled_by(@removed.size, later => @offer_at(@removed.size - 1 - later))
+  @offers_by_place().reversed()
 }
 
 // Puts back a removed plate, and gives its letter. It does nothing if there's no room, or if that's
@@ -142,7 +147,7 @@ pub fn Logbook.bring_back(edit self, offered: Offer) -> Letter? {
   // A second press, as in another tab, brings back nothing.
   claim if result is not none { not @offers().has(offered) }
 
-  chosen = @removed.size - 1 - (try @offers().find(offered))
+  chosen = try @offers_by_place().find(offered)
   prove @offer_at(chosen) == offered
   prove every other in 0..@removed.size { other == chosen or @offer_at(other) != offered } by {
     if other != chosen { offers_differ(self, min(other, chosen), max(other, chosen)) }
@@ -152,6 +157,7 @@ pub fn Logbook.bring_back(edit self, offered: Offer) -> Letter? {
   place = @entries.find_where(entry => entry.letter > letter) else @entries.size
   @entries.insert(place, Entry { ..offered.plate, letter })
   _ = @removed.remove(chosen)
+  prove every other in 0..@removed.size { @offer_at(other) != offered }
   letter
 }
 

@@ -69,7 +69,7 @@ pub view Entries() {
       <button class="primary" disabled={my_plates.is_full} on.click={add_plate()}>
         <Icon name={icons.plus}/>"Add a plate"
       </button>
-      if my_plates.removed.first() is some(latest) { <BringBack latest={latest}/> }
+      if my_plates.offers.first() is some(latest) { <BringBack latest={latest}/> }
       if my_plates.is_full {
         <span class="muted">"My plates holds up to {most_plates}."</span>
       }

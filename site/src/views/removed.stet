@@ -13,7 +13,7 @@ pub view BringBack(latest: Offer) {
   // The button keeps the focus while it can be pressed again, and then hands it to the plate.
   fn bring_back_latest() {
     letter = my_plates.bring_back(latest) else return
-    if my_plates.removed.is_empty() or my_plates.is_full { Window.focus("plate-{letter}") }
+    if my_plates.offers.is_empty() or my_plates.is_full { Window.focus("plate-{letter}") }
   }
 
   fn bring_back(chosen: Offer) {
@@ -32,7 +32,7 @@ pub view BringBack(latest: Offer) {
     <Icon name={icons.undo_2}/>"Bring back plate {latest.plate.name()}"
   </button>
   <button class="ghost" aria-haspopup="dialog" on.click={@is_choosing = true}>
-    <Icon name={icons.history}/>"Removed plates ({my_plates.removed.size})"
+    <Icon name={icons.history}/>"Removed plates ({my_plates.offers.size})"
   </button>
   <span id="bring-back-note" class="muted note">
     if my_plates.is_full { {no_room()} } else { {new_letter_note(latest.plate)} }
@@ -52,7 +52,7 @@ view Chooser(on.choose: Offer, on.close) {
 
     // The list takes the focus when another tab brings back the plate that had it.
     <ul class="list" tabindex="-1">
-      for offer in my_plates.removed key offer {
+      for offer in my_plates.offers key offer {
         <li>
           <div>
             <strong>"Plate {offer.plate.name()}"</strong>
@@ -74,7 +74,7 @@ view Chooser(on.choose: Offer, on.close) {
 
 fn no_room() -> Text {
   words = "There's no room to bring a plate back until you remove one."
-  if my_plates.removed.size < most_removed { return words }
+  if my_plates.offers.size < most_removed { return words }
   "{words} That will forget the earliest of the {most_removed} removed plates."
 }
 

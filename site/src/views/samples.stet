@@ -23,7 +23,7 @@ action start_over() {
 action start_my_plates_over() {
   skip if running
 
-  (kept, removed) = (my_plates.entries.size, my_plates.removed.size)
+  (kept, removed) = (my_plates.entries.size, my_plates.offers.size)
   var losses = List<Text>()
   if kept > 0 {
     losses.push("clears your {kept.with_noun("plate", "plates")}")
@@ -54,7 +54,7 @@ pub view SampleButtons() {
   </div>
   if my_plates.is_open {
     <StartOver
-      disabled={my_plates.entries.is_empty() and my_plates.removed.is_empty()}
+      disabled={my_plates.entries.is_empty() and my_plates.offers.is_empty()}
       on.click={start_my_plates_over()}
     />
   } else {
