@@ -8,15 +8,13 @@ import ../settings
 // How many pixels a finger may stray and still be tapping.
 const tap_slack = 10.0
 
-// A finger or a pen that the browser hasn't taken for scrolling. `held` is the move that's waiting.
-data Finger {
-  id: Int,
-  x: F64,
-  y: F64,
-  before: Range,
-  held: Range? = none,
-  is_sliding: Bool = false,
-}
+// Where a finger landed, and the range at that moment. `held` is a knob's move that will be chosen
+// if the finger lifts.
+data Contact { id: Int, x: F64, y: F64, before: Range, held: Range? = none }
+
+// What a finger or a pen is doing. It lands undecided, since a tap, a slide and a swipe all start
+// alike. It's absent again once it lifts, or the browser takes it for scrolling.
+type Finger = absent | undecided(Contact) | sliding(Contact)
 
 live chosen = Range { low: settings.countable.least, high: settings.countable.most }
 
@@ -24,64 +22,77 @@ fn choose(range: Range) {
   settings.set_countable(Countable { least: range.low, most: range.high })
 }
 
+// The knobs are two of the browser's sliders, side by side. One that has the focus is given all the
+// line between them, so the other has no room to move toward it, and a finger doesn't take the
+// focus as a mouse does. So if a knob has the focus, this moves it to the group round them both.
+fn free_both_knobs() { Window.focus_match("#countable:focus-within", 0) }
+
 pub view CountableSlider() {
   var knobs = @chosen
-  var finger: Finger? = none
+  var finger = Finger.absent
 
-  // A finger that lands while the page is being scrolled sends only touch events.
+  // A finger that's scrolling sends no pointer events, but it can still move a knob. Only its touch
+  // events tell it from a mouse or a key.
   var is_touched = false
 
   // The range can also be changed in another tab.
   task follow_chosen {
     restart on @chosen
-    @knobs = @chosen
+    put_knobs_back()
   }
 
   // A tap that stops the page from coasting isn't a choice.
   task forget_tap {
     loop {
       await Window.wait_for(["scrollend"])
-      if edit @finger is some(finger) { finger.held = none }
+      if edit @finger is :undecided(contact) | :sliding(contact) { contact.held = none }
     }
   }
 
-  fn knob_moved() {
-    if edit @finger is some(finger) {
-      finger.held = if finger.is_sliding { none } else { @knobs }
-    }
+  fn put_knobs_back() { @knobs = @chosen }
 
-    if @finger?.is_sliding else (not @is_touched) { choose(@knobs) } else { @knobs = @chosen }
+  fn knob_moved() {
+    match edit @finger {
+      :undecided(contact) => {
+        contact.held = @knobs
+        put_knobs_back()
+      }
+      :sliding(contact) => {
+        contact.held = none
+        choose(@knobs)
+      }
+      :absent if @is_touched => put_knobs_back()
+      :absent => choose(@knobs)
+    }
   }
 
   fn land(event: PointerEvent) {
     @finger = if event.touch or event.pen {
-      Finger { id: event.id, x: event.client_x, y: event.client_y, before: @chosen }
+      :undecided(Contact { id: event.id, x: event.client_x, y: event.client_y, before: @chosen })
     } else {
-      none
+      :absent
     }
   }
 
   fn follow(event: PointerEvent) {
-    if edit @finger is some(finger) and finger.id == event.id {
-      (across, down) = ((event.client_x - finger.x).abs(), (event.client_y - finger.y).abs())
-      if finger.is_sliding or across <= max(down, tap_slack) { return }
-      finger.is_sliding = true
-
-      // While one knob has the focus, the other can't be slid toward it.
-      Window.focus_match("#countable:focus-within", 0)
-    }
+    :undecided(contact) = @finger else return
+    (across, down) = ((event.client_x - contact.x).abs(), (event.client_y - contact.y).abs())
+    if contact.id != event.id or across <= max(down, tap_slack) { return }
+    @finger = :sliding(contact)
+    free_both_knobs()
   }
 
   fn lift(event: PointerEvent) {
-    lifted = @finger.take() else return
-    if lifted.held is some(range) and (event.client_y - lifted.y).abs() <= tap_slack {
+    :undecided(contact) | :sliding(contact) = replace(edit @finger, :absent) else return
+    if contact.held is some(range) and (event.client_y - contact.y).abs() <= tap_slack {
       choose(range)
     }
   }
 
+  // A slide that the browser cuts short is taken back.
   fn cancel() {
-    taken = @finger.take() else return
-    if taken.is_sliding and @chosen != taken.before { choose(taken.before) }
+    :sliding(contact) = replace(edit @finger, :absent) else return
+    if @chosen != contact.before { choose(contact.before) }
   }
 
   // An element that heard both pointerdown and pointermove would take the pointer from the knobs.
