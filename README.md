@@ -1,116 +1,121 @@
 # One Colony or Two
 
-Practice at estimating how much yeast is in a sample. The page grows six plates from a dilution series, finds the blobs on them and counts the obvious ones. You judge the doubtful ones, and it stops asking as soon as your estimate is firm enough. Then you can check it against the truth. *My plates* does the same sums for real plates that you've counted, and both end in a line for a lab report.
+This web page helps biology students to estimate how much yeast is in a sample. A student dilutes the sample, spreads it on plates and counts the colonies that grow. The answer is a concentration in colony-forming units (CFU) per milliliter, and the page ends with a line for a lab report.
 
-    stet run --watch    # serves it at http://127.0.0.1:8080 (needs Node 22.15 or later)
-    stet test
-    stet prove
-    stet release        # writes the site to site/dist
+In *Practice*, the page grows six plates, finds the blobs on them and counts the obvious ones. You judge the doubtful ones, until the estimate is firm enough. In *My plates*, it does the same sums for real plates that you've counted.
 
-It's written in Stet, whose pages are experimental. It has only been tried in Chromium.
+## Running it
+You need Stet, and Node 22.15 or later. Run this in the project's folder, and open http://127.0.0.1:8080.
 
-## Using it
-- Say whether each blob is a bubble, one colony or several. The suggested split is often wrong about ovals and clinging bubbles. The keys are B, 1 to 9, S to skip and U to undo.
-- Click any blob on a plate to judge it, even one that the page has counted. The keys N and P go to the plate's next and previous blob, from top to bottom, and can be held down.
-- Choose how much doubt you'll accept, and the countable range. They start at ±10% and 30–300.
-- A sample's number decides its plates, so a class can share one. Your answers are kept in the browser, even if it crashes. Its tabs all show the same sample.
-- In My plates, add up to 12 plates. Give each its dilution (undiluted to 10⁻⁸), its volume (0.001 to 1 mL, in whole thousandths) and its colonies (0 to 9999, a range such as 48-52, or TNTC). A volume may have a decimal comma, as some phones' number pads do. The countable range and the target are shared with practice, and the judging keys do nothing.
+    stet run --watch
 
-## Its rules
-**Each blob counts exactly once.** A new answer replaces the old one, and Undo brings the old one back. Each sample keeps its own answers.
+`stet test` runs the tests, `stet prove` checks the proofs, and `stet release` writes the site to site/dist. Stet's pages are experimental, and this one has only been tried in Chromium.
 
-**Plates outside the countable range are left out and named.** Both ends of the range are countable. A plate whose unjudged blobs could put it on either side is *borderline*, and is asked about first.
+Both examples start with nothing saved, so a plate is countable with 30–300 colonies, and the target for doubt is ±10%. You can change both settings, and the two parts share them.
 
-**The countable range changes only when the student chooses to change it.** A finger chooses by sliding sideways along the line, or by tapping it. A swipe that scrolls changes nothing, even if it starts on a knob, and nor does a tap that stops the page from coasting. A slide that the browser cuts short is taken back.
+### An example of practice
+1. Run `stet run --watch`, and open the page. It shows sample 1, and asks about plate D, blob 3. The result so far is 7.48–11.18 × 10⁶ CFU/mL.
+2. Press the highlighted answer, which is the page's suggestion. The first is **5**.
+3. Do the same for each question. After 18 answers the page says "That's firm enough", and gives this line:
+
+       To report: 9.6 × 10⁶ CFU/mL (7.7 × 10⁶ to 1.2 × 10⁷)
+
+Now press **Check against the truth**. Only 11 of the 18 were right, since the suggestions are often wrong about ovals and clinging bubbles.
+
+You can also click any blob to judge it, even one that the page has counted. The keys are B for a bubble, 1 to 9 for colonies, S to skip and U to undo. N and P go to the plate's next and previous blob, from top to bottom, and can be held down.
+
+### An example of My plates
+1. Run `stet run --watch`, open the page and press **My plates**.
+2. Press **Add a plate** for each of these rows, and fill it in. TNTC means "too numerous to count", and 48-52 is a count that you aren't sure of.
+
+   | Plate | Dilution | Volume (mL) | Colonies |
+   |-|-|-|-|
+   | A | 10⁻³ | 0.1 | TNTC |
+   | B | 10⁻⁴ | 0.2 | 104 |
+   | C | 10⁻⁴ | 0.1 | 48-52 |
+
+3. The page leaves out plate A, and gives this line. **Copy** copies it with the whole working.
+
+       To report: 5.1 × 10⁶ CFU/mL (4.2 × 10⁶ to 6.1 × 10⁶)
+
+## The rules
+### In both parts
+**Plates outside the countable range are left out and named.** Both ends of the range are countable. A plate whose doubt could put it on either side is *borderline*.
+
+**Dilutions and volumes are always applied.** The concentration is the colonies on the used plates, divided by the undiluted sample that they got between them.
+
+**Doubt appears as a range.** It covers every count that's still possible, and a borderline plate both in and out. It doesn't include the luck of which cells landed on a plate, which the working gives separately. While no plate is sure to be used, there may end up being no estimate, so the page says that in place of a ±. A result that starts under 1,000 CFU/mL is in plain whole numbers. A range is rounded outward, and an exact result to the nearest.
+
+**An estimate is firm** when no plate is borderline, and half the range is within the target, as a share of its middle. This and the ± are worked out exactly, so the same counts get the same answer in both parts.
+
+**There's a line to report exactly when the estimate is firm.** With L to H colonies from V mL of undiluted sample, its figure is (L + H) ÷ 2 ÷ V, to the nearest, halves up. Its brackets run from (L − 1.96√L) ÷ V, rounded down, to (H + 1.96√H) ÷ V, rounded up. Each number has two significant figures, or is a whole number below 10, and is in standard form from 1,000 up, once rounded. As written, the brackets hold the figure and every concentration that the doubt allows.
+
+**Work in one part never changes the other's answers or plates.** All of it is kept in the browser, even through a crash, and every tab shows the same sample, plates and part.
+
+**The countable range changes only when the student chooses.** A finger chooses by sliding sideways along the line, or by tapping it. A swipe that scrolls changes nothing, even from a knob, and nor does a tap that stops the page from coasting. A slide that the browser cuts short is taken back.
 
 **Every plate's standing can be read without scrolling sideways,** at any width from 320 pixels up.
 
-**Dilutions and volumes are always applied.** The concentration is the colonies on the usable plates, divided by the undiluted sample that those plates got between them.
+### In practice
+**Each blob counts exactly once.** An unjudged blob may be anything from a bubble to the largest number on its buttons. A new answer replaces the old one, and Undo brings the old one back. Each sample keeps its own answers.
 
-**Unjudged blobs appear as a range.** Each may be anything from a bubble to the largest number on its buttons. The range covers all of those, and a borderline plate both in and out. While no plate is sure to be used, the answers to come could leave no estimate, so the page says that in place of a ±. It doesn't include the luck of which cells landed on a plate, which the working gives separately.
+**The page asks only until the estimate is firm,** and asks about borderline plates first.
 
-**It asks only until the estimate is firm.** That's when no plate is borderline, and half the range is within the target, as a share of its middle. So a borderline plate keeps the questions going, and "firm" leaves out luck. The ± and firmness are worked out exactly, so the same counts get the same answer in practice and in My plates.
+**A sample's number decides its plates.** So a class can share one, and a saved answer always lands on the same blob.
 
-**There's a line to report exactly when the estimate is firm.** With L to H colonies from V mL of undiluted sample, its figure is (L + H) ÷ 2 ÷ V, to the nearest, halves up. Its brackets run from (L − 1.96√L) ÷ V, rounded down, to (H + 1.96√H) ÷ V, rounded up. Each has two significant figures, or is a whole number below 10, and is in standard form from 1,000 up, once rounded. As written, the brackets hold the figure and every concentration that the doubtful blobs could give.
+**A careful student can be right.** Each obvious blob really is one colony, and each doubtful one has the right answer on offer. But a colony may be hidden under others, as on real plates, and a student who misses it is marked wrong. Sample 4981's plate C, blob 24, has one.
 
-**A careful student can be right.** On every plate, each obvious blob really is one colony and each doubtful one has the right answer on offer. The limit is that a colony may be hidden under others, as on real plates, and a student who misses it is marked wrong. Sample 4981's plate C, blob 24, has one.
+### In My plates
+**There can be up to 12 plates.** A new one takes the first free letter, and keeps it. Each has a dilution (undiluted to 10⁻⁸), a volume (0.001 to 1 mL in whole thousandths, with a decimal point or comma) and its colonies (0 to 9999, a range or TNTC), which are saved as typed. The judging keys do nothing here. Start over asks first, and clears the plates and the removed ones.
 
-**A saved answer always lands on the same blob.** It refers to that blob by its place, so a sample's plates mustn't change.
+**Each plate is in the sum once, with the dilution and volume shown for it, or is named as borderline or left out, with the reason.** A plate that's marked *spoiled* is left out as that, whatever its entries. Otherwise one with a missing or bad entry is *unfinished*, even if it's TNTC, and a finished TNTC is too many for any range. A missing entry is prompted for in a quiet color, and a bad one is explained in red.
 
-### My plates
-**Each plate is in the sum once, with the dilution and volume shown for it, or is named as borderline or left out, with the reason.** A plate that's marked *spoiled* is left out as that, whatever its entries. Otherwise one with a missing or bad entry is *unfinished*, even if it's TNTC, and a finished TNTC is too many for any countable range. A missing entry is prompted for in a quiet color, and a bad one is explained in red. A new plate takes the first free letter, and keeps it.
+**An estimate that isn't firm names one plate to look at again.** That's the borderline plate with the widest count, or else the used one with the widest, and a tie goes to the earlier letter. If no plate that could be used has a doubtful count, the result says "No doubtful counts" in place of a ±.
 
-**Any of the last 12 removed plates can come back whenever there's room, once, with just the entries that it had,** bad ones included, and changes no other plate. Removing doesn't ask first. The latest takes one press, and *Removed plates* lists them all with their letters and entries, latest first. They're on offer in any tab, until they're brought back or the student starts over, and are in neither the result nor Copy. If a plate's letter has been taken, it gets the first free one, even one that another removed plate had, and the page says which beforehand.
+**Plates that disagree get a warning, which changes no standing, figure or firmness.** They disagree if the highest low end of their own concentrations is more than twice the lowest high end, with ties as above. The used plates are compared first, and if they agree, those outside the countable range join them. One with too few has only a high end, as though it had the fewest countable colonies. One with too many has only a low end, as though it had the most. Borderline, spoiled and unfinished plates take no part. The warning names the two plates and says which is left out, in the result and in Copy, even with no estimate. Practice has no warning, since none of its tubes is mislabeled.
 
-**While there are 12 plates, the removed ones can be read, but none can come back.** Making room is a removal like any other, so with 12 removed plates it forgets the earliest, and the page says so beforehand.
+**Any of the last 12 removed plates can come back once, whenever there's room,** with just the entries that it had, bad ones included, and changing no other plate. So removing doesn't ask first. The latest takes one press, and *Removed plates* lists them all with their letters and entries, latest first, even while the table is full. They're in neither the result nor Copy. If a plate's letter has been taken, the page says beforehand that it gets the first free one, which may be another removed plate's.
 
-**With no doubtful count among the plates that could be used, the result says "No doubtful counts"** in place of a ±.
-
-**A result that starts under 1,000 CFU/mL is in plain whole numbers.** A range is rounded outward, and an exact one to the nearest.
-
-**An estimate that isn't firm names one plate to look at again.** That's the borderline plate with the widest count, or else the used one with the widest. Ties go to the earlier letter.
-
-**Used plates that disagree get a warning, and stay in the sum.** They disagree if the highest low end of their own concentrations is more than twice the lowest high end. The warning names those two plates, with ties as above. Practice has no such warning, since none of its tubes is mislabeled.
-
-**If the used plates agree, those outside the countable range are compared too,** by the same rule. One with too few has only a high end, as though it had the fewest countable colonies. One with too many, or TNTC, has only a low end, as though it had the most. Borderline, spoiled and unfinished plates take no part. The warning says which of its two plates is left out, and is in the result and Copy even when there's no estimate. It changes no standing, figure or firmness.
-
-**Work in My plates never changes a practice answer, nor the reverse.** The plates are saved as they were typed, with whether My plates is open, and show in other tabs. Start over there asks first, and clears only those plates, with the removed ones.
-
-## Known limits
-- Making room in a full table is a removal like any other, so it can forget the earliest of 12 removed plates.
+### Known limits
+- Making room in a full table can forget the earliest of 12 removed plates. The page says so beforehand.
 - If two tabs choose different but identical removed plates at one instant, only one comes back.
 - With a wide scrollbar, My plates' table can overflow by a few pixels at widths of 769 to 776.
 
-## What's proved
-The proofs are about the functions in rules/ and lab/, and hold for every input, unless a number overflows. A range or a ± covers only the doubtful blobs that are left. It takes the obvious blobs and the student's answers so far as right, so changing one of those can take the result outside it.
+## What's proved, and what's only tested
+The proofs are about the functions in rules/ and lab/, and hold for every input, unless a number overflows. They take the obvious blobs and the student's answers so far as right, so changing one of those can take the result outside its range.
 
-For every rule below, these parts are only tested:
-- That the page gives those functions the right values, and shows what they return.
-- That the proved steps, notes, warning and line to report are the ones put into the working and Copy.
-- Saving, loading and two tabs.
-
-| Rule | What's proved | What's only tested |
+| Subject | This is proved | This is only tested |
 |-|-|-|
-| Finding blobs | Each bright pixel of a plate's photo is in exactly one patch, and each patch becomes one blob. | Which pixels are bright, where they are and which belong together. Which blobs are obvious, and the suggested splits. |
-| Counting | A plate's count adds up each blob once. An obvious blob adds 1, a judged one its answer, and an unjudged one anything from 0 to its largest choice. An answer changes only its own blob. Judging an unjudged blob keeps the count inside its earlier range. | The table's columns for who counted what. |
-| Answers | Only a blob's latest answer counts. Undo takes back a sample's last answer, and starting over clears them all. Work on one sample never changes another's answers. | The chart of earlier ranges. |
-| Choices | An unjudged blob offers just the answers that the range allows for, and each is accepted. | Making buttons and keys of them. |
-| Leaving plates out | A plate is never used while it might be out of range, or left out while it might be in. A note names each plate that's left out, with the right reason. | That the notes name no other plate. |
-| The range | However the remaining blobs are judged, the concentration is inside the range, if any plate ends up countable. Each plate's dilution and volume are applied. With no borderline plate, the range runs exactly from the fewest colonies to the most, so it's one number once the used plates are all judged. | That it's no wider than it has to be while a plate is borderline. |
-| The doubt | There's a ± exactly when some plate is sure to be used. However the remaining blobs are judged, there will then be a concentration, within that ± of the range's middle. The ± is rounded up to a whole percent. | What the page says in place of a ±, and when it says "No doubtful counts". |
-| The working | Its last step ends in the same figure as the result. | Its other words and sums, the number of blobs or counts in doubt, and the note on luck. |
-| Figures | A range is rounded outward, by less than one in its last digit, and a single number to the nearest. A result that starts under 1,000 is in whole numbers. The truth counts as inside the range exactly when it's inside as both are written. | How volumes are written, and the verdict's words. |
-| Firm | An estimate is firm exactly when no plate is borderline and the ± is within the target. However the remaining blobs are judged, the concentration is then within the target of the range's middle. | |
-| The line to report | There's one exactly when the estimate is firm. Its three numbers come from the used plates by the rule above, and are written without further rounding. The brackets hold the figure, and every concentration that the doubtful blobs could give. | |
-| My plates' letters | There are at most 12 plates, and no two share a letter. A new one is blank, and takes the first free letter. Adding, changing or removing one leaves the rest as they were. | Which field a change sets. That practice and My plates leave each other alone. |
-| Bringing a plate back | The last 12 removed plates are kept just as they were, and are all on offer, latest first, until they're brought back or the student starts over. Any of them comes back whenever there's room, with its own entries and the letter that the rule gives. That changes no other plate, removed or not. The same choice made again brings back nothing, even if other removed plates are just like it. A removal can always be undone straight away. | That the result and Copy leave out the removed plates. The buttons, the list, their notes and the focus. |
-| My plates' sum | Each plate that's shown as used is in the sum once, with the dilution, volume and count that were read for it, and no other is. A plate is spoiled exactly when it's marked so, and otherwise unfinished exactly when a field has a problem to show. A problem with the volume or the colonies is called missing only when the field is blank, and otherwise bad. A finished TNTC is too many. A note names each plate that's left out, with the reason that's shown beside it. | Reading numbers from what was typed. That a plate with good entries and a countable count is used, and not left out by mistake. The words and the color for a bad entry. That the working names the borderline plates. |
-| A second look | A plate is picked to look at again exactly when there's an estimate that isn't firm. It's a borderline plate if there is one, and otherwise a used one, and its count is never a single number. Plates are found to disagree exactly when one's low end is over twice another's high end, with the ends that the rules above give each plate. The two furthest apart are picked, from the used plates if those disagree. If both have counts, those are over twice apart as typed, so it's no false alarm. | That the plate to look at again has the widest count, since the proof measures width as the code does. That ties go to the earlier letter. The warning's words, including which plate it says is left out. |
-| The queue | It asks only about unjudged blobs on plates that aren't left out. Borderline plates come first, unless their blobs were skipped. It stops exactly when the estimate is firm, or there's no estimate. | The rest of its order. |
-| Fair plates | On every plate, each obvious blob is one colony, and each doubtful one has the right answer on offer. For plates B to F, that's because it's checked each time one is grown, as below. Making plate A fair moves no blob, and takes away none of its choices. | Which blob a colony is really in, and that each is in just one. |
+| Finding blobs | Each bright pixel is in exactly one patch, and each patch becomes one blob. | Tests check which pixels are bright and belong together, which blobs are obvious, and the suggestions. |
+| Counting | Each blob counts once, by its latest answer, and offers just the answers that the range allows for. Undo takes back the last answer. Work on one sample never changes another's answers. | Tests check the table's columns and the chart. |
+| Leaving plates out | A plate is never used while it might be out of range, or left out while it might be in. The working names each one that's left out, with the right reason. | Tests check that those notes name no other plate, and that borderline plates are named. |
+| The range | However the remaining blobs are judged, any concentration that results is inside the range, and within the ± of its middle. Dilutions and volumes are applied. There's a ± exactly when some plate is sure to be used. | Tests check that it's no wider than it has to be while a plate is borderline, and what's said in place of a ±. |
+| Firmness and the queue | Firmness follows its rule. Only unjudged blobs on plates that could be used are asked about, borderline ones first unless skipped. The questions stop exactly when the estimate is firm, or there's none. | Tests check the rest of the queue's order. |
+| Figures | The result's rounding and the line to report follow their rules. The last step of the sums ends in the result's figure. The truth counts as inside the range exactly when it reads so. | Tests check the working's other sums and words, and that it and Copy are given the proved steps, warning and line. |
+| Entering plates | The limit of 12 and the letters follow their rule, and changing one plate leaves the rest alone. Each plate that's shown as used is in the sum once, and no other is. A plate is spoiled or unfinished just as the rule says. | Tests check reading what was typed, which field a change sets, and that a good plate isn't left out by mistake. |
+| Removed plates | The last 12 are kept as they were, and offered latest first. Any comes back once while there's room, with the right letter, and changes no other. | Tests check that the result and Copy leave them out. |
+| Looking again | A plate is picked exactly when there's an estimate that isn't firm. Its count is doubtful, and it's borderline if any is. | Tests check that it's the widest, since the proof measures width as the code does, and check ties. |
+| The warning | Plates are found to disagree exactly by the rule, and the two furthest apart are picked. If both have counts, those are over twice apart as typed. | Tests check its words and ties, against a plain model. |
+| Fair plates | Each obvious blob is one colony, and each doubtful one has the right answer on offer. Plate A is corrected from the truth, which moves no blob. For plates B to F, the rule is checked each time one is grown, and an unfair one is grown again. | Tests check which blob a colony is really in, and that the regrowing ends for every sample. |
 
-## What's checked as it runs
-- Plates B to F are fair because each is checked as it's grown, and grown again if it isn't. That this ends is only tested, though for every sample. Plate A is corrected from the truth instead, so that its blobs keep their places.
-- The types refuse a range whose ends are the wrong way round, and a suggested split that isn't on offer.
-
-## What's only tested
-Besides the table's last column, there's growing the plates, the check against the truth, and all that the page draws and does.
-- bench.tests follows runs of answers, Undo, reloads and changes of sample in two tabs, against a plain list of what was said.
-- my_plates.tests checks that neither kind of work changes the other, and tries two tabs, a keyboard alone and what earlier versions saved. The two are saved under different keys.
-- app.tests swipes from every control in the panels, and checks that nothing changes. ledger.tests tries each way of choosing a range. Both use Chromium's emulated touch, and not a real phone.
-- app.tests also measures both tables at 142 widths from 320 to 1,441 pixels, with and without a touch screen.
-- That answers outlast a crash was tried by hand, by killing Chromium. The tests only check where they're saved.
-- lab/fingerprint.tests has a record of 21 samples' plates, and fails if one changes. `stet run slow/samples.stet` does the same for all 9,999. That takes a minute or two, so `stet test` leaves it out. Run it after any change in lab/.
+Everything else is only tested, including that the page gives those functions the right values and shows what they return. So are growing the plates, the check against the truth, saving, two tabs, and the two parts leaving each other alone. Touch is tested with Chromium's emulation, and not on a real phone. Outlasting a crash was tried only by hand.
 
 ## The code
 | In site/src | What it has |
 |-|-|
-| rules/ | Counts, the countable range, the estimate, the queue, the working, the line to report, a student's own entries and what's saved |
+| rules/ | The sums, the queue, the working and what's saved, with their claims |
 | lab/ | The practice plates, and the blob finder, which sees only their pixels |
-| bench.stet, keys.stet | Practice's state, and its keys. The bench also has the countable range and the target |
+| bench.stet, keys.stet | Practice's state and its keys |
 | my_plates.stet | The state of My plates |
-| app.stet, views/ | What it draws |
+| settings.stet, sums.stet, saved_notebook.stet | What both parts share: the countable range and the target, the result, and the slot that saves the settings with practice's answers |
+| app.stet, views/ | What the page draws |
 
-A change in lab/ that moves a blob to another place, or takes away one of its answers, needs a new storage key for both slots in saved_notebook.stet.
+A file's tests are beside it, and readme.tests runs the two examples above. The tests share helpers.tests and rules/examples.tests.
 
-It uses Stet's look, icons, data table, zoomable, tabs, range slider, dialogs, toasts and shortcuts. It leaves out extra/undo, since the saved list of answers already gives an Undo that outlasts a reload, and a removed plate has to come back without undoing what was done since. The removed plates are a list in a dialog and not a menu, since their entries have to be easy to read while none can be chosen. It also leaves out the shortcuts' help sheet, since the keys fit on a line under the buttons and another under the plate. The switch between Practice and My plates is the look's segmented buttons and not tabs, since it also changes the buttons beside it, and the plates' own tabs would be nested in it.
+After any change in lab/, run `stet run slow/samples.stet`. It checks all 9,999 samples' plates against a record, where `stet test` checks 21. A change that moves a blob to another place, or takes away one of its answers, needs a new storage key for both slots in saved_notebook.stet.
+
+The page uses Stet's look, icons, data table, zoomable, tabs, range slider, dialogs, toasts and shortcuts. It leaves out these parts:
+- It has no extra/undo, since the saved answers already give an Undo that outlasts a reload, and a plate has to come back without undoing later work.
+- The removed plates aren't a menu, since they have to be easy to read while none can be chosen.
+- There's no help sheet for the shortcuts, since the keys fit on two lines of the page.
+- The switch between the two parts isn't tabs, since it also changes the buttons beside it, and the plates' own tabs would be nested in it.
